@@ -1,0 +1,99 @@
+// The one decision that's ever made in this world: which color a link serves. A link sees nothing
+// but its own two ends.
+import ./colors { Color, Counts }
+
+// Heights are measured in tenths of a parcel, so that a hint can be gentle.
+pub const parcel_height = 10
+
+// How much a pile is raised for each link between it and the nearest sink of its color.
+pub type Hint = Int where 0 <= it <= 3 * parcel_height
+
+// What a link can see at one end. `hops` has the distance to each color's nearest sink.
+pub data End { piles: Counts, hops: Counts }
+
+pub fn End.pile(self, color: Color) -> Size { @piles[Int(color)] }
+
+pub fn End.height(self, color: Color, hint: Hint) -> Int {
+  claim result == 10 * @piles[Int(color)] + hint * @hops[Int(color)]
+
+  parcel_height * @pile(color) + hint * @hops[Int(color)]
+}
+
+// One color's slope along a link. It runs from the first end down to the second if `is_forward`.
+// A hint can raise an empty pile, so the higher end may have no parcel to send.
+pub data Slope { color: Color, is_forward: Bool, drop: Int, has_parcel: Bool }
+
+pub fn slope_of(color: Color, a: End, b: End, hint: Hint) -> Slope {
+  difference = a.height(color, hint) - b.height(color, hint)
+  is_forward = difference > 0
+  waiting = if is_forward { a.pile(color) } else { b.pile(color) }
+  Slope { color, is_forward, drop: difference.abs(), has_parcel: waiting > 0 }
+}
+
+spec fn difference(color: Color, from: End, to: End, hint: Hint) -> Int {
+  10 * (from.piles[Int(color)] - to.piles[Int(color)])
+    + hint * from.hops[Int(color)]
+    - hint * to.hops[Int(color)]
+}
+
+// No color has a larger difference than this one has from `high` to `low`, in either direction.
+pub spec fn is_steepest(color: Color, high: End, low: End, hint: Hint) -> Bool {
+  drop = difference(color, high, low, hint)
+  drop > 0 and every other: Color {
+    difference(other, high, low, hint) <= drop and difference(other, low, high, hint) <= drop
+  }
+}
+
+// The slope that a link serves, or none if it rests. A tie goes to a color that has a parcel to
+// send, and then to `favorite`, which callers vary so that no color is always last.
+pub fn steepest(a: End, b: End, hint: Hint, favorite: Color) -> Slope? {
+  claim (result is none) == every color: Color { difference(color, a, b, hint) == 0 }
+  claim if result is some(slope) {
+    (high, low) = if slope.is_forward { (a, b) } else { (b, a) }
+    is_steepest(slope.color, high, low, hint)
+      and slope.drop == difference(slope.color, high, low, hint)
+      and slope.has_parcel == (high.pile(slope.color) > 0)
+  }
+
+  // An empty pile never wins a tie against a parcel that's waiting.
+  claim every color: Color {
+    if (is_steepest(color, a, b, hint) and a.pile(color) > 0)
+        or (is_steepest(color, b, a, hint) and b.pile(color) > 0) {
+      result is some(slope) and slope.has_parcel
+    }
+  }
+
+  var best = slope_of(favorite, a, b, hint)
+  for color in Color.all {
+    rival = slope_of(color, a, b, hint)
+    if rival.beats(best) { best = rival }
+  }
+
+  if best.drop > 0 { best } else { none }
+}
+
+fn Slope.beats(self, other: Slope) -> Bool {
+  @drop > other.drop or (@drop == other.drop and @has_parcel and not other.has_parcel)
+}
+
+// Without a hint, a link only ever sends a real parcel, and only toward a smaller pile.
+pub proof fn runs_downhill(a: End, b: End, favorite: Color) {
+  claim if steepest(a, b, 0, favorite) is some(slope) {
+    (high, low) = if slope.is_forward { (a, b) } else { (b, a) }
+    slope.has_parcel and high.pile(slope.color) > low.pile(slope.color)
+  }
+}
+
+// However strong the hint, a link doesn't waste its turn on an empty pile while some parcel could
+// step onto a smaller pile that's nearer its sink. Neighbors' distances differ by one at most.
+pub proof fn hint_never_jams(a: End, b: End, hint: Hint, favorite: Color, waiting: Color) {
+  require every color: Color { -1 <= a.hops[Int(color)] - b.hops[Int(color)] <= 1 }
+  require a.pile(waiting) > b.pile(waiting) and a.hops[Int(waiting)] > b.hops[Int(waiting)]
+  claim steepest(a, b, hint, favorite) is some(slope) and slope.has_parcel
+  claim steepest(b, a, hint, favorite) is some(slope) and slope.has_parcel
+
+  // The waiting color's difference is more than the hint, and an empty pile's can't be.
+  prove difference(waiting, a, b, hint) > hint
+  prove every color: Color { a.pile(color) > 0 or difference(color, a, b, hint) <= hint }
+  prove every color: Color { b.pile(color) > 0 or difference(color, b, a, hint) <= hint }
+}
