@@ -1,0 +1,171 @@
+// The stops, the links and every parcel. Other modules can only change a Network through these
+// methods, so the rules here hold whatever the clock or the pointer asks for.
+import shading { Vec2 }
+import ./colors { Color, Counts, no_counts }
+import ./parts { Link, Parcel, Role, Stop, StopId, crossing_ticks }
+import ./slope { End, Hint, is_steepest }
+
+pub type Network {
+  pub readonly stops: Map<StopId, Stop> = Map(),
+  pub readonly links: List<Link> = [],
+  pub readonly made: Counts = no_counts,
+  pub readonly delivered: Counts = no_counts,
+  pub hint: Hint = 0,
+  next_id: StopId = 0,
+}
+  // For every color, those made equal those delivered plus those still out.
+  claim every color: Color {
+    @made[Int(color)] == @delivered[Int(color)] + still_out(@stops, @links, color)
+  }
+  claim every link in @links {
+    link.a != link.b and @stops.has(link.a) and @stops.has(link.b)
+  }
+  claim every id, _ in @stops { id < @next_id }
+
+spec fn still_out(stops: Map<StopId, Stop>, links: [Link], color: Color) -> Int {
+  stops.values().sum(stop => stop.pile(color)) + links.count(link => link.carries(color))
+}
+
+// No parcel has come into the network or left it.
+spec fn same_parcels(now: Network, before: Network) -> Bool {
+  now.made == before.made and now.delivered == before.delivered
+}
+
+// The pile of this color at this stop has grown by `change`, and no other pile has changed.
+spec fn one_pile_changed(
+  now: Network,
+  before: Network,
+  at: StopId,
+  color: Color,
+  change: Int,
+) -> Bool {
+  every id, stop in before.stops {
+    now.stops.has(id) and every other: Color {
+      now.stops[id].pile(other)
+        == stop.pile(other) + (if id == at and other == color { change } else { 0 })
+    }
+  }
+}
+
+pub fn Network.new() -> Network { Network {} }
+
+// This counts the parcels where they are, and doesn't go by the ledger.
+pub fn Network.count_out(self, color: Color) -> Int {
+  claim @made[Int(color)] == @delivered[Int(color)] + result
+
+  @stops.values().sum(stop => stop.pile(color)) + @links.count(link => link.carries(color))
+}
+
+// All that a link can see of a stop.
+pub fn Network.end(self, id: StopId) -> End {
+  claim result.piles == @stops[id].piles
+
+  End { piles: @stops[id].piles, hops: no_counts }
+}
+
+// ## Parcels
+
+pub fn Network.make(edit self, id: StopId, color: Color) {
+  require @stops.has(id)
+  claim one_pile_changed(self, old self, id, color, 1) and @delivered == old @delivered
+
+  @stops[id].piles[Int(color)] += 1
+  @made[Int(color)] += 1
+}
+
+// A link that's free picks up a parcel of the steepest color, from the higher end.
+pub fn Network.serve(edit self, index: Size, favorite: Color) {
+  require index < @links.size and @links[index].parcel is none
+  spec link = old @links[index]
+  claim same_parcels(self, old self)
+  claim if @links[index].parcel is some(parcel) {
+    (high, low) = (link.origin(parcel), link.target(parcel))
+    is_steepest(parcel.color, (old self).end(high), (old self).end(low), @hint)
+      and one_pile_changed(self, old self, high, parcel.color, -1)
+  } else {
+    identical(self, old self) and every color: Color {
+      (a, b) = (@end(link.a), @end(link.b))
+      not (is_steepest(color, a, b, @hint) and a.pile(color) > 0)
+        and not (is_steepest(color, b, a, @hint) and b.pile(color) > 0)
+    }
+  }
+
+  chosen = slope.steepest(@end(@links[index].a), @end(@links[index].b), @hint, favorite) else return
+  if not chosen.has_parcel { return }
+  parcel = Parcel { color: chosen.color, is_forward: chosen.is_forward }
+  @stops[@links[index].origin(parcel)].piles[Int(parcel.color)] -= 1
+  @links[index].parcel = parcel
+}
+
+// Moves a link's parcel on by a tick. If that brings it to the far pile, it's returned.
+pub fn Network.advance(edit self, index: Size) -> Parcel? {
+  require index < @links.size
+  spec link = old @links[index]
+  claim same_parcels(self, old self)
+  claim if result is some(parcel) {
+    link.parcel == parcel and one_pile_changed(self, old self, link.target(parcel), parcel.color, 1)
+  } else {
+    identical(@stops, old @stops)
+  }
+
+  parcel = try @links[index].parcel
+  if parcel.progress + 1 < crossing_ticks {
+    @links[index].parcel = Parcel { ..parcel, progress: parcel.progress + 1 }
+    return none
+  }
+
+  @stops[@links[index].target(parcel)].piles[Int(parcel.color)] += 1
+  @links[index].parcel = none
+  parcel
+}
+
+// A sink takes the whole pile of its own color, and this returns how many that was. It's the only
+// way out of the network.
+pub fn Network.deliver(edit self, id: StopId) -> Size {
+  require @stops.has(id)
+  spec stop = old @stops[id]
+  claim @made == old @made
+  claim every color: Color {
+    taken = if stop.role == :sink(color) { stop.pile(color) } else { 0 }
+    @delivered[Int(color)] == (old @delivered)[Int(color)] + taken
+  }
+
+  claim if stop.role is :sink(color) {
+    result == stop.pile(color) and one_pile_changed(self, old self, id, color, -result)
+  } else {
+    result == 0 and identical(self, old self)
+  }
+
+  :sink(color) = @stops[id].role else return 0
+  count = @stops[id].pile(color)
+  @stops[id].piles[Int(color)] = 0
+  @delivered[Int(color)] += count
+  count
+}
+
+// ## Building
+
+pub fn Network.add_stop(edit self, at: Vec2) -> StopId {
+  claim same_parcels(self, old self) and @stops.has(result)
+
+  @stops[@next_id] = Stop { at }
+  @next_id += 1
+  @next_id - 1
+}
+
+pub fn Network.set_role(edit self, id: StopId, role: Role) {
+  require @stops.has(id)
+  claim same_parcels(self, old self) and @stops[id].role == role
+
+  @stops[id].role = role
+}
+
+// Returns false if the two are the same stop, or are linked already.
+pub fn Network.connect(edit self, a: StopId, b: StopId) -> ignorable Bool {
+  require @stops.has(a) and @stops.has(b)
+  claim same_parcels(self, old self)
+
+  if a == b or @links.any(link => link.joins(a, b)) { return false }
+  @links.push(Link { a, b })
+  true
+}

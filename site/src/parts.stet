@@ -1,0 +1,43 @@
+// What a network is made of.
+import shading { Vec2 }
+import ./colors { Color, Counts, no_counts }
+
+// A stop keeps its id for as long as it exists.
+pub type StopId = Int
+
+pub type Role = plain | source(Color) | sink(Color)
+
+// A place where links meet, and where parcels wait in a pile for each color.
+pub data Stop { at: Vec2, role: Role = :plain, piles: Counts = no_counts }
+
+pub fn Stop.pile(self, color: Color) -> Size { @piles[Int(color)] }
+
+// Every link takes this many ticks to cross, however long it's drawn.
+pub const crossing_ticks = 24
+
+pub type Progress = Int where 0 <= it < crossing_ticks
+
+// A parcel that's crossing a link, from `a` to `b` if `is_forward`.
+pub data Parcel { color: Color, is_forward: Bool, progress: Progress = 0 }
+
+// A link works both ways, but carries one parcel at a time.
+pub data Link { a: StopId, b: StopId, parcel: Parcel? = none }
+
+pub fn Link.carries(self, color: Color) -> Bool {
+  @parcel is some(parcel) and parcel.color == color
+}
+
+pub fn Link.touches(self, stop: StopId) -> Bool { @a == stop or @b == stop }
+
+pub fn Link.joins(self, one: StopId, other: StopId) -> Bool {
+  (@a == one and @b == other) or (@a == other and @b == one)
+}
+
+// The stop that a parcel set out from, and the one that it's heading for.
+pub fn Link.origin(self, parcel: Parcel) -> StopId {
+  if parcel.is_forward { @a } else { @b }
+}
+
+pub fn Link.target(self, parcel: Parcel) -> StopId {
+  if parcel.is_forward { @b } else { @a }
+}
