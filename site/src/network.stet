@@ -169,3 +169,43 @@ pub fn Network.connect(edit self, a: StopId, b: StopId) -> ignorable Bool {
   @links.push(Link { a, b })
   true
 }
+
+// A parcel that's on the link falls back on the pile that it came from.
+pub fn Network.cut(edit self, index: Size) {
+  require index < @links.size
+  spec link = old @links[index]
+  claim same_parcels(self, old self) and @links == (old @links).without(index)
+  claim if link.parcel is some(parcel) {
+    one_pile_changed(self, old self, link.origin(parcel), parcel.color, 1)
+  } else {
+    identical(@stops, old @stops)
+  }
+
+  gone = @links.remove(index)
+  if gone.parcel is some(parcel) { @stops[gone.origin(parcel)].piles[Int(parcel.color)] += 1 }
+}
+
+// Parcels can't vanish with their stop, so its piles are handed to `heir`.
+pub fn Network.remove_stop(edit self, id: StopId, heir: StopId) {
+  require @stops.has(id) and @stops.has(heir) and id != heir
+  claim same_parcels(self, old self) and not @stops.has(id)
+
+  while @links.find_where(link => link.touches(id)) is some(index) {
+    invariant same_parcels(self, old self) and @stops.has(id) and @stops.has(heir)
+
+    @cut(index)
+  }
+
+  gone = @stops.swap_remove(id) else panic("the stop was there")
+  @stops[heir].piles = colors.add(@stops[heir].piles, gone.piles)
+}
+
+// The same web before its first parcel was made, with a new ledger.
+pub fn Network.emptied(self) -> Network {
+  claim result.made == no_counts and result.delivered == no_counts
+
+  var stops = Map<StopId, Stop>()
+  for id, stop in @stops { stops[id] = Stop { ..stop, piles: no_counts } }
+  links = @links.map(link => Link { ..link, parcel: none })
+  Network { ..self, stops, links, made: no_counts, delivered: no_counts }
+}

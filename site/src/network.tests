@@ -32,3 +32,31 @@ test "two stops are linked once at most, and no stop is linked to itself" {
   expect not network.connect(1, 0) and not network.connect(0, 1) and not network.connect(0, 0)
   expect network.links.size == 1
 }
+
+test "cutting a link sends its parcel back" {
+  var network = pair()
+  network.make(1, :violet)
+  network.serve(0, :coral)
+  network.cut(0)
+  expect network.links.is_empty() and network.stops[1].pile(:violet) == 1
+}
+
+test "a stop that's removed hands on its piles, and the parcel that was leaving it" {
+  var network = pair()
+  for color in [Color.coral, :coral, :gold] { network.make(0, color) }
+  network.serve(0, :coral)
+  network.remove_stop(0, 1)
+  expect network.links.is_empty() and network.stops.keys() == [1]
+  expect network.stops[1].piles == [2, 1, 0, 0]
+}
+
+test "an emptied network keeps its shape, its roles and its hint" {
+  var network = pair()
+  network.hint = 7
+  network.set_role(1, :sink(:gold))
+  fresh = copy network
+  network.make(0, :gold)
+  network.make(0, :gold)
+  network.serve(0, :gold)
+  expect network.emptied() == fresh
+}
