@@ -2,6 +2,7 @@
 // methods, so the rules here hold whatever the clock or the pointer asks for.
 import shading { Vec2 }
 import ./colors { Color, Counts, no_counts }
+import ./distance { Distances }
 import ./parts { Link, Parcel, Role, Stop, StopId, crossing_ticks }
 import ./slope { End, Hint, is_steepest }
 
@@ -11,6 +12,7 @@ pub type Network {
   pub readonly made: Counts = no_counts,
   pub readonly delivered: Counts = no_counts,
   pub hint: Hint = 0,
+  distances: Distances = Map(),
   next_id: StopId = 0,
 }
   // For every color, those made equal those delivered plus those still out.
@@ -56,11 +58,17 @@ pub fn Network.count_out(self, color: Color) -> Int {
   @stops.values().sum(stop => stop.pile(color)) + @links.count(link => link.carries(color))
 }
 
-// All that a link can see of a stop.
+// It's none if no sink of that color can be reached.
+pub fn Network.hops_to_sink(self, id: StopId, color: Color) -> Size? { @distances.get((id, color)) }
+
+// All that a link can see of a stop. Stops that are cut off from a color's sinks all count as being
+// at the same distance, so the hint leaves them level.
 pub fn Network.end(self, id: StopId) -> End {
   claim result.piles == @stops[id].piles
 
-  End { piles: @stops[id].piles, hops: no_counts }
+  var hops = no_counts
+  for color in Color.all { hops[Int(color)] = @hops_to_sink(id, color) else 0 }
+  End { piles: @stops[id].piles, hops }
 }
 
 // ## Parcels
@@ -158,6 +166,7 @@ pub fn Network.set_role(edit self, id: StopId, role: Role) {
   claim same_parcels(self, old self) and @stops[id].role == role
 
   @stops[id].role = role
+  @distances = distance.measure(@stops, @links)
 }
 
 // Returns false if the two are the same stop, or are linked already.
@@ -167,6 +176,7 @@ pub fn Network.connect(edit self, a: StopId, b: StopId) -> ignorable Bool {
 
   if a == b or @links.any(link => link.joins(a, b)) { return false }
   @links.push(Link { a, b })
+  @distances = distance.measure(@stops, @links)
   true
 }
 
@@ -183,6 +193,7 @@ pub fn Network.cut(edit self, index: Size) {
 
   gone = @links.remove(index)
   if gone.parcel is some(parcel) { @stops[gone.origin(parcel)].piles[Int(parcel.color)] += 1 }
+  @distances = distance.measure(@stops, @links)
 }
 
 // Parcels can't vanish with their stop, so its piles are handed to `heir`.
@@ -198,6 +209,7 @@ pub fn Network.remove_stop(edit self, id: StopId, heir: StopId) {
 
   gone = @stops.swap_remove(id) else panic("the stop was there")
   @stops[heir].piles = colors.add(@stops[heir].piles, gone.piles)
+  @distances = distance.measure(@stops, @links)
 }
 
 // The same web before its first parcel was made, with a new ledger.

@@ -1,0 +1,70 @@
+// One tick of the clock: parcels land, sinks take theirs, sources make more, and free links choose.
+import random { Rng }
+import ./colors { Color, color_count }
+import ./network { Network }
+import ./parts { Link, Parcel, StopId }
+import ./slope
+
+pub const ticks_per_second = 60
+
+// A source waits while its own pile is this tall, so one that's cut off doesn't grow forever.
+pub const full_pile = 55
+
+// A source makes a parcel once in this many ticks, on average.
+const ticks_per_parcel = 15
+
+// What happened in a tick, in order, for whatever watches the network.
+pub type Event =
+  | made(at: StopId, color: Color)
+  | left(link: Link, parcel: Parcel)
+  | landed(link: Link, parcel: Parcel)
+  | delivered(at: StopId, color: Color, count: Size)
+
+pub fn tick(edit network: Network, edit rng: Rng) -> List<Event> {
+  var events = List<Event>()
+  for index in 0..network.links.size {
+    parcel = network.advance(index) else continue
+    events.push(:landed(network.links[index], parcel))
+  }
+
+  for id in network.stops.keys() { tend_stop(edit network, id, edit rng, edit events) }
+
+  favorite = Color.all[rng.below(color_count)]
+  for index in serving_order(network, edit rng) {
+    network.serve(index, favorite)
+    link = network.links[index]
+    if link.parcel is some(parcel) { events.push(:left(link, parcel)) }
+  }
+
+  events
+}
+
+fn tend_stop(edit network: Network, id: StopId, edit rng: Rng, edit events: List<Event>) {
+  match network.stops[id].role {
+    :plain => {}
+    :sink(color) => {
+      count = network.deliver(id)
+      if count > 0 { events.push(:delivered(id, color, count)) }
+    }
+    :source(color) => {
+      if rng.below(ticks_per_parcel) > 0 or network.stops[id].pile(color) >= full_pile { return }
+      network.make(id, color)
+      events.push(:made(id, color))
+    }
+  }
+}
+
+// The free links. Several may want the same parcel, so the steepest goes first, and equals go in a
+// random order, which keeps the order that links were drawn in from steering anything.
+fn serving_order(network: Network, edit rng: Rng) -> List<Size> {
+  var free = List<(Size, Int)>()
+  for index, link in network.links {
+    if link.parcel is not none { continue }
+    best = slope.steepest(network.end(link.a), network.end(link.b), network.hint, :coral)
+    free.push((index, best?.drop else 0))
+  }
+
+  rng.shuffle(edit free)
+  free.sort_by(((_, drop)) => -drop)
+  free.map(((index, _)) => index)
+}
