@@ -58,6 +58,10 @@ pub fn Network.count_out(self, color: Color) -> Int {
   @stops.values().sum(stop => stop.pile(color)) + @links.count(link => link.carries(color))
 }
 
+pub fn Network.are_linked(self, a: StopId, b: StopId) -> Bool {
+  @links.any(link => link.joins(a, b))
+}
+
 // It's none if no sink of that color can be reached.
 pub fn Network.hops_to_sink(self, id: StopId, color: Color) -> Size? { @distances.get((id, color)) }
 
@@ -174,7 +178,7 @@ pub fn Network.connect(edit self, a: StopId, b: StopId) -> ignorable Bool {
   require @stops.has(a) and @stops.has(b)
   claim same_parcels(self, old self)
 
-  if a == b or @links.any(link => link.joins(a, b)) { return false }
+  if a == b or @are_linked(a, b) { return false }
   @links.push(Link { a, b })
   @distances = distance.measure(@stops, @links)
   true

@@ -6,7 +6,7 @@ import ./colors { Color, Counts }
 pub const parcel_height = 10
 
 // How much a pile is raised for each link between it and the nearest sink of its color.
-pub type Hint = Int where 0 <= it <= 3 * parcel_height
+pub type Hint = Int where 0 <= it <= 2 * parcel_height
 
 // What a link can see at one end. `hops` has the distance to each color's nearest sink.
 pub data End { piles: Counts, hops: Counts }

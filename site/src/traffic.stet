@@ -10,8 +10,8 @@ pub const ticks_per_second = 60
 // A source waits while its own pile is this tall, so one that's cut off doesn't grow forever.
 pub const full_pile = 55
 
-// A source makes a parcel once in this many ticks, on average.
-const ticks_per_parcel = 15
+// How many parcels each source makes in a minute, on average. A link can carry 150.
+pub type Supply = Int where 0 <= it <= 600
 
 // What happened in a tick, in order, for whatever watches the network.
 pub type Event =
@@ -20,14 +20,14 @@ pub type Event =
   | landed(link: Link, parcel: Parcel)
   | delivered(at: StopId, color: Color, count: Size)
 
-pub fn tick(edit network: Network, edit rng: Rng) -> List<Event> {
+pub fn tick(edit network: Network, supply: Supply, edit rng: Rng) -> List<Event> {
   var events = List<Event>()
   for index in 0..network.links.size {
     parcel = network.advance(index) else continue
     events.push(:landed(network.links[index], parcel))
   }
 
-  for id in network.stops.keys() { tend_stop(edit network, id, edit rng, edit events) }
+  for id in network.stops.keys() { tend_stop(edit network, id, supply, edit rng, edit events) }
 
   favorite = Color.all[rng.below(color_count)]
   for index in serving_order(network, edit rng) {
@@ -39,7 +39,13 @@ pub fn tick(edit network: Network, edit rng: Rng) -> List<Event> {
   events
 }
 
-fn tend_stop(edit network: Network, id: StopId, edit rng: Rng, edit events: List<Event>) {
+fn tend_stop(
+  edit network: Network,
+  id: StopId,
+  supply: Supply,
+  edit rng: Rng,
+  edit events: List<Event>,
+) {
   match network.stops[id].role {
     :plain => {}
     :sink(color) => {
@@ -47,7 +53,8 @@ fn tend_stop(edit network: Network, id: StopId, edit rng: Rng, edit events: List
       if count > 0 { events.push(:delivered(id, color, count)) }
     }
     :source(color) => {
-      if rng.below(ticks_per_parcel) > 0 or network.stops[id].pile(color) >= full_pile { return }
+      is_due = rng.below(60 * ticks_per_second) < supply
+      if not is_due or network.stops[id].pile(color) >= full_pile { return }
       network.make(id, color)
       events.push(:made(id, color))
     }

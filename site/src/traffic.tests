@@ -20,7 +20,7 @@ fn grid(side: Int) -> Network {
 fn run(edit network: Network, seconds: Int) -> Int {
   var rng = random.new(1), crossings = 0
   for _ in 0..seconds * ticks_per_second {
-    crossings += tick(edit network, edit rng).count(event => event is :landed(_, _))
+    crossings += tick(edit network, 240, edit rng).count(event => event is :landed(_, _))
   }
 
   crossings
@@ -58,7 +58,7 @@ test "when two links want one parcel, the steeper gets it" (seed: u8) {
   network.hint = 5
   network.set_role(0, :plain)
   network.make(0, :coral)
-  [:left(link, parcel)] = tick(edit network, edit rng) else panic("one parcel should leave")
+  [:left(link, parcel)] = tick(edit network, 240, edit rng) else panic("one parcel should leave")
   expect link.target(parcel) == 1
 }
 
@@ -123,7 +123,7 @@ test "every free link gets its turn, and sinks are empty, whatever is edited" (
     apply(edit network, change)
     for _ in 0..10 {
       before = copy network
-      events = tick(edit network, edit rng)
+      events = tick(edit network, 240, edit rng)
       for index, link in before.links {
         if link.parcel is not none or events.any(event => disturbs(event, link)) { continue }
         best = slope.steepest(before.end(link.a), before.end(link.b), before.hint, :coral)

@@ -1,0 +1,60 @@
+// Draws the links, and the parcels that are crossing them.
+import gpu
+import graphics { RenderPass }
+import shading { Quad, Rgb, Rgba, Vec2, exp, rgb, saturate, smoothstep, white }
+import ./lens { Lens, distance_to_segment, ink }
+import ./network { Network }
+import ./parts { crossing_ticks }
+
+data Wire { from: Vec2, to: Vec2 }
+
+pub fn wires(edit pass: RenderPass, network: Network, lens: Lens) {
+  all = network.links.map(link => Wire {
+    from: network.stops[link.a].at,
+    to: network.stops[link.b].at,
+  })
+
+  pass.draw_quads(
+    gpu.Buffer.of(all),
+    :alpha,
+    wire => Quad.stroke(wire.from, wire.to, 0.6),
+    (pixel, wire) => {
+      off_line = distance_to_segment(pixel.position_2d(), wire.from, wire.to)
+      rgb(0.6, 0.68, 0.85).with_alpha(lens.cover(off_line - 0.09) * 0.3)
+    },
+  )
+}
+
+// A parcel is a bead at `head`, with a streak behind it that shows which way it's going.
+data Comet { head: Vec2, tail: Vec2, ink: Rgb }
+
+// `early` is the part of a tick that has passed since the last one, which keeps slow motion smooth.
+pub fn parcels(edit pass: RenderPass, network: Network, early: F32, lens: Lens) {
+  comets = network.links.filter_map(link => {
+    parcel = try link.parcel
+    (from, to) = (network.stops[link.origin(parcel)].at, network.stops[link.target(parcel)].at)
+    along = (F32(parcel.progress) + early) / F32(crossing_ticks)
+    Comet {
+      head: from.mix(to, along),
+      tail: from.mix(to, max(along - 0.3, 0) - 0.001),
+      ink: ink(parcel.color),
+    }
+  })
+
+  pass.draw_quads(
+    gpu.Buffer.of(comets),
+    :premultiplied,
+    comet => Quad.stroke(comet.tail, comet.head, 2.4),
+    (pixel, comet) => comet.color_at(pixel.position_2d(), lens),
+  )
+}
+
+fn Comet.color_at(self, at: Vec2, lens: Lens) -> Rgba {
+  from_head = (at - @head).length()
+  nearness = saturate(1 - from_head / max((@head - @tail).length(), 0.01))
+  streak = lens.cover(distance_to_segment(at, @tail, @head) - 0.42 * nearness) * nearness * 0.7
+  bead = lens.cover(from_head - 0.58)
+  glow = exp(-from_head * 1.3) * smoothstep(2.4, 1.2, from_head) * 0.3
+  body = @ink.mix(white, smoothstep(0.5, 0, from_head) * 0.35)
+  body.opaque() * max(bead, streak) + (@ink * glow).with_alpha(0)
+}

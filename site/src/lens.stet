@@ -1,0 +1,30 @@
+// How the world is being looked at, which every shader needs to know.
+import shading { Camera2d, Rgb, Vec2, saturate, srgb, vec2 }
+import ./colors { Color }
+import ./network { Network }
+
+// The space that a scene is laid out in, with room for its hills.
+const board = vec2(166, 126)
+
+const inks: List<Rgb> = Color.all.map(color => srgb(color.hex))
+
+pub fn ink(color: Color) -> Rgb { inks[Int(color)] }
+
+// `pixel` is the width of one of the picture's pixels, in the world's units.
+pub data Lens { camera: Camera2d, pixel: F32, time: F32 }
+
+// Shows the whole board in a picture of this size, and any stop that was drawn beyond it.
+pub fn frame(network: Network, is_upright: Bool, picture: Vec2) -> Camera2d {
+  var needed = if is_upright { vec2(board.y, board.x) } else { board }
+  for _, stop in network.stops { needed = needed.max(stop.at.abs() * 2) }
+  size = picture * max(needed.x / picture.x, needed.y / picture.y)
+  Camera2d { top_left: size * -0.5, size }
+}
+
+// How much of a pixel a shape covers, given how far outside the shape the pixel's center is.
+pub fn Lens.cover(self, outside: F32) -> F32 { saturate(0.5 - outside / @pixel) }
+
+pub fn distance_to_segment(at: Vec2, from: Vec2, to: Vec2) -> F32 {
+  along = saturate((at - from).dot(to - from) / max((to - from).length_squared(), 1e-6))
+  (at - from.mix(to, along)).length()
+}

@@ -1,0 +1,13 @@
+test "every source in a scene can reach a sink of its color" (scene: Scene) {
+  network = scene.build(false)
+  for id, stop in network.stops {
+    if stop.role is :source(color) { expect network.hops_to_sink(id, color) is not none }
+  }
+}
+
+test "the meadow has a source and a sink of three colors" {
+  roles =
+    Scene.meadow.build(false).stops.values().map(stop => stop.role).filter(role => role != :plain)
+  expect roles
+    == [:source(:gold), :source(:coral), :sink(:coral), :sink(:aqua), :source(:aqua), :sink(:gold)]
+}
