@@ -1,7 +1,7 @@
 import shading { vec2 }
 import test_tabs { open_tab, wait }
 import ./colors { Color }
-import ./looking { brightness, color_at, draw, hue, open_with_gpu, place_of }
+import ./looking { brightness, color_at, draw, hue, open_with_gpu, place_of, run_for }
 
 with test_tabs
 
@@ -15,6 +15,21 @@ test "a source is a bright sun, and a sink is a dark well with a rim, each in it
     expect brightness(color_at(tab, sink)) < 40
     expect hue(color_at(tab, sink + vec2(2.45, 0))) == color
   }
+}
+
+test "the ground starts bare, and a hill of each color grows around its source" {
+  tab = open_with_gpu()
+  colors = [Color.coral, :gold, :aqua]
+  flanks = colors.map(color => place_of(:meadow, :source(color)) + vec2(0, -8.5))
+  draw(tab)
+  expect flanks.all(at => brightness(color_at(tab, at)) < 60)
+
+  run_for(tab, 40s)
+  for k, at in flanks {
+    expect hue(color_at(tab, at)) == colors[k] and brightness(color_at(tab, at)) > 80
+  }
+
+  expect brightness(color_at(tab, vec2(-85, -65))) < 40
 }
 
 test "a browser with no GPU is told so" {

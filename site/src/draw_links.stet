@@ -1,7 +1,7 @@
 // Draws the links, and the parcels that are crossing them.
 import gpu
 import graphics { RenderPass }
-import shading { Quad, Rgb, Rgba, Vec2, exp, rgb, saturate, smoothstep, white }
+import shading { Quad, Rgb, Rgba, Vec2, black, exp, rgb, saturate, smoothstep, white }
 import ./lens { Lens, distance_to_segment, ink }
 import ./network { Network }
 import ./parts { crossing_ticks }
@@ -16,11 +16,14 @@ pub fn wires(edit pass: RenderPass, network: Network, lens: Lens) {
 
   pass.draw_quads(
     gpu.Buffer.of(all),
-    :alpha,
+    :premultiplied,
     wire => Quad.stroke(wire.from, wire.to, 0.6),
     (pixel, wire) => {
       off_line = distance_to_segment(pixel.position_2d(), wire.from, wire.to)
-      rgb(0.6, 0.68, 0.85).with_alpha(lens.cover(off_line - 0.09) * 0.3)
+
+      // A pale line in a dark casing shows against the ground and against a summit.
+      rgb(0.5, 0.56, 0.7).opaque() * (lens.cover(off_line - 0.09) * 0.6)
+        + black.with_alpha(lens.cover(off_line - 0.3) * 0.4)
     },
   )
 }
@@ -54,7 +57,8 @@ fn Comet.color_at(self, at: Vec2, lens: Lens) -> Rgba {
   nearness = saturate(1 - from_head / max((@head - @tail).length(), 0.01))
   streak = lens.cover(distance_to_segment(at, @tail, @head) - 0.42 * nearness) * nearness * 0.7
   bead = lens.cover(from_head - 0.58)
-  glow = exp(-from_head * 1.3) * smoothstep(2.4, 1.2, from_head) * 0.3
-  body = @ink.mix(white, smoothstep(0.5, 0, from_head) * 0.35)
-  body.opaque() * max(bead, streak) + (@ink * glow).with_alpha(0)
+  glow = exp(-from_head * 1.3) * smoothstep(2.4, 1.2, from_head) * 0.22
+  body = @ink.mix(white, smoothstep(0.5, 0, from_head) * 0.5)
+  rim = lens.cover(from_head - 0.85) * 0.7
+  (body * max(bead, streak) + @ink * glow).with_alpha(max(rim, max(bead, streak)))
 }

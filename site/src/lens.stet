@@ -4,7 +4,7 @@ import ./colors { Color }
 import ./network { Network }
 
 // The space that a scene is laid out in, with room for its hills.
-const board = vec2(166, 126)
+const board = vec2(178, 138)
 
 const inks: List<Rgb> = Color.all.map(color => srgb(color.hex))
 

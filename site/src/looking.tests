@@ -21,10 +21,16 @@ pub fn draw(tab: BrowserTab) {
   wait(500ms)
 }
 
-// Where a place in the world should be on the canvas, which shows at least 166 by 126 units.
+pub fn run_for(tab: BrowserTab, time: Duration) {
+  tab.set_gpu_drawing(false)
+  wait(time)
+  draw(tab)
+}
+
+// Where a place in the world should be on the canvas, which shows at least 178 by 138 units.
 pub fn on_canvas(tab: BrowserTab, at: Vec2) -> (F64, F64) {
   box = tab.bounding_box(css("canvas"))
-  scale = min(box.width / 166.0, box.height / 126.0)
+  scale = min(box.width / 178.0, box.height / 138.0)
   (box.width / 2.0 + F64(at.x) * scale, box.height / 2.0 + F64(at.y) * scale)
 }
 

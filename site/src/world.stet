@@ -5,12 +5,14 @@ import shading { Camera2d, Vec2 }
 import ./lens
 import ./network { Network }
 import ./scenes { Scene }
+import ./terrain { Terrain }
 import ./traffic { Supply, ticks_per_second }
 
 // `early` is the part of a tick that has passed since the last whole one.
 pub type World {
   pub network: Network,
   pub supply: Supply,
+  pub readonly terrain: Terrain = Terrain(),
   pub readonly early: F64 = 0.0,
   ticks: Int = 0,
   is_upright: Bool,
@@ -34,6 +36,8 @@ pub fn World.run(edit self, seconds: F64) {
     @early -= 1.0
     @tick()
   }
+
+  @terrain.follow(@network, F32(seconds))
 }
 
 fn World.tick(edit self) {
