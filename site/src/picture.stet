@@ -2,6 +2,7 @@
 import browser
 import graphics { Frame }
 import shading { black, vec2 }
+import ./draw_currents
 import ./draw_hills
 import ./draw_links
 import ./draw_stops
@@ -17,6 +18,7 @@ pub fn draw(world: World, canvas: HTMLCanvasElement) {
     pass.camera = camera
     draw_hills.hills(edit pass, survey, seen)
     draw_links.wires(edit pass, world.network, seen)
+    draw_currents.currents(edit pass, world.network, world.currents, seen)
     draw_stops.piles(edit pass, world.network, seen)
     draw_links.parcels(edit pass, world.network, F32(world.early), seen)
     draw_stops.stops(edit pass, world.network, seen)

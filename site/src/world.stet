@@ -2,6 +2,7 @@
 // carries on if the browser takes that away.
 import random { Rng }
 import shading { Camera2d, Vec2 }
+import ./currents { Currents }
 import ./lens
 import ./network { Network }
 import ./scenes { Scene }
@@ -13,6 +14,7 @@ pub type World {
   pub network: Network,
   pub supply: Supply,
   pub readonly terrain: Terrain = Terrain(),
+  pub readonly currents: Currents = Currents(),
   pub readonly early: F64 = 0.0,
   ticks: Int = 0,
   is_upright: Bool,
@@ -42,5 +44,6 @@ pub fn World.run(edit self, seconds: F64) {
 
 fn World.tick(edit self) {
   @ticks += 1
-  _ = traffic.tick(edit @network, @supply, edit @rng)
+  events = traffic.tick(edit @network, @supply, edit @rng)
+  @currents.watch(events)
 }
