@@ -2,8 +2,11 @@
 import browser
 import gpu
 import graphics
+import widgets/tooltips
+import ./panel { Panel }
 import ./picture
 import ./session
+import ./toolbar { Playback }
 
 var screen: HTMLCanvasElement? = none
 var has_gpu: Bool? = none
@@ -31,18 +34,25 @@ task play {
     last_frame = now
     if @has_gpu == true and @screen is some(canvas) {
       graphics.resize_to_display(canvas)
-      picture.draw(session.world, canvas)
+      picture.draw(session.world, session.focus, canvas)
     }
   }
 }
 
 view Page() {
-  <main>
-    <canvas
-      role="img"
-      aria-label="A web of links, along which colored parcels move from taller piles to smaller ones."
-      on.mount={@screen = element}
-    ></canvas>
-    if @has_gpu == false { <p>"This page needs WebGPU."</p> }
+  <main class="dark">
+    <div class="stage">
+      <div class="bar"><Playback/></div>
+      <div class="picture">
+        <canvas
+          role="img"
+          aria-label="A web of links, along which colored parcels move from taller piles to smaller ones."
+          on.mount={@screen = element}
+        ></canvas>
+        if @has_gpu == false { <p class="no-gpu">"This page needs WebGPU."</p> }
+      </div>
+    </div>
+    <Panel/>
+    <tooltips.Tooltips/>
   </main>
 }

@@ -4,7 +4,7 @@ import graphics { RenderPass }
 import shading { Quad, Rgb, Rgba, Vec2, abs, fract, smoothstep }
 import ./colors { Color }
 import ./currents { Currents }
-import ./lens { Lens, distance_to_segment, ink }
+import ./lens { Lens, distance_to_segment }
 import ./network { Network }
 
 // A weaker current than this is mostly chance.
@@ -15,8 +15,8 @@ data Stream { from: Vec2, to: Vec2, half_width: F32, ink: Rgb }
 pub fn currents(edit pass: RenderPass, network: Network, currents: Currents, lens: Lens) {
   var streams = List<Stream>()
   for link in network.links {
-    flows = Color.all.map(color => currents.along(link, color))
-    add_streams(edit streams, network.stops[link.a].at, network.stops[link.b].at, flows)
+    flows = Color.all.map(color => if lens.shows(color) { currents.along(link, color) } else { 0 })
+    add_streams(edit streams, network.stops[link.a].at, network.stops[link.b].at, flows, lens)
   }
 
   pass.draw_quads(
@@ -27,10 +27,10 @@ pub fn currents(edit pass: RenderPass, network: Network, currents: Currents, len
   )
 }
 
-fn half_width(flow: F32) -> F32 { max(flow.abs() - faintest, 0) * 1.25 }
+fn half_width(flow: F32) -> F32 { max(flow.abs() - faintest, 0) * 1.05 }
 
 // A link's streams lie side by side, centered on the link.
-fn add_streams(edit streams: List<Stream>, a: Vec2, b: Vec2, flows: [F32]) {
+fn add_streams(edit streams: List<Stream>, a: Vec2, b: Vec2, flows: [F32], lens: Lens) {
   sideways = (b - a).normalize_or_zero().perpendicular()
   var edge: F32 = 0
   for flow in flows { edge -= half_width(flow) }
@@ -40,7 +40,13 @@ fn add_streams(edit streams: List<Stream>, a: Vec2, b: Vec2, flows: [F32]) {
     if half == 0 { continue }
     shift = sideways * (edge + half)
     (from, to) = if flow > 0 { (a, b) } else { (b, a) }
-    streams.push(Stream { from: from + shift, to: to + shift, half_width: half, ink: ink(color) })
+    streams.push(Stream {
+      from: from + shift,
+      to: to + shift,
+      half_width: half,
+      ink: lens.ink(color),
+    })
+
     edge += 2 * half
   }
 }

@@ -3,13 +3,13 @@
 import gpu
 import graphics { Frame, Output, RenderPass, Texture }
 import shading {
-  Rgb, Rgba, Vec2, Vec4, abs, black, exp, floor, fract, mix, rgb, rgba, saturate, smoothstep, vec2,
+  Rgb, Rgba, Vec2, Vec4, abs, black, exp, floor, fract, mix, rgba, saturate, smoothstep, srgb, vec2,
   white,
 }
-import ./lens { Lens, ink }
-import ./terrain { Terrain }
+import ./lens { Lens }
+import ./terrain { Mound, Terrain, per_color }
 
-const ground = rgb(0.0035, 0.005, 0.013)
+const ground = srgb(0x0b101e)  // The page's style sheet has the same color.
 
 // The light comes from the top left, as on a map.
 const toward_light = vec2(-0.6, -0.8)
@@ -20,7 +20,9 @@ pub data Survey { heights: Texture, x_slopes: Texture, y_slopes: Texture, peaks:
 
 // Each pixel here visits every mound, so this is done coarsely. The hills are smooth enough.
 pub fn survey(edit frame: Frame, terrain: Terrain, lens: Lens) -> Survey {
-  mounds = gpu.Buffer.of(terrain.mounds.values())
+  shown = per_color(color => if lens.shows(color) { 1 } else { 0 })
+  mounds =
+    gpu.Buffer.of(terrain.mounds.map((_, mound) => Mound { ..mound, size: mound.size * shown }))
   textures = frame.render_to_textures(
     320,
     320,
@@ -56,7 +58,8 @@ fn channels(v: Vec4) -> Rgba { rgba(v.x, v.y, v.z, v.w) }
 data Hill { height: F32, slope: Vec2, peak: F32, ink: Rgb }
 
 pub fn hills(edit pass: RenderPass, survey: Survey, lens: Lens) {
-  (coral, gold, aqua, violet) = (ink(:coral), ink(:gold), ink(:aqua), ink(:violet))
+  (coral, gold, aqua, violet) =
+    (lens.ink(:coral), lens.ink(:gold), lens.ink(:aqua), lens.ink(:violet))
   peaks = survey.peaks
   pass.fill(pixel => {
     heights = pixel.sample(survey.heights, pixel.uv)

@@ -1,8 +1,8 @@
 // Draws the links, and the parcels that are crossing them.
 import gpu
 import graphics { RenderPass }
-import shading { Quad, Rgb, Rgba, Vec2, black, exp, rgb, saturate, smoothstep, white }
-import ./lens { Lens, distance_to_segment, ink }
+import shading { Quad, Rgb, Rgba, Vec2, black, exp, rgb, saturate, smoothstep, gray }
+import ./lens { Lens, distance_to_segment }
 import ./network { Network }
 import ./parts { crossing_ticks }
 
@@ -40,7 +40,7 @@ pub fn parcels(edit pass: RenderPass, network: Network, early: F32, lens: Lens) 
     Comet {
       head: from.mix(to, along),
       tail: from.mix(to, max(along - 0.3, 0) - 0.001),
-      ink: ink(parcel.color),
+      ink: lens.ink(parcel.color),
     }
   })
 
@@ -58,7 +58,7 @@ fn Comet.color_at(self, at: Vec2, lens: Lens) -> Rgba {
   streak = lens.cover(distance_to_segment(at, @tail, @head) - 0.42 * nearness) * nearness * 0.7
   bead = lens.cover(from_head - 0.58)
   glow = exp(-from_head * 1.3) * smoothstep(2.4, 1.2, from_head) * 0.22
-  body = @ink.mix(white, smoothstep(0.5, 0, from_head) * 0.5)
+  body = @ink + gray(smoothstep(0.5, 0, from_head) * (@ink.r + @ink.g + @ink.b) * 0.25)
   rim = lens.cover(from_head - 0.85) * 0.7
   (body * max(bead, streak) + @ink * glow).with_alpha(max(rim, max(bead, streak)))
 }

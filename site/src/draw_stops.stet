@@ -7,7 +7,7 @@ import shading {
   sqrt, vec2, white,
 }
 import ./colors { Color }
-import ./lens { Lens, ink }
+import ./lens { Lens }
 import ./network { Network }
 import ./parts { Stop }
 
@@ -25,7 +25,7 @@ pub fn piles(edit pass: RenderPass, network: Network, lens: Lens) {
   var fans = List<Fan>()
   for _, stop in network.stops {
     for color in Color.all {
-      if stop.pile(color) > 0 { fans.push(Fan(stop, color)) }
+      if stop.pile(color) > 0 and lens.shows(color) { fans.push(Fan(stop, color, lens)) }
     }
   }
 
@@ -37,13 +37,13 @@ pub fn piles(edit pass: RenderPass, network: Network, lens: Lens) {
   )
 }
 
-fn Fan.new(stop: Stop, color: Color) -> Fan {
+fn Fan.new(stop: Stop, color: Color, lens: Lens) -> Fan {
   Fan {
     center: stop.at,
     toward: direction((F32(Int(color)) + 2.5) * F32(tau) / 4),
     first_row: if stop.role == :plain { 1.5 } else { 3.5 },
     count: F32(stop.pile(color)),
-    ink: ink(color),
+    ink: lens.ink(color),
   }
 }
 
@@ -83,8 +83,8 @@ pub fn stops(edit pass: RenderPass, network: Network, lens: Lens) {
   for _, stop in network.stops {
     match stop.role {
       :plain => knots.push(stop.at)
-      :source(color) => sources.push(Badge { at: stop.at, ink: ink(color) })
-      :sink(color) => sinks.push(Badge { at: stop.at, ink: ink(color) })
+      :source(color) => sources.push(Badge { at: stop.at, ink: lens.ink(color) })
+      :sink(color) => sinks.push(Badge { at: stop.at, ink: lens.ink(color) })
     }
   }
 
@@ -116,7 +116,7 @@ fn knot_color(radius: F32, lens: Lens) -> Rgba {
 fn source_color(offset: Vec2, ink: Rgb, lens: Lens) -> Rgba {
   radius = offset.length()
   rays = 2.15 + 0.3 * cos(offset.y.atan2(offset.x + 1e-6) * 10 - lens.time * 3)
-  face = ink.mix(white, smoothstep(1.5, 0.2, radius) * 0.7)
+  face = ink + white * (smoothstep(1.5, 0.2, radius) * (ink.r + ink.g + ink.b) * 0.4)
   shadow.mix(face, lens.cover(radius - rays)).opaque() * lens.cover(radius - 2.9)
     + halo(radius, ink)
 }

@@ -8,10 +8,14 @@ const board = vec2(178, 138)
 
 const inks: List<Rgb> = Color.all.map(color => srgb(color.hex))
 
-pub fn ink(color: Color) -> Rgb { inks[Int(color)] }
-
 // `pixel` is the width of one of the picture's pixels, in the world's units.
-pub data Lens { camera: Camera2d, pixel: F32, time: F32 }
+pub data Lens { camera: Camera2d, pixel: F32, time: F32, focus: Color? }
+
+pub fn Lens.shows(self, color: Color) -> Bool { @focus is none or @focus == color }
+
+pub fn Lens.ink(self, color: Color) -> Rgb {
+  inks[Int(color)] * (if @shows(color) { 1 } else { 0.1 })
+}
 
 // Shows the whole board in a picture of this size, and any stop that was drawn beyond it.
 pub fn frame(network: Network, is_upright: Bool, picture: Vec2) -> Camera2d {

@@ -19,10 +19,10 @@ pub fn open_with_gpu() -> BrowserTab {
 pub fn draw(tab: BrowserTab) {
   tab.set_gpu_drawing(true)
   wait(500ms)
+  tab.set_gpu_drawing(false)
 }
 
 pub fn run_for(tab: BrowserTab, time: Duration) {
-  tab.set_gpu_drawing(false)
   wait(time)
   draw(tab)
 }

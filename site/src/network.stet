@@ -223,5 +223,5 @@ pub fn Network.emptied(self) -> Network {
   var stops = Map<StopId, Stop>()
   for id, stop in @stops { stops[id] = Stop { ..stop, piles: no_counts } }
   links = @links.map(link => Link { ..link, parcel: none })
-  Network { ..self, stops, links, made: no_counts, delivered: no_counts }
+  Network { ..copy self, stops, links, made: no_counts, delivered: no_counts }
 }

@@ -2,6 +2,7 @@
 import browser
 import graphics { Frame }
 import shading { black, vec2 }
+import ./colors { Color }
 import ./draw_currents
 import ./draw_hills
 import ./draw_links
@@ -9,10 +10,10 @@ import ./draw_stops
 import ./lens { Lens }
 import ./world { World }
 
-pub fn draw(world: World, canvas: HTMLCanvasElement) {
+pub fn draw(world: World, focus: Color?, canvas: HTMLCanvasElement) {
   var frame = Frame.new(canvas)
   camera = world.camera(vec2(F32(frame.width), F32(frame.height)))
-  seen = Lens { camera, pixel: camera.size.y / F32(frame.height), time: world.seconds() }
+  seen = Lens { camera, pixel: camera.size.y / F32(frame.height), time: world.seconds(), focus }
   survey = draw_hills.survey(edit frame, world.terrain, seen)
   frame.render_to_screen(black, (edit pass) => {
     pass.camera = camera

@@ -23,7 +23,7 @@ const meadow_plan = """
   """
 
 pub table Scene | label: Str | plan: Str   | supply: Supply {
-  meadow        | "Meadow"   | meadow_plan | 420
+  meadow        | "Meadow"   | meadow_plan | 360
 }
 
 // The web is centered on the origin. An upright one is turned on its side, to suit a phone.

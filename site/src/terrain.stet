@@ -4,8 +4,9 @@
 // Each stop has a round mound, and a hill is the sum of the mounds. They overlap, so their sizes
 // are worked out together, until each hill passes through the top of each pile.
 import shading { Vec2, Vec4, exp, vec4 }
+import ./colors { Color }
 import ./network { Network }
-import ./parts { Stop, StopId }
+import ./parts { StopId }
 
 // How far a mound spreads.
 const reach: F32 = 32
@@ -24,7 +25,8 @@ pub fn Terrain.follow(edit self, network: Network, seconds: F32) {
   @mounds.retain((id, _) => network.stops.has(id))
   for id, stop in network.stops {
     edit mound = @mounds.get_or_insert(id, Mound { at: stop.at })
-    mound.level = mound.level.mix(levels(stop), 1 - exp(-seconds / easing_seconds))
+    piles = per_color(color => F32(stop.pile(color)))
+    mound.level = mound.level.mix(piles, 1 - exp(-seconds / easing_seconds))
   }
 
   @fit()
@@ -37,9 +39,7 @@ pub fn Terrain.peaks(self) -> Vec4 {
   peaks
 }
 
-fn levels(stop: Stop) -> Vec4 {
-  vec4(F32(stop.piles[0]), F32(stop.piles[1]), F32(stop.piles[2]), F32(stop.piles[3]))
-}
+pub fn per_color(f: fn(Color) -> F32) -> Vec4 { vec4(f(:coral), f(:gold), f(:aqua), f(:violet)) }
 
 // Each mound makes up for whatever the hills miss its own stop by. One round is enough, since the
 // piles have hardly changed since the last frame's.

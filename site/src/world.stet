@@ -8,6 +8,7 @@ import ./network { Network }
 import ./scenes { Scene }
 import ./terrain { Terrain }
 import ./traffic { Supply, ticks_per_second }
+import ./wandering { Wandering }
 
 // `early` is the part of a tick that has passed since the last whole one.
 pub type World {
@@ -15,6 +16,7 @@ pub type World {
   pub supply: Supply,
   pub readonly terrain: Terrain = Terrain(),
   pub readonly currents: Currents = Currents(),
+  pub readonly wandering: Wandering = Wandering(),
   pub readonly early: F64 = 0.0,
   ticks: Int = 0,
   is_upright: Bool,
@@ -32,18 +34,25 @@ pub fn World.seconds(self) -> F32 {
   (F32(@ticks % (3600 * ticks_per_second)) + F32(@early)) / F32(ticks_per_second)
 }
 
-pub fn World.run(edit self, seconds: F64) {
-  @early += seconds * F64(ticks_per_second)
+// `seconds` are real ones. The hills go on settling toward the piles even at a speed of zero.
+pub fn World.run(edit self, seconds: F64, speed: F64 = 1.0) {
+  @early += seconds * speed * F64(ticks_per_second)
   while @early >= 1.0 {
     @early -= 1.0
     @tick()
   }
 
-  @terrain.follow(@network, F32(seconds))
+  @terrain.follow(@network, F32(seconds * max(speed, 1.0)))
 }
 
 fn World.tick(edit self) {
   @ticks += 1
   events = traffic.tick(edit @network, @supply, edit @rng)
   @currents.watch(events)
+  @wandering.watch(events)
+}
+
+// The hills are left to sink by themselves.
+pub fn World.empty_piles(edit self) {
+  (@network, @currents, @wandering) = (@network.emptied(), Currents(), Wandering())
 }

@@ -1,0 +1,68 @@
+// The panel beside the picture, which has the sliders and the figures.
+import ./ledger { Ledger }
+import ./session
+import ./slope { parcel_height }
+
+pub view Panel() {
+  <aside>
+    <header>
+      <h1>"Downhill Without a Map"</h1>
+      <p>
+        "No parcel has a route. Each link just carries the color whose piles differ most between its ends."
+      </p>
+    </header>
+    <Sliders/>
+    <section>
+      <Ledger/>
+      <Wandering/>
+    </section>
+  </aside>
+}
+
+view Sliders() {
+  live hint = session.world.network.hint
+  live supply = session.world.supply
+
+  <section>
+    <div class="slider">
+      <label for="hint">"Hint of distance"</label>
+      <span id="hint-value">
+        if @hint == 0 { "none" } else { "{(F64(@hint) / F64(parcel_height)).to_fixed(1)} a link" }
+      </span>
+      <input
+        id="hint"
+        type="range"
+        min="0"
+        max="20"
+        value={@hint}
+        on.input={session.set_hint(value)}
+      />
+    </div>
+    <div class="slider">
+      <label for="supply">"Each source makes"</label>
+      <span id="supply-value">"{(F64(@supply) / 60.0).to_fixed(1)} a second"</span>
+      <input
+        id="supply"
+        type="range"
+        min="0"
+        max="600"
+        step="30"
+        value={@supply}
+        on.input={session.set_supply(value)}
+      />
+    </div>
+  </section>
+}
+
+view Wandering() {
+  live crossings = session.world.wandering.crossings_per_delivery()
+
+  <p class="wandering">
+    if @crossings is some(crossings) {
+      <strong>"{crossings.to_fixed(0)}"</strong>
+      " links crossed for each delivery, lately"
+    } else {
+      "Hardly any deliveries lately"
+    }
+  </p>
+}

@@ -1,0 +1,58 @@
+import test_tabs { css, wait }
+import ./colors { Color }
+import ./reading { Figures, figures, number, open_plain }
+
+with test_tabs
+
+test "the ledger balances for every color, and violet has no source" {
+  tab = open_plain()
+  wait(40s)
+  for color in [Color.coral, :gold, :aqua] {
+    seen = figures(tab, color)
+    expect seen.made == seen.delivered + seen.out and seen.out > seen.delivered > 0
+  }
+
+  expect figures(tab, :violet) == Figures { made: 0, delivered: 0, out: 0 }
+}
+
+test "the hint's slider cuts the wandering" {
+  tab = open_plain()
+  expect tab.texts(css("#hint-value")) == ["none"]
+  wait(45s)
+  blind = number(tab.texts(css(".wandering strong"))[0])
+
+  tab.type("Hint of distance", "15")
+  expect tab.texts(css("#hint-value")) == ["1.5 a link"]
+  wait(20s)
+  expect 6 <= number(tab.texts(css(".wandering strong"))[0]) <= 12 and blind > 20
+}
+
+test "sources make what their slider says, at each speed" {
+  set_time_limit(120s)
+
+  (speed, each_makes) = each(("Slow", 20), ("Normal", 100), ("Fast", 500))
+  tab = open_plain()
+  tab.type("Each source makes", "300")
+  expect tab.texts(css("#supply-value")) == ["5.0 a second"]
+  tab.click("Start again")
+  tab.click(speed)
+  wait(20s)
+  made = Color.all.sum(color => figures(tab, color).made)
+  expect each_makes * 24 < made * 10 < each_makes * 36
+}
+
+test "pausing stops the count, and starting again clears it" {
+  tab = open_plain()
+  wait(5s)
+  tab.click("Pause")
+  paused = figures(tab, :gold)
+  wait(5s)
+  expect figures(tab, :gold) == paused and paused.made > 0
+
+  tab.click("Start again")
+  expect figures(tab, :gold) == Figures { made: 0, delivered: 0, out: 0 }
+  expect tab.is_visible("Hardly any deliveries lately")
+  tab.click("Play")
+  wait(5s)
+  expect figures(tab, :gold).made > 0
+}

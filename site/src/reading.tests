@@ -1,0 +1,20 @@
+// Helpers for tests that read what the page says.
+import test_tabs { BrowserTab, css, open_tab }
+import ./colors { Color }
+
+// A tab with no GPU, which is quick. The world runs in it all the same.
+pub fn open_plain() -> BrowserTab {
+  tab = open_tab("/")
+  tab.set_frame_rate(4)
+  tab
+}
+
+pub data Figures { made: Int, delivered: Int, out: Int }
+
+pub fn figures(tab: BrowserTab, color: Color) -> Figures {
+  words = tab.texts(css(".ledger tbody tr"))[Int(color)].words().list()
+  expect words[0] == color.label
+  Figures { made: number(words[1]), delivered: number(words[2]), out: number(words[3]) }
+}
+
+pub fn number(text: Str) -> Int { text.replace(",", "").to_int() else panic("not a number") }
