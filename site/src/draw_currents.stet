@@ -4,7 +4,8 @@ import graphics { RenderPass }
 import shading { Quad, Rgb, Rgba, Vec2, abs, fract, smoothstep }
 import ./colors { Color }
 import ./currents { Currents }
-import ./lens { Lens, distance_to_segment }
+import ./geometry { distance_to_segment }
+import ./lens { Lens }
 import ./network { Network }
 
 // A weaker current than this is mostly chance.

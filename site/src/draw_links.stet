@@ -2,7 +2,8 @@
 import gpu
 import graphics { RenderPass }
 import shading { Quad, Rgb, Rgba, Vec2, black, exp, rgb, saturate, smoothstep, gray }
-import ./lens { Lens, distance_to_segment }
+import ./geometry { distance_to_segment }
+import ./lens { Lens }
 import ./network { Network }
 import ./parts { crossing_ticks }
 

@@ -27,8 +27,3 @@ pub fn frame(network: Network, is_upright: Bool, picture: Vec2) -> Camera2d {
 
 // How much of a pixel a shape covers, given how far outside the shape the pixel's center is.
 pub fn Lens.cover(self, outside: F32) -> F32 { saturate(0.5 - outside / @pixel) }
-
-pub fn distance_to_segment(at: Vec2, from: Vec2, to: Vec2) -> F32 {
-  along = saturate((at - from).dot(to - from) / max((to - from).length_squared(), 1e-6))
-  (at - from.mix(to, along)).length()
-}

@@ -1,0 +1,110 @@
+// The changes that a person can make to the web, by places in the world.
+import shading { Vec2 }
+import ./colors { Color }
+import ./geometry { crosses, link_near, stop_near, stops_by_distance }
+import ./network { Network }
+import ./parts { Role, StopId }
+import ./scenes { spacing }
+import ./traffic { full_pile }
+
+// No two stops are closer than this, so that their piles have room. A press that's too near a stop
+// to make another means that stop.
+pub const elbow_room: F32 = 9
+
+// How near the scissors have to be to a stop to remove it, or to a link to cut it.
+pub const scissors_reach: F32 = 2.6
+
+// A pen that passes this near a stop joins it.
+const pen_reach: F32 = 4.5
+
+// Fitting the hills takes time for each pair of stops.
+pub const most_stops = 160
+
+pub type Refusal = too_many_stops | last_stop
+
+fn add_stop(edit network: Network, at: Vec2) -> StopId {
+  if network.stops.size >= most_stops { fail Refusal.too_many_stops }
+  network.add_stop(at)
+}
+
+// ## Placing
+
+// The stop at this place. If there's none, one is made, and linked to the neighbors that it can
+// reach without crossing a link.
+pub fn settle(edit network: Network, at: Vec2) -> StopId {
+  if stop_near(network, at, elbow_room) is some(id) { return id }
+  id = add_stop(edit network, at)
+  for other in stops_by_distance(network, at) {
+    there = network.stops[other].at
+    if (there - at).length() > spacing * 1.35 { break }
+    is_blocked = network.links.any(
+      link => not link.touches(id) and not link.touches(other) and crosses(network, link, at, there)
+    )
+    if not is_blocked { network.connect(id, other) }
+  }
+
+  id
+}
+
+// Giving a stop the role that it already has takes that away.
+pub fn toggle_role(edit network: Network, at: Vec2, role: Role) {
+  id = settle(edit network, at)
+  network.set_role(id, if network.stops[id].role == role { :plain } else { role })
+}
+
+// Makes one parcel by hand. As at a source, a full pile takes no more.
+pub fn pour(edit network: Network, at: Vec2, color: Color) {
+  id = stop_near(network, at, spacing) else return
+  if network.stops[id].pile(color) < full_pile { network.make(id, color) }
+}
+
+// ## Drawing
+
+// Returns the stop that a stroke begins at.
+pub fn start_stroke(edit network: Network, at: Vec2) -> StopId {
+  stop_near(network, at, elbow_room) else add_stop(edit network, at)
+}
+
+// Moves a pen whose last stop is `anchor`. It joins the stops that it passes, and leaves new ones
+// in open ground. It goes in small steps, so that a quick stroke draws what a slow one would.
+pub fn extend_stroke(edit network: Network, edit anchor: StopId, from: Vec2, to: Vec2) {
+  steps = ((to - from).length() * 2).to_int_clamped(0, 2000) + 1
+  for step in 1..=steps {
+    at = from.mix(to, F32(step) / F32(steps))
+    is_far = (at - network.stops[anchor].at).length() >= spacing
+    if stop_near(network, at, pen_reach) is some(passed) {
+      join(edit network, edit anchor, passed)
+    } else if is_far and stop_near(network, at, elbow_room) is none {
+      join(edit network, edit anchor, add_stop(edit network, at))
+    }
+  }
+}
+
+pub fn finish_stroke(edit network: Network, anchor: StopId, at: Vec2) {
+  network.connect(anchor, start_stroke(edit network, at))
+}
+
+fn join(edit network: Network, edit anchor: StopId, next: StopId) {
+  network.connect(anchor, next)
+  anchor = next
+}
+
+// ## Cutting
+
+// Cuts every link that the line passes over.
+pub fn slash(edit network: Network, from: Vec2, to: Vec2) {
+  for index in reverse 0..network.links.size {
+    if crosses(network, network.links[index], from, to) { network.cut(index) }
+  }
+}
+
+// Removes the stop at this place, or else cuts the link there.
+pub fn snip(edit network: Network, at: Vec2) {
+  if stop_near(network, at, scissors_reach) is some(id) {
+    heir =
+      stops_by_distance(network, at).first_where(other => other != id) else fail Refusal.last_stop
+    network.remove_stop(id, heir)
+  } else if link_near(network, at, scissors_reach) is some(index) {
+    network.cut(index)
+  }
+}

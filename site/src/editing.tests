@@ -1,0 +1,88 @@
+import shading { vec2 }
+
+// Draws a line through the corners, with one move of the pen for each.
+fn draw(edit network: Network, corners: [Vec2]) {
+  var anchor = start_stroke(edit network, corners[0])
+  for k in 1..corners.size {
+    extend_stroke(edit network, edit anchor, corners[k - 1], corners[k])
+  }
+
+  finish_stroke(edit network, anchor, corners[corners.size - 1])
+}
+
+// Stops 0 to 3, which are about 15 apart from left to right.
+fn line() -> Network {
+  var network = Network()
+  draw(edit network, [vec2(0, 0), vec2(44, 0)])
+  network
+}
+
+fn pairs(network: Network) -> List<(StopId, StopId)> { network.links.map(link => (link.a, link.b)) }
+
+test "a stroke leaves a chain of stops" {
+  network = line()
+  expect pairs(network) == [(0, 1), (1, 2), (2, 3)]
+  for id, stop in network.stops { expect (stop.at - vec2(F32(id) * 15, 0)).length() < 1.5 }
+}
+
+test "a stroke joins the stops that it passes, and drawing over a link adds nothing" {
+  var network = line()
+  draw(edit network, [vec2(16, -15), vec2(16, 14)])
+  draw(edit network, [vec2(44, 1), vec2(0, 1)])
+  expect pairs(network) == [(0, 1), (1, 2), (2, 3), (4, 1), (1, 5)]
+}
+
+test "a stop that's placed is linked to its neighbors, but not across a link" {
+  var network = line()
+  expect settle(edit network, vec2(7, 8)) == 4
+  expect settle(edit network, vec2(7, -8)) == 5
+  expect pairs(network)[3..] == [(4, 0), (4, 1), (5, 0), (5, 1)]
+  expect settle(edit network, vec2(31, 3)) == 2
+}
+
+test "a role replaces another, and is taken away if it's given twice" {
+  var network = line()
+  toggle_role(edit network, vec2(15, 2), :source(:gold))
+  toggle_role(edit network, vec2(15, 2), :sink(:gold))
+  expect network.stops[1].role == :sink(:gold)
+  toggle_role(edit network, vec2(15, 2), :sink(:gold))
+  expect network.stops[1].role == :plain
+}
+
+test "pouring fills the nearest pile, and no further than full" {
+  var network = line()
+  for _ in 0..70 { pour(edit network, vec2(28, 4), :violet) }
+  pour(edit network, vec2(0, 40), :violet)
+  expect network.stops.values().map(stop => stop.pile(:violet)) == [0, 0, 55, 0]
+}
+
+test "a slash cuts just the links that it crosses, even if it pauses on one" {
+  var network = line()
+  slash(edit network, vec2(7, 9), vec2(7, 1))
+  slash(edit network, vec2(60, 9), vec2(60, -9))
+  slash(edit network, vec2(22, 9), vec2(22, 0))
+  slash(edit network, vec2(22, 0), vec2(22, -9))
+  expect pairs(network) == [(0, 1), (2, 3)]
+}
+
+test "a snip cuts a link, or removes a stop and hands its parcels to the nearest" {
+  var network = line()
+  snip(edit network, vec2(22, 1))
+  expect pairs(network) == [(0, 1), (2, 3)]
+
+  network.make(3, :aqua)
+  snip(edit network, vec2(44, 1))
+  expect pairs(network) == [(0, 1)] and network.stops[2].pile(:aqua) == 1
+}
+
+test "the last stop can't be removed" {
+  var network = Network()
+  _ = settle(edit network, vec2(0, 0))
+  expect snip(edit network, vec2(0, 0)) fails Refusal.last_stop
+}
+
+test "a web has 160 stops at most" {
+  var network = Network()
+  for k in 0..160 { _ = settle(edit network, vec2(F32(k) * 30, 0)) }
+  expect settle(edit network, vec2(0, 50)) fails Refusal.too_many_stops
+}
