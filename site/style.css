@@ -2,6 +2,15 @@
 @palette { color: #8ea2e8; gray: cool; buttons: ink }
 
 :root { color-scheme: dark; --font-size: 14px; --ground: #0b101e; --line: #232c45; }
+:root, .dark {
+  --background: light-dark(#fff, #0b101e);
+  --card: light-dark(#fff, #101729);
+  --popover: light-dark(#fff, #18213a);
+  --muted: light-dark(#f3f4f8, #18213a);
+  --secondary: light-dark(#f3f4f8, #18213a);
+  --accent: light-dark(#f3f4f8, #232c45);
+  --muted-foreground: light-dark(#555d70, #a3aec9);
+}
 html, body, main { margin: 0; background: var(--ground); }
 
 /* These match the table in colors.stet. */
@@ -16,8 +25,14 @@ main { display: grid; grid-template-columns: minmax(0, 1fr) 21rem; height: 100dv
 .stage { position: relative; display: grid; grid-template-rows: auto minmax(0, 1fr) auto; min-height: 0; }
 .stage > .bar { display: flex; flex-wrap: wrap; gap: 0.5rem 1rem; align-items: center; justify-content: space-between; padding: 0.75rem 1rem; }
 .bar .row { --gap: 0.4rem; }
+.stage > .toolbox { flex-direction: column; gap: 0.35rem; padding: 0.25rem 0.5rem 0.6rem; }
+.toolbox .row { justify-content: center; }
+.inks button { padding-inline: 0.6rem; }
+.inks .swatch { width: 1em; height: 1em; }
+.inks.idle { opacity: 0.55; }
+.advice { margin: 0; text-align: center; color: var(--muted-foreground); }
 .picture { position: relative; }
-canvas { position: absolute; inset: 0; width: 100%; height: 100%; touch-action: none; }
+canvas { position: absolute; inset: 0; width: 100%; height: 100%; touch-action: none; cursor: crosshair; }
 .no-gpu { position: absolute; inset: 40% 1rem auto; text-align: center; }
 
 /* The panel */
@@ -44,5 +59,6 @@ aside .wandering { margin-top: 0.5rem; }
   main { display: block; height: auto; }
   .stage { height: 88dvh; }
   .stage > .bar { justify-content: center; padding: 0.5rem; }
+  .tools button { flex-direction: column; gap: 0; height: auto; padding: 0.3rem 0.6rem; font-size: 0.8rem; }
   aside { border-left: 0; }
 }

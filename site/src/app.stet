@@ -2,11 +2,12 @@
 import browser
 import gpu
 import graphics
+import widgets/toasts
 import widgets/tooltips
 import ./panel { Panel }
 import ./picture
 import ./session
-import ./toolbar { Playback }
+import ./toolbar { Playback, Toolbox }
 
 var screen: HTMLCanvasElement? = none
 var has_gpu: Bool? = none
@@ -48,11 +49,18 @@ view Page() {
           role="img"
           aria-label="A web of links, along which colored parcels move from taller piles to smaller ones."
           on.mount={@screen = element}
+          on.pointerdown={session.press(event)}
+          on.pointermove={session.move(event)}
+          on.pointerup={session.release(event)}
+          on.pointercancel={session.withdraw(event)}
+          on.pointerleave={session.withdraw(event)}
         ></canvas>
         if @has_gpu == false { <p class="no-gpu">"This page needs WebGPU."</p> }
       </div>
+      <div class="bar toolbox"><Toolbox/></div>
     </div>
     <Panel/>
     <tooltips.Tooltips/>
+    <toasts.ToastList/>
   </main>
 }

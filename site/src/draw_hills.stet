@@ -70,7 +70,10 @@ pub fn hills(edit pass: RenderPass, survey: Survey, lens: Lens) {
       Hill { height: heights.b, slope: vec2(x.b, y.b), peak: peaks.z, ink: aqua },
       Hill { height: heights.a, slope: vec2(x.a, y.a), peak: peaks.w, ink: violet },
     ]
-    ground + blend(here, lens)
+
+    // A hill that runs off the picture fades out, and isn't cut off against the buttons.
+    margin = pixel.uv.min(vec2(1, 1) - pixel.uv) * lens.camera.size
+    ground + blend(here, lens) * smoothstep(0, 7, min(margin.x, margin.y))
   })
 }
 

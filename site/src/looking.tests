@@ -60,3 +60,16 @@ pub fn place_of(scene: Scene, role: Role) -> Vec2 {
   scene.build(false).stops.values().first_where(stop => stop.role == role)?.at
     else panic("the scene has no such stop")
 }
+
+// Presses at the first place, drags through the others, and lets go.
+pub fn drag(tab: BrowserTab, path: [Vec2]) {
+  point_at(tab, path[0])
+  tab.pointer_down()
+  for at in path[1..] { point_at(tab, at) }
+  tab.pointer_up()
+}
+
+pub fn point_at(tab: BrowserTab, at: Vec2) {
+  (x, y) = on_canvas(tab, at)
+  tab.point_at(css("canvas"), x, y)
+}

@@ -1,5 +1,9 @@
 // What the page knows, and every way to change it.
+import shading { Vec2, saturate, vec2 }
+import widgets/toasts
 import ./colors { Color }
+import ./editing { Refusal, most_stops }
+import ./hand { Hand, Tool }
 import ./slope { Hint }
 import ./traffic { Supply }
 import ./world { World }
@@ -11,14 +15,19 @@ pub table Speed | label: Str | factor: F64 {
 }
 
 pub var world = World(:meadow)
+pub var hand = Hand()
 pub var speed = Speed.normal
 pub var is_paused = false
 
 // The one color that's being looked at, if any. The others fade, but go on as before.
 pub var focus: Color? = none
 
+// The pointer that the hand is following while it's down.
+var pointer_id = 0
+
 // Called for each frame, with the real time that has passed.
 pub fn advance(seconds: F64) {
+  @hand.hold(edit @world.network, seconds)
   @world.run(seconds, speed: if @is_paused { 0.0 } else { @speed.factor })
 }
 
@@ -35,3 +44,55 @@ pub fn toggle_focus(color: Color) {
 }
 
 pub fn empty_piles() { @world.empty_piles() }
+
+// ## The hand
+
+pub fn pick_up(tool: Tool) { @hand.pick_up(tool) }
+
+// A color is no use to some tools, so choosing one puts those down.
+pub fn choose_color(color: Color) {
+  @hand.color = color
+  if not @hand.tool.is_colored { @hand.pick_up(:source) }
+}
+
+pub fn press(event: PointerEvent) {
+  if event.button != 0 or @hand.grip is not none { return }
+  @pointer_id = event.id
+
+  // What's being added shouldn't be hidden.
+  if @hand.tool.is_colored and @focus != @hand.color { @focus = none }
+  @hand.press(edit @world.network, place_of(event)) catch refusal { refuse(refusal) }
+}
+
+pub fn move(event: PointerEvent) {
+  if is_another_finger(event) { return }
+  @hand.move(edit @world.network, place_of(event)) catch refusal { refuse(refusal) }
+}
+
+pub fn release(event: PointerEvent) {
+  if is_another_finger(event) { return }
+  @hand.release(edit @world.network) catch refusal { refuse(refusal) }
+}
+
+pub fn withdraw(event: PointerEvent) {
+  if not is_another_finger(event) { @hand.withdraw() }
+}
+
+fn is_another_finger(event: PointerEvent) -> Bool {
+  @hand.grip is not none and event.id != @pointer_id
+}
+
+// A drag can leave the picture, but what it draws has to stay in sight.
+fn place_of(event: PointerEvent) -> Vec2 {
+  picture = vec2(F32(max(event.width, 1.0)), F32(max(event.height, 1.0)))
+  camera = @world.camera(picture)
+  camera.top_left + (vec2(F32(event.x), F32(event.y)) / picture).map(saturate) * camera.size
+}
+
+fn refuse(refusal: Refusal) {
+  @hand.withdraw()
+  toasts.show(match refusal {
+    :too_many_stops => "A web can have {most_stops} stops at most."
+    :last_stop => "The last stop has to stay, so that no parcel is lost."
+  })
+}

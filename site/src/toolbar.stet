@@ -1,5 +1,7 @@
 // The buttons around the picture.
 import icons { Icon }
+import ./colors { Color }
+import ./hand { Tool }
 import ./session { Speed }
 
 pub view Playback() {
@@ -27,4 +29,49 @@ pub view Playback() {
       <Icon name={icons.rotate_ccw}/>
     </button>
   </div>
+}
+
+pub view Toolbox() {
+  live tool = session.hand.tool
+
+  <div class="row">
+    <div class="segmented tools" role="group" aria-label="Tool">
+      for each_tool in Tool.all {
+        <button aria-pressed={@tool == each_tool} on.click={session.pick_up(each_tool)}>
+          <ToolIcon tool={each_tool}/>
+          {each_tool.label}
+        </button>
+      }
+    </div>
+    <div
+      class="segmented inks"
+      class.idle={not @tool.is_colored}
+      role="group"
+      aria-label="Color to add"
+    >
+      for color in Color.all {
+        <button
+          class="ink-{color.name}"
+          aria-label="Add {color.name}"
+          aria-pressed={session.hand.color == color}
+          on.click={session.choose_color(color)}
+        >
+          <span class="swatch"></span>
+        </button>
+      }
+    </div>
+  </div>
+  <p class="advice">{@tool.advice}</p>
+}
+
+view ToolIcon(tool: Tool) {
+  <Icon
+    name={match tool {
+      :cut => icons.scissors
+      :draw => icons.pencil
+      :source => icons.sun
+      :sink => icons.circle_dot
+      :pour => icons.paint_bucket
+    }}
+  />
 }

@@ -1,0 +1,102 @@
+// Turns presses and drags into edits, according to the tool that's held.
+import shading { Vec2 }
+import ./colors { Color }
+import ./editing
+import ./network { Network }
+import ./parts { StopId }
+
+pub table Tool | label: Str | is_colored: Bool | advice: Str {
+  cut          | "Cut"      | false            | "Drag across links to cut them, or tap a stop to remove it."
+  draw         | "Draw"     | false            | "Drag to lay links, or tap open ground to add a stop."
+  source       | "Source"   | true             | "Tap a stop to make it a source. Tap it again to undo that."
+  sink         | "Sink"     | true             | "Tap a stop to make it a sink. Tap it again to undo that."
+  pour         | "Pour"     | true             | "Hold over a stop to heap parcels on it, and watch them spread."
+}
+
+// A press that moves no further than this is a tap.
+const tap_slack: F32 = 1.5
+
+const pour_interval = 1.0 / 32.0
+
+// What a pointer that's down is doing.
+pub type Grip =
+  | about_to_cut(start: Vec2)
+  | slashing
+  | about_to_draw(start: Vec2)
+  | drawing(anchor: StopId)
+  | pouring(until_next: F64)
+
+// `at` is none while the pointer is off the picture.
+pub type Hand {
+  pub readonly tool: Tool = :cut,
+  pub color: Color = :violet,
+  pub readonly at: Vec2? = none,
+  pub readonly grip: Grip? = none,
+}
+
+pub fn Hand.new() -> Hand { Hand {} }
+
+pub fn Hand.pick_up(edit self, tool: Tool) { (@tool, @grip) = (tool, none) }
+
+// Ends any gesture without finishing it.
+pub fn Hand.withdraw(edit self) { (@at, @grip) = (none, none) }
+
+pub fn Hand.press(edit self, edit network: Network, at: Vec2) {
+  @at = at
+  match @tool {
+    :cut => @grip = :about_to_cut(at)
+    :draw => @grip = :about_to_draw(at)
+    :source => editing.toggle_role(edit network, at, :source(@color))
+    :sink => editing.toggle_role(edit network, at, :sink(@color))
+    :pour => {
+      editing.pour(edit network, at, @color)
+      @grip = :pouring(pour_interval)
+    }
+  }
+}
+
+pub fn Hand.move(edit self, edit network: Network, to: Vec2) {
+  from = replace(edit @at, to) else to
+  match @grip else return {
+    :about_to_cut(start) if (to - start).length() > tap_slack => @slash(edit network, start, to)
+    :slashing => @slash(edit network, from, to)
+    :about_to_draw(start) if (to - start).length() > tap_slack => {
+      @draw(edit network, editing.start_stroke(edit network, start), start, to)
+    }
+    :drawing(anchor) => @draw(edit network, anchor, from, to)
+    else => {}
+  }
+}
+
+fn Hand.slash(edit self, edit network: Network, from: Vec2, to: Vec2) {
+  editing.slash(edit network, from, to)
+  @grip = :slashing
+}
+
+fn Hand.draw(edit self, edit network: Network, anchor: StopId, from: Vec2, to: Vec2) {
+  var reached = anchor
+  editing.extend_stroke(edit network, edit reached, from, to)
+  @grip = :drawing(reached)
+}
+
+pub fn Hand.release(edit self, edit network: Network) {
+  (some(grip), some(at)) = (@grip.take(), @at) else return
+  match grip {
+    :about_to_cut(start) => editing.snip(edit network, start)
+    :about_to_draw(start) => _ = editing.settle(edit network, start)
+    :drawing(anchor) => editing.finish_stroke(edit network, anchor, at)
+    :slashing | :pouring(_) => {}
+  }
+}
+
+// Called for each frame, since pouring goes on while the pointer is still.
+pub fn Hand.hold(edit self, edit network: Network, seconds: F64) {
+  (some(:pouring(until_next)), some(at)) = (@grip, @at) else return
+  var left = until_next - seconds
+  while left <= 0.0 {
+    editing.pour(edit network, at, @color)
+    left += pour_interval
+  }
+
+  @grip = :pouring(left)
+}

@@ -1,0 +1,68 @@
+import shading { vec2 }
+import test_tabs { css, wait }
+import ./looking { drag, on_canvas, place_of, point_at }
+import ./reading { Figures, figures, open_plain }
+
+with test_tabs
+
+test "cutting all round a sink stops its deliveries, and drawing a link to it starts them again" {
+  set_time_limit(120s)
+
+  tab = open_plain()
+  sink = place_of(:meadow, :sink(:gold))
+  drag(tab, [vec2(-5, -5), vec2(5, -5), vec2(5, 5), vec2(-5, 5), vec2(-5, -5)].map(to => sink + to))
+  wait(1s)
+  before = figures(tab, :gold).delivered
+  wait(30s)
+  expect figures(tab, :gold).delivered == before
+
+  tab.click("Draw")
+  drag(tab, [sink, sink + vec2(15, 0)])
+  wait(10s)
+  expect figures(tab, :gold).delivered > before + 5
+}
+
+test "poured parcels stay out until there's a sink of their color" {
+  set_time_limit(120s)
+
+  tab = open_plain()
+  tab.click("Pause")
+  tab.click("Pour")
+  point_at(tab, vec2(0, 0))
+  tab.pointer_down()
+  wait(3s)
+  tab.pointer_up()
+  expect figures(tab, :violet) == Figures { made: 55, delivered: 0, out: 55 }
+
+  tab.click("Sink")
+  drag(tab, [vec2(0, 0)])
+  tab.click("Play")
+  wait(1s)
+  expect figures(tab, :violet) == Figures { made: 55, delivered: 55, out: 0 }
+}
+
+test "choosing a color picks up the source tool, which places a source of it" {
+  set_time_limit(120s)
+
+  tab = open_plain()
+  tab.click("Add violet")
+  expect tab.texts(css(".advice")) == ["Tap a stop to make it a source. Tap it again to undo that."]
+  drag(tab, [vec2(0, 0)])
+  wait(5s)
+  expect figures(tab, :violet).made > 10
+}
+
+test "a second finger doesn't disturb the first" {
+  set_time_limit(120s)
+
+  tab = open_plain()
+  tab.click("Pause")
+  tab.click("Pour")
+  (first, second) = (on_canvas(tab, vec2(0, 0)), on_canvas(tab, vec2(30, 20)))
+  tab.finger_down(css("canvas"), first.0, first.1, finger: 1)
+  tab.finger_down(css("canvas"), second.0, second.1, finger: 2)
+  tab.finger_move(css("canvas"), second.0 + 20.0, second.1, finger: 2)
+  tab.finger_up(finger: 2)
+  wait(3s)
+  expect figures(tab, :violet).made == 55
+}
