@@ -22,8 +22,10 @@ html, body, main { margin: 0; background: var(--ground); }
 
 /* The picture, and the buttons around it */
 main { display: grid; grid-template-columns: minmax(0, 1fr) 21rem; height: 100dvh; }
-.stage { position: relative; display: grid; grid-template-rows: auto minmax(0, 1fr) auto; min-height: 0; }
-.stage > .bar { display: flex; flex-wrap: wrap; gap: 0.5rem 1rem; align-items: center; justify-content: space-between; padding: 0.75rem 1rem; }
+.stage { position: relative; display: grid; grid-template: auto minmax(0, 1fr) auto / minmax(0, 1fr); min-height: 0; }
+.stage > .bar { display: flex; flex-wrap: wrap; gap: 0.5rem 1rem; align-items: center; justify-content: space-between; padding: 0.75rem 1rem 0; }
+.scenes { max-width: 100%; overflow-x: auto; }
+.suggestion { flex-basis: 100%; margin: 0; color: var(--muted-foreground); }
 .bar .row { --gap: 0.4rem; }
 .stage > .toolbox { flex-direction: column; gap: 0.35rem; padding: 0.25rem 0.5rem 0.6rem; }
 .toolbox .row { justify-content: center; }
@@ -59,6 +61,8 @@ aside .wandering { margin-top: 0.5rem; }
   main { display: block; height: auto; }
   .stage { height: 88dvh; }
   .stage > .bar { justify-content: center; padding: 0.5rem; }
+  .scenes button { padding-inline: 0.45rem; font-size: 0.85rem; }
+  .suggestion { text-align: center; }
   .tools button { flex-direction: column; gap: 0; height: auto; padding: 0.3rem 0.6rem; font-size: 0.8rem; }
   aside { border-left: 0; }
 }

@@ -6,8 +6,9 @@ import widgets/toasts
 import widgets/tooltips
 import ./panel { Panel }
 import ./picture
+import ./scenes { suggestion }
 import ./session
-import ./toolbar { Playback, Toolbox }
+import ./toolbar { Playback, ScenePicker, Toolbox }
 
 var screen: HTMLCanvasElement? = none
 var has_gpu: Bool? = none
@@ -43,7 +44,11 @@ task play {
 view Page() {
   <main class="dark">
     <div class="stage">
-      <div class="bar"><Playback/></div>
+      <div class="bar">
+        <ScenePicker/>
+        <Playback/>
+        <p class="suggestion">{suggestion(session.world.scene)}</p>
+      </div>
       <div class="picture">
         <canvas
           role="img"

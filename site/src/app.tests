@@ -1,7 +1,7 @@
-import shading { vec2 }
-import test_tabs { open_tab, wait }
+import shading { Vec2, direction, vec2 }
+import test_tabs { BrowserTab, open_tab, wait }
 import ./colors { Color }
-import ./looking { brightness, color_at, draw, hue, open_with_gpu, place_of, run_for }
+import ./looking { brightness, color_at, drag, draw, hue, open_with_gpu, place_of, run_for }
 
 with test_tabs
 
@@ -25,6 +25,7 @@ test "the ground starts bare, and a hill of each color grows around its source" 
   tab = open_with_gpu()
   colors = [Color.coral, :gold, :aqua]
   flanks = colors.map(color => place_of(:meadow, :source(color)) + vec2(0, -8.5))
+  tab.click("Meadow")
   draw(tab)
   expect flanks.all(at => brightness(color_at(tab, at)) < 60)
 
@@ -34,6 +35,90 @@ test "the ground starts bare, and a hill of each color grows around its source" 
   }
 
   expect brightness(color_at(tab, vec2(-85, -65))) < 40
+}
+
+// A paused world with one link, from (0, 0) to (14, 0).
+fn open_one_link() -> BrowserTab {
+  tab = open_with_gpu()
+  tab.click("Blank")
+  tab.click("Pause")
+  drag(tab, [vec2(0, 0), vec2(14, 0)])
+  tab
+}
+
+fn place(tab: BrowserTab, color: Color, tool: Str, at: Vec2) {
+  tab.click("Add {color.name}")
+  tab.click(tool)
+  drag(tab, [at])
+}
+
+// The brightest pixel in a short upright line, for things that are about a pixel thick.
+fn brightest_across(tab: BrowserTab, at: Vec2) -> Int {
+  [-0.2, 0.0, 0.2].map(y => brightness(color_at(tab, at + vec2(0, F32(y))))).max() else 0
+}
+
+test "a link and its stops show where they're drawn, and the link goes when it's cut" {
+  set_time_limit(120s)
+
+  tab = open_one_link()
+  draw(tab)
+  expect brightness(color_at(tab, vec2(0, 0))) > 200
+    and brightness(color_at(tab, vec2(14, 0))) > 200
+  expect brightest_across(tab, vec2(7, 0)) > 100 and brightest_across(tab, vec2(7, 3)) < 40
+
+  tab.click("Cut")
+  drag(tab, [vec2(4, -5), vec2(4, 5)])
+  run_for(tab, 2s)
+  expect brightest_across(tab, vec2(7, 0)) < 80
+}
+
+fn bead_at(tab: BrowserTab, angle: F32, radius: F32) -> Color? {
+  seen = color_at(tab, direction(angle) * radius)
+  if brightness(seen) > 200 { hue(seen) } else { none }
+}
+
+test "a pile has a bead for each parcel, on its color's side of the stop" {
+  set_time_limit(120s)
+
+  tab = open_one_link()
+  for _ in 0..3 { place(tab, :gold, "Pour", vec2(0, 0)) }
+  place(tab, :violet, "Pour", vec2(0, 0))
+  draw(tab)
+
+  // Gold fans up and to the right, in rows of one and two, and violet down and to the left.
+  expect bead_at(tab, -0.785, 1.5) == :gold
+  expect bead_at(tab, -0.785 - 0.18, 2.36) == :gold and bead_at(tab, -0.785 + 0.18, 2.36) == :gold
+  expect bead_at(tab, -0.785, 3.22) is none
+  expect bead_at(tab, 2.356, 1.5) == :violet and bead_at(tab, 2.356 + 0.18, 2.36) is none
+}
+
+test "a parcel is drawn on its way from the taller pile" {
+  set_time_limit(120s)
+
+  tab = open_one_link()
+  place(tab, :coral, "Pour", vec2(14, 0))
+  tab.click("Slow")
+
+  // It sets out in the first tick, and 8 more take it a third of the way.
+  wait(250ms)
+  draw(tab)
+  (here, mirrored) = (color_at(tab, vec2(9.4, 0.3)), color_at(tab, vec2(4.6, 0.3)))
+  expect hue(here) == :coral and brightness(here) > 220
+  expect brightness(mirrored) < 120
+}
+
+test "a busy link gets a wide current of its color" {
+  set_time_limit(120s)
+
+  tab = open_one_link()
+  place(tab, :aqua, "Source", vec2(0, 0))
+  place(tab, :aqua, "Sink", vec2(14, 0))
+  tab.click("Play")
+  run_for(tab, 20s)
+  for x in [6, 7, 8] {
+    (inside, outside) = (color_at(tab, vec2(F32(x), 0.4)), color_at(tab, vec2(F32(x), 3)))
+    expect hue(inside) == :aqua and brightness(inside) > brightness(outside) + 20
+  }
 }
 
 test "looking at one color hides the others' hills, until it's pressed again" {

@@ -33,8 +33,10 @@ pub fn survey(edit frame: Frame, terrain: Terrain, lens: Lens) -> Survey {
         at = pixel.position_2d()
         var height = Vec4.zero(), x_slope = Vec4.zero(), y_slope = Vec4.zero()
         for mound in mounds.items() {
+          share = mound.share_at(at)
+          if share == 0 { continue }
           tilt = mound.tilt_at(at)
-          height += mound.size * mound.share_at(at)
+          height += mound.size * share
           x_slope += mound.size * tilt.x
           y_slope += mound.size * tilt.y
         }
@@ -100,7 +102,7 @@ fn Hill.sheets(self) -> F32 { max(@height + 0.5, 0) }
 
 // A hill brightens toward its own summit, so that its shape shows whether it's low or tall.
 fn Hill.glass(self) -> Rgb {
-  share = min(floor(@sheets()) / (@peak + 2), 1)
+  share = min(floor(@sheets()) / (@peak * 1.15 + 1.2), 1)
   glow = share * (0.1 + 0.9 * share * share)
   facing = -@slope.dot(toward_light) / (@slope.length() + 0.3)
 

@@ -6,7 +6,7 @@ with test_tabs
 
 test "the ledger balances for every color, and violet has no source" {
   tab = open_plain()
-  wait(40s)
+  wait(20s)
   for color in [Color.coral, :gold, :aqua] {
     seen = figures(tab, color)
     expect seen.made == seen.delivered + seen.out and seen.out > seen.delivered > 0
@@ -18,7 +18,7 @@ test "the ledger balances for every color, and violet has no source" {
 test "the hint's slider cuts the wandering" {
   tab = open_plain()
   expect tab.texts(css("#hint-value")) == ["none"]
-  wait(45s)
+  wait(25s)
   blind = number(tab.texts(css(".wandering strong"))[0])
 
   tab.type("Hint of distance", "15")

@@ -1,4 +1,5 @@
 // The webs that a person can start from.
+import math { tau }
 import random { Rng }
 import shading { Vec2, direction, vec2 }
 import ./colors { Color }
@@ -22,8 +23,64 @@ const meadow_plan = """
       . . g . . .
   """
 
-pub table Scene | label: Str | plan: Str   | supply: Supply {
-  meadow        | "Meadow"   | meadow_plan | 360
+const roads_plan = """
+     . . . . . .
+    .           .
+   .             .
+  .               .
+   .             .
+    .           .
+     V . . . . v
+  """
+
+const bridges_plan = """
+    . . . . . . . . .
+   . . .         . . .
+  . C .           . c .
+   . . . . . . . . . .
+  . a .           . A .
+   . . .         . . .
+    . . . . . . . . .
+  """
+
+const ring_plan = """
+      . . a . .
+     . . . . . .
+    G .       . V
+   . .         . .
+  . c           C .
+   . .         . .
+    v .       . g
+     . . . . . .
+      . . A . .
+  """
+
+const maze_plan = """
+  A . . . . .   . . .
+         .       .
+  . . .   . . . . .
+   .       .       .
+  . . . . .   . . . .
+       .       .
+  . . .   a . . . . .
+  """
+
+pub table Scene | label: Str  | plan: Str    | supply: Supply {
+  meadow        | "Meadow"    | meadow_plan  | 360
+  roads         | "Two roads" | roads_plan   | 240
+  bridges       | "Bridges"   | bridges_plan | 180
+  ring          | "Ring"      | ring_plan    | 120
+  maze          | "Maze"      | maze_plan    | 120
+  blank         | "Blank"     | ""           | 120
+}
+
+pub table suggestion(scene: Scene) -> Str {
+  :meadow  => "Suns make parcels, and wells take them. Cut across a slope, and watch it rebuild."
+  :roads   => "One road can't carry it all, so the hill rises until the long way is downhill too."
+  :bridges => "Two colors share three bridges. Cut one, and see whether two are enough."
+  :ring    => "Four colors have to get halfway round. Draw them a shortcut across the middle."
+  :maze    => "Each dead end has to fill before parcels give up on it. Start again with a hint."
+  :blank   => "Draw a web, and then give it a source and a sink of the same color."
 }
 
 // The web is centered on the origin. An upright one is turned on its side, to suit a phone.
@@ -31,10 +88,11 @@ pub fn Scene.build(self, is_upright: Bool) -> Network {
   var network = Network(), rng = random.new(7), placed = Map<(Int, Int), StopId>()
   rows = @plan.lines()
   columns = rows.map(row => row.size).max() else 0
+  middle = vec2(F32(columns - 1), F32(rows.size - 1)) / 2
   for y, row in rows {
     for x, mark in row.bytes {
       if mark == ' ' { continue }
-      at = place(x - (columns - 1) / 2, y, rows.size, edit rng)
+      at = place(vec2(F32(x), F32(y)) - middle, edit rng)
       id = network.add_stop(if is_upright { vec2(at.y, at.x) } else { at })
       network.set_role(id, role_of(mark))
       placed[(x, y)] = id
@@ -49,9 +107,8 @@ pub fn Scene.build(self, is_upright: Bool) -> Network {
 }
 
 // A stop is nudged off the lattice, so that the web looks drawn by hand.
-fn place(column: Int, row: Int, row_count: Int, edit rng: Rng) -> Vec2 {
-  on_lattice = vec2(F32(column) * 0.5, (F32(row) - F32(row_count - 1) / 2) * 0.87)
-  (on_lattice + direction(F32(rng.float()) * 6.28) * 0.13) * spacing
+fn place(in_plan: Vec2, edit rng: Rng) -> Vec2 {
+  (in_plan * vec2(0.5, 0.87) + direction(F32(rng.float() * tau)) * 0.13) * spacing
 }
 
 fn role_of(mark: u8) -> Role {

@@ -4,6 +4,7 @@ import widgets/toasts
 import ./colors { Color }
 import ./editing { Refusal, most_stops }
 import ./hand { Hand, Tool }
+import ./scenes { Scene }
 import ./slope { Hint }
 import ./traffic { Supply }
 import ./world { World }
@@ -14,7 +15,7 @@ pub table Speed | label: Str | factor: F64 {
   fast          | "Fast"     | 5.0
 }
 
-pub var world = World(:meadow)
+pub var world = first_world()
 pub var hand = Hand()
 pub var speed = Speed.normal
 pub var is_paused = false
@@ -24,6 +25,22 @@ pub var focus: Color? = none
 
 // The pointer that the hand is following while it's down.
 var pointer_id = 0
+
+fn is_window_upright() -> Bool { Window.size().1 > Window.size().0 }
+
+// The first screen has a head start, so that there's already something to see.
+fn first_world() -> World {
+  var first = World(:meadow, is_upright: is_window_upright())
+  for _ in 0..80 { first.run(0.25) }
+  first
+}
+
+pub fn open(scene: Scene) {
+  @world = World(scene, is_upright: is_window_upright())
+  (@focus, @is_paused) = (none, false)
+  @hand.withdraw()
+  if scene == :blank { @hand.pick_up(:draw) }
+}
 
 // Called for each frame, with the real time that has passed.
 pub fn advance(seconds: F64) {

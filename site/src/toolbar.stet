@@ -2,7 +2,18 @@
 import icons { Icon }
 import ./colors { Color }
 import ./hand { Tool }
+import ./scenes { Scene }
 import ./session { Speed }
+
+pub view ScenePicker() {
+  <div class="segmented scenes" role="group" aria-label="Web">
+    for scene in Scene.all {
+      <button aria-pressed={session.world.scene == scene} on.click={session.open(scene)}>
+        {scene.label}
+      </button>
+    }
+  </div>
+}
 
 pub view Playback() {
   <div class="row">

@@ -12,6 +12,7 @@ import ./wandering { Wandering }
 
 // `early` is the part of a tick that has passed since the last whole one.
 pub type World {
+  pub readonly scene: Scene,
   pub network: Network,
   pub supply: Supply,
   pub readonly terrain: Terrain = Terrain(),
@@ -24,7 +25,13 @@ pub type World {
 }
 
 pub fn World.new(scene: Scene, is_upright: Bool = false) -> World {
-  World { network: scene.build(is_upright), supply: scene.supply, is_upright, rng: random.new(1) }
+  World {
+    scene,
+    network: scene.build(is_upright),
+    supply: scene.supply,
+    is_upright,
+    rng: random.new(1),
+  }
 }
 
 pub fn World.camera(self, picture: Vec2) -> Camera2d { lens.frame(@network, @is_upright, picture) }
