@@ -36,7 +36,7 @@ task play {
     last_frame = now
     if @has_gpu == true and @screen is some(canvas) {
       graphics.resize_to_display(canvas)
-      picture.draw(session.world, session.focus, canvas)
+      picture.draw(session.world, session.hand, session.focus, canvas)
     }
   }
 }

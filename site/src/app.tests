@@ -1,7 +1,9 @@
 import shading { Vec2, direction, vec2 }
 import test_tabs { BrowserTab, open_tab, wait }
 import ./colors { Color }
-import ./looking { brightness, color_at, drag, draw, hue, open_with_gpu, place_of, run_for }
+import ./looking {
+  brightness, color_at, drag, draw, hue, open_with_gpu, place_of, point_at, run_for,
+}
 
 with test_tabs
 
@@ -69,7 +71,9 @@ test "a link and its stops show where they're drawn, and the link goes when it's
   tab.click("Cut")
   drag(tab, [vec2(4, -5), vec2(4, 5)])
   run_for(tab, 2s)
-  expect brightest_across(tab, vec2(7, 0)) < 80
+
+  // Its scar has a gap at 7, and a dash just beyond.
+  expect brightest_across(tab, vec2(7, 0)) < 80 and brightest_across(tab, vec2(7.7, 0)) > 80
 }
 
 fn bead_at(tab: BrowserTab, angle: F32, radius: F32) -> Color? {
@@ -119,6 +123,16 @@ test "a busy link gets a wide current of its color" {
     (inside, outside) = (color_at(tab, vec2(F32(x), 0.4)), color_at(tab, vec2(F32(x), 3)))
     expect hue(inside) == :aqua and brightness(inside) > brightness(outside) + 20
   }
+}
+
+test "the stop that a tool would act on is ringed" {
+  set_time_limit(120s)
+
+  tab = open_one_link()
+  tab.click("Add gold")
+  point_at(tab, vec2(17, 5))
+  draw(tab)
+  expect hue(color_at(tab, vec2(14, -3.6))) == :gold and hue(color_at(tab, vec2(0, -3.6))) is none
 }
 
 test "looking at one color hides the others' hills, until it's pressed again" {

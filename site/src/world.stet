@@ -7,6 +7,7 @@ import ./lens
 import ./network { Network }
 import ./scenes { Scene }
 import ./terrain { Terrain }
+import ./traces { Traces }
 import ./traffic { Supply, ticks_per_second }
 import ./wandering { Wandering }
 
@@ -18,6 +19,7 @@ pub type World {
   pub readonly terrain: Terrain = Terrain(),
   pub readonly currents: Currents = Currents(),
   pub readonly wandering: Wandering = Wandering(),
+  pub readonly traces: Traces = Traces(),
   pub readonly early: F64 = 0.0,
   ticks: Int = 0,
   is_upright: Bool,
@@ -50,6 +52,7 @@ pub fn World.run(edit self, seconds: F64, speed: F64 = 1.0) {
   }
 
   @terrain.follow(@network, F32(seconds * max(speed, 1.0)))
+  @traces.follow(@network, F32(seconds))
 }
 
 fn World.tick(edit self) {
@@ -57,6 +60,7 @@ fn World.tick(edit self) {
   events = traffic.tick(edit @network, @supply, edit @rng)
   @currents.watch(events)
   @wandering.watch(events)
+  @traces.watch(@network, events)
 }
 
 // The hills are left to sink by themselves.

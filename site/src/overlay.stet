@@ -1,0 +1,70 @@
+// Works out the marks that are drawn on top of the world.
+import shading { Vec2, rgb, white }
+import ./editing { elbow_room, scissors_reach }
+import ./geometry { link_near, span, stop_near }
+import ./hand { Hand }
+import ./lens { Lens }
+import ./marks { Mark, dashes, line, ring }
+import ./network { Network }
+import ./scenes { spacing }
+import ./traces { Scar, Traces, ripple_seconds }
+
+const spark = rgb(1, 0.85, 0.7)
+
+pub fn of_traces(traces: Traces, network: Network, lens: Lens) -> List<Mark> {
+  ripples = traces.ripples.map(ripple => {
+    left = 1 - ripple.age / ripple_seconds
+    ring(
+      ripple.at,
+      7.5 - 4.6 * left * left,
+      0.3,
+      lens.ink(ripple.color).with_alpha(left * left * 0.8),
+    )
+  })
+
+  ripples + traces.scars.flat_map(scar => of_scar(scar, network))
+}
+
+// The two halves of a cut link spring back to their stops, and leave a dashed line.
+fn of_scar(scar: Scar, network: Network) -> List<Mark> {
+  (a, b) = (network.stops[scar.a].at, network.stops[scar.b].at)
+  trace = dashes(a, b, 0.2, spark.with_alpha(0.22))
+  left = 1 - scar.age / 0.7
+  if left <= 0 { return [trace] }
+  [
+    trace,
+    line(a, a.mix(b, left * left * 0.5), 0.45, spark.with_alpha(left)),
+    line(b, b.mix(a, left * left * 0.5), 0.45, spark.with_alpha(left)),
+    ring(a.mix(b, 0.5), 4 * (1 - left * left), 0.25, spark.with_alpha(left * left)),
+  ]
+}
+
+// Shows what the tool would act on.
+pub fn of_hand(hand: Hand, network: Network, lens: Lens) -> List<Mark> {
+  at = hand.at else return []
+  pale = white.with_alpha(0.8)
+  match (hand.tool, hand.grip) {
+    (_, some(:drawing(anchor))) => [line(network.stops[anchor].at, at, 0.35, pale)]
+    (_, some(:slashing)) => [ring(at, 0.4, 0.8, spark.opaque())]
+    (:cut, _) => of_scissors(network, at)
+    (:draw, _) => [ring(aim(network, at, elbow_room), 2, 0.3, pale)]
+    (:source | :sink, _) => [
+      ring(aim(network, at, elbow_room), 3.6, 0.4, lens.ink(hand.color).opaque()),
+    ]
+    (:pour, _) => [ring(aim(network, at, spacing), 3.6, 0.4, lens.ink(hand.color).opaque())]
+  }
+}
+
+fn aim(network: Network, at: Vec2, within: F32) -> Vec2 {
+  if stop_near(network, at, within) is some(id) { network.stops[id].at } else { at }
+}
+
+fn of_scissors(network: Network, at: Vec2) -> List<Mark> {
+  if stop_near(network, at, scissors_reach) is some(id) {
+    return [ring(network.stops[id].at, 3.4, 0.3, spark.opaque())]
+  }
+
+  index = link_near(network, at, scissors_reach) else return []
+  (a, b) = span(network, network.links[index])
+  [line(a, b, 0.5, spark.with_alpha(0.8))]
+}

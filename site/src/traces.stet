@@ -1,0 +1,53 @@
+// Things that are left in the picture after something has happened: a ripple where parcels were
+// delivered, and a scar where a link was cut.
+import shading { Vec2 }
+import ./colors { Color }
+import ./network { Network }
+import ./parts { Link, StopId }
+import ./traffic { Event }
+
+pub const ripple_seconds: F32 = 0.9
+
+pub data Ripple { at: Vec2, color: Color, age: F32 = 0 }
+
+pub data Scar { a: StopId, b: StopId, age: F32 = 0 }
+
+// `links` is what the network had when it was last looked at.
+pub type Traces {
+  pub readonly ripples: List<Ripple> = [],
+  pub readonly scars: List<Scar> = [],
+  links: Set<(StopId, StopId)> = Set(),
+}
+
+pub fn Traces.new() -> Traces { Traces {} }
+
+// Called with each tick's events. A busy sink would be a blur if every parcel made a ripple.
+pub fn Traces.watch(edit self, network: Network, events: [Event]) {
+  for event in events {
+    :delivered(id, color, _) = event else continue
+    at = network.stops[id].at
+    if @ripples.any(ripple => ripple.at == at and ripple.age < 0.2) { continue }
+    @ripples.push(Ripple { at, color })
+  }
+}
+
+// Called for each frame. A scar stays until its link is drawn again, or one of its stops goes.
+pub fn Traces.follow(edit self, network: Network, seconds: F32) {
+  for edit ripple in @ripples { ripple.age += seconds }
+  @ripples.retain(ripple => ripple.age < ripple_seconds)
+
+  for edit scar in @scars { scar.age += seconds }
+  links = Set.of(network.links.map(ends))
+  for (a, b) in @links {
+    if not links.has((a, b)) { @scars.push(Scar { a, b }) }
+  }
+
+  @scars.retain(
+    scar => network.stops.has(scar.a)
+      and network.stops.has(scar.b)
+      and not links.has((scar.a, scar.b))
+  )
+  @links = links
+}
+
+fn ends(link: Link) -> (StopId, StopId) { (min(link.a, link.b), max(link.a, link.b)) }
