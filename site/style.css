@@ -37,6 +37,18 @@ main { display: grid; grid-template-columns: minmax(0, 1fr) 21rem; height: 100dv
 canvas { position: absolute; inset: 0; width: 100%; height: 100%; touch-action: none; cursor: crosshair; }
 .no-gpu { position: absolute; inset: 40% 1rem auto; text-align: center; }
 
+/* The card for one link */
+.link-card { position: absolute; top: 0.5rem; left: 1rem; width: 16.5rem; padding: 0.7rem 0.85rem; border: 1px solid var(--line); border-radius: 0.6rem; background: #101729ee; pointer-events: none; font-variant-numeric: tabular-nums; }
+.link-card.right { left: auto; right: 1rem; }
+.link-card.low { top: auto; bottom: 0.5rem; }
+.link-card h2 { display: flex; justify-content: space-between; margin: 0; font: inherit; font-size: 0.85rem; color: var(--muted-foreground); }
+.link-card ul { margin: 0.3rem 0; padding: 0; list-style: none; }
+.link-card li { display: grid; grid-template-columns: 3rem 2.1rem 1.2rem 2.1rem 1fr 2.1rem; align-items: center; margin: 0; text-align: center; opacity: 0.6; }
+.link-card li.steepest { font-weight: 700; opacity: 1; }
+.link-card .name { color: var(--ink); text-align: left; }
+.link-card p { min-height: 3em; margin: 0; }
+.gauge span { display: block; height: 0.5rem; border-radius: 0.25rem; background: var(--ink); }
+
 /* The panel */
 aside { overflow-y: auto; padding: 1.1rem 1.25rem; background: #101729; border-left: 1px solid var(--line); }
 aside h1 { margin: 0 0 0.4rem; font: 600 1.5rem/1.15 Georgia, "Iowan Old Style", serif; }

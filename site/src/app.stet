@@ -4,6 +4,7 @@ import gpu
 import graphics
 import widgets/toasts
 import widgets/tooltips
+import ./link_card { LinkCard }
 import ./panel { Panel }
 import ./picture
 import ./scenes { suggestion }
@@ -60,6 +61,7 @@ view Page() {
           on.pointercancel={session.withdraw(event)}
           on.pointerleave={session.withdraw(event)}
         ></canvas>
+        <LinkCard/>
         if @has_gpu == false { <p class="no-gpu">"This page needs WebGPU."</p> }
       </div>
       <div class="bar toolbox"><Toolbox/></div>

@@ -2,8 +2,9 @@
 import shading { Vec2 }
 import ./colors { Color }
 import ./editing
+import ./geometry { link_near }
 import ./network { Network }
-import ./parts { StopId }
+import ./parts { Link, StopId }
 
 pub table Tool | label: Str | is_colored: Bool | advice: Str {
   cut          | "Cut"      | false            | "Drag across links to cut them, or tap a stop to remove it."
@@ -11,6 +12,7 @@ pub table Tool | label: Str | is_colored: Bool | advice: Str {
   source       | "Source"   | true             | "Tap a stop to make it a source. Tap it again to undo that."
   sink         | "Sink"     | true             | "Tap a stop to make it a sink. Tap it again to undo that."
   pour         | "Pour"     | true             | "Hold over a stop to heap parcels on it, and watch them spread."
+  look         | "Look"     | false            | "Point at a link to see how it chooses. Pause, or slow down, to keep up."
 }
 
 // A press that moves no further than this is a tap.
@@ -32,11 +34,12 @@ pub type Hand {
   pub color: Color = :violet,
   pub readonly at: Vec2? = none,
   pub readonly grip: Grip? = none,
+  watched: (StopId, StopId)? = none,
 }
 
 pub fn Hand.new() -> Hand { Hand {} }
 
-pub fn Hand.pick_up(edit self, tool: Tool) { (@tool, @grip) = (tool, none) }
+pub fn Hand.pick_up(edit self, tool: Tool) { (@tool, @grip, @watched) = (tool, none, none) }
 
 // Ends any gesture without finishing it.
 pub fn Hand.withdraw(edit self) { (@at, @grip) = (none, none) }
@@ -44,6 +47,7 @@ pub fn Hand.withdraw(edit self) { (@at, @grip) = (none, none) }
 pub fn Hand.press(edit self, edit network: Network, at: Vec2) {
   @at = at
   match @tool {
+    :look => @watch(network, at)
     :cut => @grip = :about_to_cut(at)
     :draw => @grip = :about_to_draw(at)
     :source => editing.toggle_role(edit network, at, :source(@color))
@@ -57,6 +61,7 @@ pub fn Hand.press(edit self, edit network: Network, at: Vec2) {
 
 pub fn Hand.move(edit self, edit network: Network, to: Vec2) {
   from = replace(edit @at, to) else to
+  if @tool == :look { @watch(network, to) }
   match @grip else return {
     :about_to_cut(start) if (to - start).length() > tap_slack => @slash(edit network, start, to)
     :slashing => @slash(edit network, from, to)
@@ -66,6 +71,17 @@ pub fn Hand.move(edit self, edit network: Network, to: Vec2) {
     :drawing(anchor) => @draw(edit network, anchor, from, to)
     else => {}
   }
+}
+
+// A link stays watched when the pointer leaves, so that a slider can be tried on it.
+fn Hand.watch(edit self, network: Network, at: Vec2) {
+  index = link_near(network, at, editing.elbow_room) else return
+  @watched = (network.links[index].a, network.links[index].b)
+}
+
+pub fn Hand.watched_link(self, network: Network) -> Link? {
+  (a, b) = try @watched
+  network.links.first_where(link => link.joins(a, b))
 }
 
 fn Hand.slash(edit self, edit network: Network, from: Vec2, to: Vec2) {

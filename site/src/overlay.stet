@@ -9,6 +9,7 @@ import ./network { Network }
 import ./scenes { spacing }
 import ./traces { Scar, Traces, ripple_seconds }
 
+const pale = white.with_alpha(0.8)
 const spark = rgb(1, 0.85, 0.7)
 
 pub fn of_traces(traces: Traces, network: Network, lens: Lens) -> List<Mark> {
@@ -41,11 +42,16 @@ fn of_scar(scar: Scar, network: Network) -> List<Mark> {
 
 // Shows what the tool would act on.
 pub fn of_hand(hand: Hand, network: Network, lens: Lens) -> List<Mark> {
+  if hand.watched_link(network) is some(link) {
+    (a, b) = span(network, link)
+    return [Mark { from: a, to: b, radius: 2.2, width: 0.3, color: pale }]
+  }
+
   at = hand.at else return []
-  pale = white.with_alpha(0.8)
   match (hand.tool, hand.grip) {
     (_, some(:drawing(anchor))) => [line(network.stops[anchor].at, at, 0.35, pale)]
     (_, some(:slashing)) => [ring(at, 0.4, 0.8, spark.opaque())]
+    (:look, _) => []
     (:cut, _) => of_scissors(network, at)
     (:draw, _) => [ring(aim(network, at, elbow_room), 2, 0.3, pale)]
     (:source | :sink, _) => [

@@ -38,8 +38,7 @@ fn first_world() -> World {
 pub fn open(scene: Scene) {
   @world = World(scene, is_upright: is_window_upright())
   (@focus, @is_paused) = (none, false)
-  @hand.withdraw()
-  if scene == :blank { @hand.pick_up(:draw) }
+  @hand.pick_up(if scene == :blank { :draw } else { @hand.tool })
 }
 
 // Called for each frame, with the real time that has passed.

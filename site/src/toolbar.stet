@@ -83,6 +83,7 @@ view ToolIcon(tool: Tool) {
       :source => icons.sun
       :sink => icons.circle_dot
       :pour => icons.paint_bucket
+      :look => icons.search
     }}
   />
 }

@@ -66,3 +66,30 @@ test "a second finger doesn't disturb the first" {
   wait(3s)
   expect figures(tab, :violet).made == 55
 }
+
+test "looking at a link shows its piles and its choice, and follows the hint" {
+  set_time_limit(120s)
+
+  tab = open_plain()
+  tab.click("Blank")
+  tab.click("Pause")
+  drag(tab, [vec2(0, 0), vec2(14, 0)])
+  tab.click("Sink")
+  drag(tab, [vec2(0, 0)])
+  tab.click("Pour")
+  drag(tab, [vec2(14, 0)])
+  tab.click("Add gold")
+  for _ in 0..2 { drag(tab, [vec2(0, 0)]) }
+
+  tab.click("Look")
+  point_at(tab, vec2(7, 2))
+  expect tab.texts(css(".link-card li")) == ["Gold 2 → 0 2", "Violet 0 ← 1 1"]
+  expect tab.texts(css(".link-card p")) == ["As things stand, it would carry gold."]
+
+  tab.type("Hint of distance", "15")
+  expect tab.texts(css(".link-card li")) == ["Gold 2 → 0 2", "Violet 0 ← 2.5 2.5"]
+  expect tab.texts(css(".link-card p")) == ["As things stand, it would carry violet."]
+
+  tab.click("Cut")
+  expect tab.count(css(".link-card")) == 0
+}

@@ -1,0 +1,42 @@
+// What a link sees at its two ends, put into words and figures for a person.
+import ./colors { Color }
+import ./network { Network }
+import ./parts { Link }
+import ./slope { parcel_height, steepest }
+
+// One color's heights, in tenths of a parcel, at the ends that are on the left and on the right.
+pub data Row { key color: Color, left: Int, right: Int, is_steepest: Bool }
+
+pub fn Row.difference(self) -> Int { (@left - @right).abs() }
+
+// A color that has no height at either end has no row.
+pub data Comparison { rows: List<Row>, verdict: Text }
+
+pub fn compare(network: Network, link: Link) -> Comparison {
+  is_a_left = network.stops[link.a].at.x <= network.stops[link.b].at.x
+  left = network.end(if is_a_left { link.a } else { link.b })
+  right = network.end(if is_a_left { link.b } else { link.a })
+
+  // A color can be chosen just if it would be when it's the favorite.
+  winners = Color.all.filter(color => steepest(left, right, network.hint, color)?.color == color)
+  rows = Color.all.map(color => Row {
+    color,
+    left: left.height(color, network.hint),
+    right: right.height(color, network.hint),
+    is_steepest: winners.has(color),
+  })
+
+  names = winners.map(color => color.name).join(" or ")
+  verdict = match steepest(left, right, network.hint, :coral) {
+    none => "Every color is level, so it rests."
+    some(best) if best.has_parcel => "As things stand, it would carry {names}."
+    some(_) => "It would serve {names}, but there's no parcel to send."
+  }
+
+  Comparison { rows: rows.filter(row => row.left > 0 or row.right > 0), verdict }
+}
+
+pub fn in_parcels(height: Int) -> Text {
+  (whole, tenths) = (height / parcel_height, height % parcel_height)
+  if tenths == 0 { "{whole}" } else { "{whole}.{tenths}" }
+}

@@ -1,0 +1,38 @@
+import shading { vec2 }
+
+// Stop 0 is on the right, and is the link's first end.
+fn pair() -> Network {
+  var network = Network()
+  network.connect(network.add_stop(vec2(10, 0)), network.add_stop(vec2(0, 0)))
+  network
+}
+
+test "a level link is said to rest" {
+  network = pair()
+  expect compare(network, network.links[0])
+    == Comparison { rows: [], verdict: "Every color is level, so it rests." }
+}
+
+test "the rows go from left to right, and a tie names both colors" {
+  var network = pair()
+  for color in [Color.coral, :coral, :gold] { network.make(0, color) }
+  for _ in 0..2 { network.make(1, :violet) }
+  seen = compare(network, network.links[0])
+  expect seen.verdict == "As things stand, it would carry coral or violet."
+  expect seen.rows == [
+    Row { color: :coral, left: 0, right: 20, is_steepest: true },
+    Row { color: :gold, left: 0, right: 10, is_steepest: false },
+    Row { color: :violet, left: 20, right: 0, is_steepest: true },
+  ]
+}
+
+test "a hint counts toward a height, even with no parcel on it" {
+  var network = pair()
+  network.set_role(0, :sink(:aqua))
+  network.hint = 15
+  seen = compare(network, network.links[0])
+  expect seen.rows == [Row { color: :aqua, left: 15, right: 0, is_steepest: true }]
+  expect seen.verdict == "It would serve aqua, but there's no parcel to send."
+}
+
+expect [0, 5, 30, 125].map(in_parcels) == ["0", "0.5", "3", "12.5"]
