@@ -69,6 +69,8 @@ aside section { margin-top: 0.9rem; padding-top: 0.9rem; border-top: 1px solid v
 aside .wandering { margin-top: 0.5rem; }
 .wandering strong { color: var(--foreground); font-variant-numeric: tabular-nums; }
 
+.follower p { min-height: 3em; margin-top: 0.4rem; }
+
 @media (max-width: 760px) {
   main { display: block; height: auto; }
   .stage { height: 88dvh; }

@@ -135,6 +135,26 @@ test "the stop that a tool would act on is ringed" {
   expect hue(color_at(tab, vec2(14, -3.6))) == :gold and hue(color_at(tab, vec2(0, -3.6))) is none
 }
 
+test "a parcel that's followed leaves a white path" {
+  set_time_limit(120s)
+
+  tab = open_one_link()
+  place(tab, :aqua, "Source", vec2(0, 0))
+  place(tab, :aqua, "Sink", vec2(14, 0))
+  tab.click("Follow a parcel")
+  tab.click("Play")
+  wait(3s)
+
+  // Parcels are drawn over the path, so the link is left to empty.
+  tab.type("Each source makes", "0")
+  run_for(tab, 5s)
+  expect [6, 7, 8].all(x => color_at(tab, vec2(F32(x), 0.25)).r > 150)
+
+  tab.click("Stop following")
+  draw(tab)
+  expect [6, 7, 8].all(x => color_at(tab, vec2(F32(x), 0.25)).r < 120)
+}
+
 test "looking at one color hides the others' hills, until it's pressed again" {
   set_time_limit(120s)
 

@@ -5,7 +5,6 @@ import shading { Quad, Rgb, Rgba, Vec2, black, exp, rgb, saturate, smoothstep, g
 import ./geometry { distance_to_segment }
 import ./lens { Lens }
 import ./network { Network }
-import ./parts { crossing_ticks }
 
 data Wire { from: Vec2, to: Vec2 }
 
@@ -32,12 +31,11 @@ pub fn wires(edit pass: RenderPass, network: Network, lens: Lens) {
 // A parcel is a bead at `head`, with a streak behind it that shows which way it's going.
 data Comet { head: Vec2, tail: Vec2, ink: Rgb }
 
-// `early` is the part of a tick that has passed since the last one, which keeps slow motion smooth.
 pub fn parcels(edit pass: RenderPass, network: Network, early: F32, lens: Lens) {
   comets = network.links.filter_map(link => {
     parcel = try link.parcel
     (from, to) = (network.stops[link.origin(parcel)].at, network.stops[link.target(parcel)].at)
-    along = (F32(parcel.progress) + early) / F32(crossing_ticks)
+    along = parcel.share_crossed(early)
     Comet {
       head: from.mix(to, along),
       tail: from.mix(to, max(along - 0.3, 0) - 0.001),

@@ -1,8 +1,9 @@
 // Works out the marks that are drawn on top of the world.
-import shading { Vec2, rgb, white }
+import shading { Vec2, black, rgb, white }
 import ./editing { elbow_room, scissors_reach }
 import ./geometry { link_near, span, stop_near }
 import ./hand { Hand }
+import ./journey { Journey }
 import ./lens { Lens }
 import ./marks { Mark, dashes, line, ring }
 import ./network { Network }
@@ -38,6 +39,17 @@ fn of_scar(scar: Scar, network: Network) -> List<Mark> {
     line(b, b.mix(a, left * left * 0.5), 0.45, spark.with_alpha(left)),
     ring(a.mix(b, 0.5), 4 * (1 - left * left), 0.25, spark.with_alpha(left * left)),
   ]
+}
+
+// The path is drawn faintly enough that a link looks brighter each time it's crossed again.
+pub fn of_journey(journey: Journey, network: Network, early: F32) -> List<Mark> {
+  now = journey.position(network, early)
+  path = journey.path + [now]
+  var found =
+    List.filled_by(path.size - 1, k => line(path[k], path[k + 1], 0.8, white.with_alpha(0.5)))
+  found.push(ring(now, 1.7, 0.9, black.with_alpha(0.6)))
+  found.push(ring(now, 1.7, 0.45, white.opaque()))
+  found
 }
 
 // Shows what the tool would act on.

@@ -1,4 +1,5 @@
 // The panel beside the picture, which has the sliders and the figures.
+import ./follower { Follower }
 import ./ledger { Ledger }
 import ./session
 import ./slope { parcel_height }
@@ -16,6 +17,7 @@ pub view Panel() {
       <Ledger/>
       <Wandering/>
     </section>
+    <Follower/>
   </aside>
 }
 

@@ -56,3 +56,19 @@ test "pausing stops the count, and starting again clears it" {
   wait(5s)
   expect figures(tab, :gold).made > 0
 }
+
+test "a parcel that's followed takes the short road when the hint is strong" {
+  tab = open_plain()
+  tab.click("Two roads")
+  tab.type("Hint of distance", "20")
+  tab.click("Pause")
+  tab.click("Follow a parcel")
+  expect tab.texts(css(".follower p")) == ["Waiting for a source to make one…"]
+
+  tab.click("Play")
+  wait(6s)
+  expect tab.texts(css(".follower p"))
+    == ["Delivered after crossing 5 links. The shortest way was 5."]
+  tab.click("Stop following")
+  expect tab.texts(css(".follower p")) == ["See how far one wanders on its way."]
+}

@@ -20,6 +20,11 @@ pub type Progress = Int where 0 <= it < crossing_ticks
 // A parcel that's crossing a link, from `a` to `b` if `is_forward`.
 pub data Parcel { color: Color, is_forward: Bool, progress: Progress = 0 }
 
+// `early` is the part of a tick that has passed since the last one, which keeps slow motion smooth.
+pub fn Parcel.share_crossed(self, early: F32) -> F32 {
+  (F32(@progress) + early) / F32(crossing_ticks)
+}
+
 // A link works both ways, but carries one parcel at a time.
 pub data Link { a: StopId, b: StopId, parcel: Parcel? = none }
 

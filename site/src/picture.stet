@@ -24,6 +24,10 @@ pub fn draw(world: World, hand: Hand, focus: Color?, canvas: HTMLCanvasElement) 
     draw_links.wires(edit pass, world.network, seen)
     draw_currents.currents(edit pass, world.network, world.currents, seen)
     marks.draw(edit pass, overlay.of_traces(world.traces, world.network, seen), seen)
+    if world.tracking is :following(journey) {
+      marks.draw(edit pass, overlay.of_journey(journey, world.network, F32(world.early)), seen)
+    }
+
     draw_stops.piles(edit pass, world.network, seen)
     draw_links.parcels(edit pass, world.network, F32(world.early), seen)
     draw_stops.stops(edit pass, world.network, seen)

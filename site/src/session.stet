@@ -59,6 +59,10 @@ pub fn toggle_focus(color: Color) {
   @focus = if @focus == color { none } else { color }
 }
 
+pub fn follow_a_parcel() { @world.tracking = :awaited(@focus) }
+
+pub fn stop_following() { @world.tracking = :off }
+
 pub fn empty_piles() { @world.empty_piles() }
 
 // ## The hand

@@ -2,7 +2,9 @@
 // carries on if the browser takes that away.
 import random { Rng }
 import shading { Camera2d, Vec2 }
+import ./colors { Color }
 import ./currents { Currents }
+import ./journey { Journey }
 import ./lens
 import ./network { Network }
 import ./scenes { Scene }
@@ -10,6 +12,10 @@ import ./terrain { Terrain }
 import ./traces { Traces }
 import ./traffic { Supply, ticks_per_second }
 import ./wandering { Wandering }
+
+// Whether one parcel is being followed. `awaited` is for the next one to be made, of any color if
+// it names none.
+pub type Tracking = off | awaited(Color?) | following(Journey)
 
 // `early` is the part of a tick that has passed since the last whole one.
 pub type World {
@@ -19,6 +25,7 @@ pub type World {
   pub readonly terrain: Terrain = Terrain(),
   pub readonly currents: Currents = Currents(),
   pub readonly wandering: Wandering = Wandering(),
+  pub tracking: Tracking = :off,
   pub readonly traces: Traces = Traces(),
   pub readonly early: F64 = 0.0,
   ticks: Int = 0,
@@ -45,6 +52,10 @@ pub fn World.seconds(self) -> F32 {
 
 // `seconds` are real ones. The hills go on settling toward the piles even at a speed of zero.
 pub fn World.run(edit self, seconds: F64, speed: F64 = 1.0) {
+  if @tracking is :following(journey) {
+    @tracking = if journey.after_edits(@network) is some(moved) { :following(moved) } else { :off }
+  }
+
   @early += seconds * speed * F64(ticks_per_second)
   while @early >= 1.0 {
     @early -= 1.0
@@ -61,9 +72,16 @@ fn World.tick(edit self) {
   @currents.watch(events)
   @wandering.watch(events)
   @traces.watch(@network, events)
+  if edit @tracking is :following(journey) {
+    journey.watch(@network, events)
+  } else if @tracking is :awaited(wanted)
+      and Journey.begin(@network, events, wanted) is some(begun) {
+    @tracking = :following(begun)
+  }
 }
 
 // The hills are left to sink by themselves.
 pub fn World.empty_piles(edit self) {
   (@network, @currents, @wandering) = (@network.emptied(), Currents(), Wandering())
+  @tracking = :off
 }

@@ -19,3 +19,24 @@ test "the two roads both come into use" {
   _ = run_minutes(edit world, 3)
   expect world.network.links.all(link => world.currents.along(link, :violet).abs() > 0.2)
 }
+
+type Cuts = List<u8> where it.size <= 30
+
+test "a parcel that's followed is always really there, whatever is cut" (cuts: Cuts) {
+  var world = World(:roads)
+  world.tracking = :awaited(none)
+  for cut in cuts {
+    if cut < world.network.links.size { world.network.cut(cut) }
+    world.run(0.5)
+    :following(journey) = world.tracking else continue
+    match journey.place {
+      :waiting(at, ahead) => expect world.network.stops[at].pile(:violet) > ahead
+      :crossing(from, to) => expect world.network.links.any(
+        link => link.parcel is some(parcel)
+          and link.origin(parcel) == from
+          and link.target(parcel) == to
+      )
+      :delivered => expect world.network.delivered[Int(Color.violet)] > 0
+    }
+  }
+}

@@ -1,0 +1,38 @@
+// The part of the panel that follows one parcel.
+import icons { Icon }
+import ./journey { Journey }
+import ./session
+
+pub view Follower() {
+  <section class="follower">
+    <div class="row">
+      <button on.click={session.follow_a_parcel()}>
+        <Icon name={icons.footprints}/>
+        "Follow a parcel"
+      </button>
+      if session.world.tracking is not :off {
+        <button class="ghost" on.click={session.stop_following()}>"Stop following"</button>
+      }
+    </div>
+    <p>
+      match session.world.tracking {
+        :off => "See how far one wanders on its way."
+        :awaited(_) => "Waiting for a source to make one…"
+        :following(journey) => "{report(journey)}"
+      }
+    </p>
+  </section>
+}
+
+fn report(journey: Journey) -> Text {
+  links = journey.crossings.with_noun("link", "links")
+  so_far = match journey.place {
+    :delivered => "Delivered after crossing {links}."
+    else => "This {journey.color.name} parcel has crossed {links}."
+  }
+
+  match journey.shortest {
+    some(shortest) => "{so_far} The shortest way was {shortest}."
+    none => "{so_far} It set out with no way to a sink."
+  }
+}

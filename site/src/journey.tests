@@ -1,0 +1,66 @@
+import random
+import shading { vec2 }
+import ./traffic
+
+// Three stops in a row, with a gold sink at the far end, and a hint that keeps parcels heading
+// there.
+fn row() -> Network {
+  var network = Network()
+  for k in 0..3 { _ = network.add_stop(vec2(F32(k) * 10, 0)) }
+  network.connect(0, 1)
+  network.connect(2, 1)
+  network.set_role(2, :sink(:gold))
+  network.hint = 20
+  network
+}
+
+// Makes this many gold parcels at the first stop, and follows the last of them.
+fn last_of(edit network: Network, count: Int) -> Journey {
+  for _ in 0..count { network.make(0, :gold) }
+  Journey.begin(network, [:made(0, :gold)], none) else panic("a parcel was made")
+}
+
+fn run(edit network: Network, edit journey: Journey, ticks: Int) {
+  var rng = random.new(1)
+  for _ in 0..ticks {
+    events = traffic.tick(edit network, 0, edit rng)
+    journey.watch(network, events)
+  }
+}
+
+test "a parcel waits its turn, and is the last of three to be delivered" {
+  var network = row()
+  var journey = last_of(edit network, 3)
+  expect journey.place == :waiting(0, 2) and journey.shortest == 2
+
+  // It sets out at tick 49, after two crossings of 24 ticks.
+  run(edit network, edit journey, 61)
+  expect journey.place == :crossing(0, 1) and journey.position(network, 0) == vec2(5, 0)
+
+  run(edit network, edit journey, 35)
+  expect journey.place == :crossing(1, 2) and network.delivered[1] == 2
+  run(edit network, edit journey, 1)
+  expect journey.place == :delivered and journey.crossings == 2
+  expect journey.path == [vec2(0, 0), vec2(10, 0), vec2(20, 0)]
+}
+
+test "only a parcel of the wanted color is picked" {
+  var network = row()
+  network.make(0, :gold)
+  network.make(1, :aqua)
+  events = [Event.made(0, :gold), :made(1, :aqua)]
+  expect Journey.begin(network, events, :aqua)?.place == :waiting(1, 0)
+  expect Journey.begin(network, events, :coral) is none
+}
+
+test "a parcel falls back when its link is cut, and is lost sight of if its stop goes" {
+  var network = row()
+  var journey = last_of(edit network, 1)
+  run(edit network, edit journey, 5)
+  network.cut(0)
+  journey = journey.after_edits(network) else panic("its stop is still there")
+  expect journey.place == :waiting(0, 0)
+
+  network.remove_stop(0, 1)
+  expect journey.after_edits(network) is none
+}
