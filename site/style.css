@@ -60,6 +60,14 @@ aside section { margin-top: 0.9rem; padding-top: 0.9rem; border-top: 1px solid v
 .slider span { color: var(--muted-foreground); font-variant-numeric: tabular-nums; }
 .slider input { grid-column: span 2; width: 100%; margin: 0; }
 
+.side-view h2 { margin: 0 0 0.3rem; font: inherit; }
+.side-view svg { display: block; width: 100%; overflow: visible; border-bottom: 1px solid var(--line); }
+.side-view polygon { fill: var(--ink); opacity: 0.22; mix-blend-mode: lighten; }
+.side-view polyline { fill: none; stroke: var(--ink); stroke-width: 1.6; stroke-linejoin: round; }
+.side-view .ground { stroke-width: 1; stroke-dasharray: 3 3; opacity: 0.6; }
+.side-view text { fill: var(--muted-foreground); font-size: 12px; }
+.axis { display: flex; justify-content: space-between; font-size: 0.85rem; }
+
 .ledger { border: 0; background: none; }
 .ledger table { min-width: 0; width: 100%; table-layout: fixed; }
 .ledger :is(th, td) { height: auto; padding: 0.1rem 0; border: 0; background: none; overflow: visible; white-space: nowrap; }

@@ -2,6 +2,7 @@
 import ./follower { Follower }
 import ./ledger { Ledger }
 import ./session
+import ./side_view { SideView }
 import ./slope { parcel_height }
 
 pub view Panel() {
@@ -13,6 +14,7 @@ pub view Panel() {
       </p>
     </header>
     <Sliders/>
+    <SideView/>
     <section>
       <Ledger/>
       <Wandering/>
