@@ -79,12 +79,15 @@ aside .wandering { margin-top: 0.5rem; }
 
 .follower p { min-height: 3em; margin-top: 0.4rem; }
 
+.help { width: 34rem; }
+.help p { color: var(--foreground); }
+
 @media (max-width: 760px) {
   main { display: block; height: auto; }
-  .stage { height: 88dvh; }
-  .stage > .bar { justify-content: center; padding: 0.5rem; }
+  .stage { height: 94dvh; min-height: 26rem; }
+  .stage > .bar { justify-content: center; gap: 0.35rem; padding: 0.4rem 0.5rem 0; }
   .scenes button { padding-inline: 0.45rem; font-size: 0.85rem; }
-  .suggestion { text-align: center; }
+  .suggestion, .advice { min-height: 2.6em; font-size: 0.85rem; line-height: 1.3; text-align: center; }
   .tools button { flex-direction: column; gap: 0; height: auto; padding: 0.3rem 0.6rem; font-size: 0.8rem; }
   aside { border-left: 0; }
 }

@@ -4,6 +4,7 @@ import gpu
 import graphics
 import widgets/toasts
 import widgets/tooltips
+import ./keys
 import ./link_card { LinkCard }
 import ./panel { Panel }
 import ./picture
@@ -43,7 +44,7 @@ task play {
 }
 
 view Page() {
-  <main class="dark">
+  <main class="dark" on.keydown={keys.press(event)}>
     <div class="stage">
       <div class="bar">
         <ScenePicker/>

@@ -2,6 +2,7 @@
 import icons { Icon }
 import ./colors { Color }
 import ./hand { Tool }
+import ./help { Help }
 import ./scenes { Scene }
 import ./session { Speed }
 
@@ -39,6 +40,7 @@ pub view Playback() {
     >
       <Icon name={icons.rotate_ccw}/>
     </button>
+    <Help/>
   </div>
 }
 

@@ -1,5 +1,5 @@
 import shading { vec2 }
-import test_tabs { css, wait }
+import test_tabs { css, open_blank_tab, wait }
 import ./looking { drag, on_canvas, place_of, point_at }
 import ./reading { Figures, figures, open_plain }
 
@@ -92,4 +92,15 @@ test "looking at a link shows its piles and its choice, and follows the hint" {
 
   tab.click("Cut")
   expect tab.count(css(".link-card")) == 0
+}
+
+test "the page fits a phone" {
+  set_time_limit(120s)
+
+  tab = open_blank_tab()
+  tab.resize(360, 740)
+  tab.set_frame_rate(4)
+  tab.visit("/")
+  expect not tab.overflows_horizontally(css("html"))
+  expect tab.bounding_box(css("canvas")).height > 400.0
 }

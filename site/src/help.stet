@@ -1,0 +1,36 @@
+// The button that explains the world, and its dialog.
+import icons { Icon }
+import widgets/dialog
+import widgets/shortcuts
+import ./keys
+
+pub view Help() {
+  var is_open = false
+
+  <button class="icon" aria-label="How it works" data-tip="How it works" on.click={@is_open = true}>
+    <Icon name={icons.circle_help}/>
+  </button>
+  if @is_open {
+    <dialog.Dialog class="help" aria-label="Backpressure routing" on.close={@is_open = false}>
+      <h2>"Backpressure routing"</h2>
+      <Explanation/>
+      <details>
+        <summary>"Keys"</summary>
+        <shortcuts.Sheet commands={keys.commands}/>
+      </details>
+      <footer><button class="primary" on.click={@is_open = false}>"Close"</button></footer>
+    </dialog.Dialog>
+  }
+}
+
+view Explanation() {
+  <p>
+    "Every stop keeps a pile for each color. Whenever a link is free, it compares the piles at its two ends, and carries one parcel of the color that differs most, toward the smaller pile. If nothing differs, it rests."
+  </p>
+  <p>
+    "A source (a sun) keeps adding to its pile, and a sink (a well) keeps its own color's pile empty. So a slope forms between them, and parcels slide down it. The hills show the piles, with a step for each parcel, and the wide bands show where parcels are really getting through."
+  </p>
+  <p>
+    "The hint raises each pile a little for every link between it and its nearest sink. That's a slope for free, so fewer parcels have to lie around to make one, and they wander less."
+  </p>
+}
