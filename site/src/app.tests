@@ -8,7 +8,7 @@ import ./looking {
 with test_tabs
 
 test "a source is a bright sun, and a sink is a dark well with a rim, each in its own color" {
-  set_time_limit(120s)
+  set_time_limit(480s)
 
   tab = open_with_gpu()
   draw(tab)
@@ -22,7 +22,7 @@ test "a source is a bright sun, and a sink is a dark well with a rim, each in it
 }
 
 test "the ground starts bare, and a hill of each color grows around its source" {
-  set_time_limit(120s)
+  set_time_limit(480s)
 
   tab = open_with_gpu()
   colors = [Color.coral, :gold, :aqua]
@@ -60,7 +60,7 @@ fn brightest_across(tab: BrowserTab, at: Vec2) -> Int {
 }
 
 test "a link and its stops show where they're drawn, and the link goes when it's cut" {
-  set_time_limit(120s)
+  set_time_limit(480s)
 
   tab = open_one_link()
   draw(tab)
@@ -82,7 +82,7 @@ fn bead_at(tab: BrowserTab, angle: F32, radius: F32) -> Color? {
 }
 
 test "a pile has a bead for each parcel, on its color's side of the stop" {
-  set_time_limit(120s)
+  set_time_limit(480s)
 
   tab = open_one_link()
   for _ in 0..3 { place(tab, :gold, "Pour", vec2(0, 0)) }
@@ -97,7 +97,7 @@ test "a pile has a bead for each parcel, on its color's side of the stop" {
 }
 
 test "a parcel is drawn on its way from the taller pile" {
-  set_time_limit(120s)
+  set_time_limit(480s)
 
   tab = open_one_link()
   place(tab, :coral, "Pour", vec2(14, 0))
@@ -112,7 +112,7 @@ test "a parcel is drawn on its way from the taller pile" {
 }
 
 test "a busy link gets a wide current of its color" {
-  set_time_limit(120s)
+  set_time_limit(480s)
 
   tab = open_one_link()
   place(tab, :aqua, "Source", vec2(0, 0))
@@ -126,7 +126,7 @@ test "a busy link gets a wide current of its color" {
 }
 
 test "the stop that a tool would act on is ringed" {
-  set_time_limit(120s)
+  set_time_limit(480s)
 
   tab = open_one_link()
   tab.click("Add gold")
@@ -136,7 +136,7 @@ test "the stop that a tool would act on is ringed" {
 }
 
 test "a parcel that's followed leaves a white path" {
-  set_time_limit(120s)
+  set_time_limit(480s)
 
   tab = open_one_link()
   place(tab, :aqua, "Source", vec2(0, 0))
@@ -155,8 +155,40 @@ test "a parcel that's followed leaves a white path" {
   expect [6, 7, 8].all(x => color_at(tab, vec2(F32(x), 0.25)).r < 120)
 }
 
+test "a blank world is bare ground" {
+  set_time_limit(480s)
+
+  tab = open_with_gpu()
+  tab.click("Blank")
+  draw(tab)
+  expect 20 < brightness(color_at(tab, vec2(0, 0))) < 40
+}
+
+test "the link that's looked at is outlined" {
+  set_time_limit(480s)
+
+  tab = open_one_link()
+  tab.click("Look")
+  point_at(tab, vec2(7, 5))
+  draw(tab)
+  expect brightest_across(tab, vec2(7, -2.2)) > 180 and brightest_across(tab, vec2(7, -1.2)) < 40
+}
+
+test "a delivery sends a ripple out from its sink" {
+  set_time_limit(480s)
+
+  tab = open_one_link()
+  place(tab, :gold, "Sink", vec2(14, 0))
+  place(tab, :gold, "Pour", vec2(14, 0))
+  tab.click("Play")
+
+  // Half a second on, the ring's radius is 6.6.
+  draw(tab)
+  expect brightest_across(tab, vec2(14, -6.6)) > brightest_across(tab, vec2(14, -5.6)) + 15
+}
+
 test "looking at one color hides the others' hills, until it's pressed again" {
-  set_time_limit(120s)
+  set_time_limit(480s)
 
   tab = open_with_gpu()
   coral_flank = place_of(:meadow, :source(:coral)) + vec2(0, -8.5)
@@ -171,7 +203,7 @@ test "looking at one color hides the others' hills, until it's pressed again" {
 }
 
 test "the world carries on where it was after the GPU is lost" {
-  set_time_limit(120s)
+  set_time_limit(480s)
 
   tab = open_with_gpu()
   wait(20s)

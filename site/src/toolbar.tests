@@ -104,3 +104,14 @@ test "the page fits a phone" {
   expect not tab.overflows_horizontally(css("html"))
   expect tab.bounding_box(css("canvas")).height > 400.0
 }
+
+test "removing the last stop is refused, and the person is told why" {
+  set_time_limit(120s)
+
+  tab = open_plain()
+  tab.click("Blank")
+  drag(tab, [vec2(0, 0)])
+  tab.click("Cut")
+  drag(tab, [vec2(0, 0)])
+  expect tab.is_visible("The last stop has to stay, so that no parcel is lost.")
+}
