@@ -68,6 +68,7 @@ pub fn Network.hops_to_sink(self, id: StopId, color: Color) -> Size? { @distance
 // All that a link can see of a stop. Stops that are cut off from a color's sinks all count as being
 // at the same distance, so the hint leaves them level.
 pub fn Network.end(self, id: StopId) -> End {
+  require @stops.has(id)
   claim result.piles == @stops[id].piles
 
   var hops = no_counts
@@ -114,6 +115,11 @@ pub fn Network.advance(edit self, index: Size) -> Parcel? {
   require index < @links.size
   spec link = old @links[index]
   claim same_parcels(self, old self)
+  claim (result is not none) == (link.parcel?.progress == crossing_ticks - 1)
+  claim if link.parcel is some(parcel) and result is none {
+    @links[index].parcel?.progress == parcel.progress + 1
+  }
+
   claim if result is some(parcel) {
     link.parcel == parcel and one_pile_changed(self, old self, link.target(parcel), parcel.color, 1)
   } else {
