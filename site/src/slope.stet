@@ -92,8 +92,12 @@ pub proof fn hint_never_jams(a: End, b: End, hint: Hint, favorite: Color, waitin
   claim steepest(a, b, hint, favorite) is some(slope) and slope.has_parcel
   claim steepest(b, a, hint, favorite) is some(slope) and slope.has_parcel
 
-  // The waiting color's difference is more than the hint, and an empty pile's can't be.
+  // The waiting color's difference is more than the hint.
   prove difference(waiting, a, b, hint) > hint
+
+  // An empty pile at this end can't have so large a difference.
   prove every color: Color { a.pile(color) > 0 or difference(color, a, b, hint) <= hint }
+
+  // Nor can one at the other end.
   prove every color: Color { b.pile(color) > 0 or difference(color, b, a, hint) <= hint }
 }
