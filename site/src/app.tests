@@ -1,5 +1,5 @@
 import shading { Vec2, direction, vec2 }
-import test_tabs { BrowserTab, open_tab, wait }
+import test_tabs { BrowserTab, css, open_tab, wait }
 import ./colors { Color }
 import ./looking {
   brightness, color_at, drag, draw, hue, open_with_gpu, place_of, point_at, run_for,
@@ -211,6 +211,21 @@ test "the world carries on where it was after the GPU is lost" {
   tab.lose_gpu()
   run_for(tab, 10s)
   expect hue(color_at(tab, place_of(:meadow, :source(:coral)) + vec2(0, -8.5))) == :coral
+}
+
+test "on a phone, a web stands upright" {
+  set_time_limit(480s)
+
+  tab = open_with_gpu()
+  tab.resize(360, 740)
+  tab.reload()
+  if each(false, true) { tab.click("Meadow") }
+  draw(tab)
+  box = tab.bounding_box(css("canvas"))
+  scale = min(box.width / 138.0, box.height / 178.0)
+  source = place_of(:meadow, :source(:coral)).to_f64() * scale
+  seen = tab.color_at(css("canvas"), box.width / 2.0 + source.y, box.height / 2.0 + source.x)
+  expect seen.r > 240 and seen.g > 180
 }
 
 test "a browser with no GPU is told so" {
