@@ -62,7 +62,8 @@ aside section { margin-top: 0.9rem; padding-top: 0.9rem; border-top: 1px solid v
 
 .side-view h2 { margin: 0 0 0.3rem; font: inherit; }
 .side-view svg { display: block; width: 100%; overflow: visible; border-bottom: 1px solid var(--line); }
-.side-view polygon { fill: var(--ink); opacity: 0.22; mix-blend-mode: lighten; }
+.side-view polygon { fill: var(--ink); opacity: 0.07; }
+.side-view g:only-of-type polygon { opacity: 0.25; }
 .side-view polyline { fill: none; stroke: var(--ink); stroke-width: 1.6; stroke-linejoin: round; }
 .side-view .ground { stroke-width: 1; stroke-dasharray: 3 3; opacity: 0.6; }
 .side-view text { fill: var(--muted-foreground); font-size: 12px; }
