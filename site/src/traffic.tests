@@ -1,5 +1,7 @@
 import shading { vec2 }
+import ./colors { Counts, no_counts }
 import ./parts { Role }
+import ./scenes { Scene }
 import ./slope { Hint }
 
 // A square grid of stops, numbered in rows, with a coral source and sink at opposite corners.
@@ -60,6 +62,67 @@ test "when two links want one parcel, the steeper gets it" (seed: u8) {
   network.make(0, :coral)
   [:left(link, parcel)] = tick(edit network, 240, edit rng) else panic("one parcel should leave")
   expect link.target(parcel) == 1
+}
+
+// Stops 0 and 1, with a parcel of each color that's listed for them.
+fn lone_link(first: [Color], second: [Color] = []) -> Network {
+  var network = Network()
+  network.connect(network.add_stop(vec2(0, 0)), network.add_stop(vec2(15, 0)))
+  for color in first { network.make(0, color) }
+  for color in second { network.make(1, color) }
+  network
+}
+
+// How often each color sets out in the first tick, in 4,000 fresh tries.
+fn departures(start: Network) -> Counts {
+  var counts = no_counts, rng = random.new(1)
+  for _ in 0..4000 {
+    var network = copy start
+    for event in tick(edit network, 0, edit rng) {
+      if event is :left(_, parcel) { counts[Int(parcel.color)] += 1 }
+    }
+  }
+
+  counts
+}
+
+test "two colors that tie each leave first half the time, from the same end or opposite ones" {
+  for k, one in Color.all {
+    for other in Color.all[..k] {
+      for start in [lone_link([one, other]), lone_link([one], second: [other])] {
+        counts = departures(start)
+        expect 1850 <= counts[Int(one)] <= 2150 and 1850 <= counts[Int(other)] <= 2150
+      }
+    }
+  }
+}
+
+test "three or four colors that tie share the link evenly" {
+  expect departures(lone_link([:gold, :aqua, :violet]))[1..].all(count => 1200 <= count <= 1470)
+  expect departures(lone_link(Color.all)).all(count => 875 <= count <= 1125)
+}
+
+test "luck never favors a smaller difference, or an empty pile" {
+  expect departures(lone_link([:violet, :violet, :coral])) == [0, 0, 0, 4000]
+
+  var hinted = lone_link([:gold])
+  hinted.set_role(1, :sink(:coral))
+  hinted.hint = 10
+  expect departures(hinted) == [0, 4000, 0, 0]
+}
+
+test "coral and aqua deliver about as much as each other over crowded bridges" {
+  set_time_limit(120s)
+
+  var delivered = no_counts
+  for seed in 1..=5 {
+    var network = Scene.bridges.build(false), rng = random.new(seed)
+    for _ in 0..20 * 60 * ticks_per_second { _ = tick(edit network, 600, edit rng) }
+    delivered = colors.add(delivered, network.delivered)
+  }
+
+  (coral, aqua) = (delivered[Int(Color.coral)], delivered[Int(Color.aqua)])
+  expect max(coral, aqua) * 100 <= min(coral, aqua) * 108
 }
 
 type Edit =
