@@ -76,6 +76,23 @@ fn Slope.beats(self, other: Slope) -> Bool {
   @drop > other.drop or (@drop == other.drop and @has_parcel and not other.has_parcel)
 }
 
+// The color has the largest difference, one way or the other, and a parcel to send that way.
+spec fn contends(color: Color, a: End, b: End, hint: Hint) -> Bool {
+  (is_steepest(color, a, b, hint) and a.pile(color) > 0)
+    or (is_steepest(color, b, a, hint) and b.pile(color) > 0)
+}
+
+// In how many of the possible draws the link serves this color.
+spec fn chances(color: Color, a: End, b: End, hint: Hint) -> Int {
+  Color.all.count(favorite => steepest(a, b, hint, favorite)?.color == color)
+}
+
+// No color has an advantage because of which color it is.
+pub proof fn ties_are_fair(a: End, b: End, hint: Hint, one: Color, other: Color) {
+  require contends(one, a, b, hint) and contends(other, a, b, hint)
+  claim chances(one, a, b, hint) == chances(other, a, b, hint)
+}
+
 // Without a hint, a link only ever sends a real parcel, and only toward a smaller pile.
 pub proof fn runs_downhill(a: End, b: End, favorite: Color) {
   claim if steepest(a, b, 0, favorite) is some(slope) {

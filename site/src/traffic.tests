@@ -111,6 +111,28 @@ test "luck never favors a smaller difference, or an empty pile" {
   expect departures(hinted) == [0, 4000, 0, 0]
 }
 
+type Pile = Int where 0 <= it <= 2
+
+// Two links share stop 0, so what one takes changes the other's choice.
+test "colors whose piles are alike leave equally often, whatever else waits" (
+  alike: [Pile; 3],
+  rest: [[Pile; 3]; color_count],
+  one: Color,
+  other: Color,
+) {
+  var network = lone_link([])
+  network.connect(network.add_stop(vec2(0, 15)), 0)
+  for color in Color.all {
+    for id, pile in if color == one or color == other { alike } else { rest[Int(color)] } {
+      for _ in 0..pile { network.make(id, color) }
+    }
+  }
+
+  // Luck alone leaves a gap whose standard deviation is 90 at most.
+  counts = departures(network)
+  expect (counts[Int(one)] - counts[Int(other)]).abs() < 450
+}
+
 test "coral and aqua deliver about as much as each other over crowded bridges" {
   set_time_limit(120s)
 
