@@ -18,11 +18,13 @@ These are proved, in site/src/slope.stet and site/src/network.stet. Nothing else
 - **For every color, those made equal those delivered plus those still out,** on piles or on links. That holds through every edit too. "Start again" and choosing a web begin a new ledger.
 - **Parcels leave only at a sink of their own color,** which takes that whole pile and no other.
 - **A link that's given its turn serves the color with the largest positive difference, counting the hint,** and takes one parcel from the higher end. It takes nothing only if there's no difference, or if no color with the largest one has a parcel at its higher end. After 24 ticks of crossing, the parcel lands on its color's pile at the other end.
+- **Tied colors have equal chances.** When several share the largest difference and each has a parcel to send, a throw of a twelve-sided die decides, and each of them wins on as many faces, whichever colors they are and whichever way they'd travel.
 - **With no hint, a parcel only sets out toward a smaller pile** of its color.
 - **A hint doesn't make a link waste its turn** while a parcel could step onto a smaller pile that's nearer its sink, provided that neighbors' distances differ by one at most.
 
 These are only tested:
 - that each tick moves every parcel on, empties every sink and gives every free link its turn
+- that the die is thrown fairly, and afresh for each link's turn
 - that the hint goes by the true number of links to the nearest sink, after any edits
 - that the five webs come to deliver about as much as they make, and that a hint cuts the wandering
 - the tools, the hills, the followed parcel, and what the page says and draws
@@ -30,7 +32,7 @@ These are only tested:
 The tests' GPU is drawn in software, so the frame rate on a real one hasn't been measured.
 
 ## Where the brief was silent
-- A hint can raise an empty pile. If that color has the largest difference, the link still serves it, and so carries nothing. A tie goes to a color that has a parcel, and then to one at random.
+- A hint can raise an empty pile. If that color has the largest difference, the link still serves it, and so carries nothing. A tie goes to a color that has a parcel, and among those the chances are equal.
 - A link carries one parcel at a time. When several want the same parcel, the steepest goes first.
 - The hint has no effect on a color whose sinks can't be reached. The hills on the map show the piles alone, and the chart from the side adds the hint.
 - Cutting a link puts its parcel back where it came from. Removing a stop hands its piles to the nearest stop, so the last stop can't be removed.

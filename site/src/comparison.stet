@@ -2,7 +2,7 @@
 import ./colors { Color }
 import ./network { Network }
 import ./parts { Link }
-import ./slope { parcel_height, steepest }
+import ./slope { parcel_height, unbeaten }
 
 // One color's heights, in tenths of a parcel, at the ends that are on the left and on the right.
 pub data Row { key color: Color, left: Int, right: Int, is_steepest: Bool }
@@ -16,9 +16,8 @@ pub fn compare(network: Network, link: Link) -> Comparison {
   is_a_left = network.stops[link.a].at.x <= network.stops[link.b].at.x
   left = network.end(if is_a_left { link.a } else { link.b })
   right = network.end(if is_a_left { link.b } else { link.a })
-
-  // A color can be chosen just if it would be when it's the favorite.
-  winners = Color.all.filter(color => steepest(left, right, network.hint, color)?.color == color)
+  tied = unbeaten(left, right, network.hint)
+  winners = tied.map(best => best.color)
   rows = Color.all.map(color => Row {
     color,
     left: left.height(color, network.hint),
@@ -27,7 +26,7 @@ pub fn compare(network: Network, link: Link) -> Comparison {
   })
 
   names = winners.map(color => color.name).join(" or ")
-  verdict = match steepest(left, right, network.hint, :coral) {
+  verdict = match tied.first() {
     none => "Every color is level, so it rests."
     some(best) if best.has_parcel => "As things stand, it would carry {names}."
     some(_) => "It would serve {names}, but there's no parcel to send."

@@ -4,7 +4,7 @@ import shading { Vec2 }
 import ./colors { Color, Counts, no_counts }
 import ./distance { Distances }
 import ./parts { Link, Parcel, Role, Stop, StopId, crossing_ticks }
-import ./slope { End, Hint, is_steepest }
+import ./slope { End, Hint, Luck, is_steepest }
 
 pub type Network {
   pub readonly stops: Map<StopId, Stop> = Map(),
@@ -87,7 +87,7 @@ pub fn Network.make(edit self, id: StopId, color: Color) {
 }
 
 // A link that's free picks up a parcel of the steepest color, from the higher end.
-pub fn Network.serve(edit self, index: Size, favorite: Color) {
+pub fn Network.serve(edit self, index: Size, luck: Luck) {
   require index < @links.size and @links[index].parcel is none
   spec link = old @links[index]
   claim same_parcels(self, old self)
@@ -103,7 +103,7 @@ pub fn Network.serve(edit self, index: Size, favorite: Color) {
     }
   }
 
-  chosen = slope.steepest(@end(@links[index].a), @end(@links[index].b), @hint, favorite) else return
+  chosen = slope.steepest(@end(@links[index].a), @end(@links[index].b), @hint, luck) else return
   if not chosen.has_parcel { return }
   parcel = Parcel { color: chosen.color, is_forward: chosen.is_forward }
   @stops[@links[index].origin(parcel)].piles[Int(parcel.color)] -= 1

@@ -10,7 +10,7 @@ fn pair() -> Network {
 test "a parcel is still out while it crosses, and lands after 24 ticks" {
   var network = pair()
   network.make(1, :gold)
-  network.serve(0, :coral)
+  network.serve(0, 0)
   for _ in 0..23 { expect network.advance(0) is none }
   expect network.stops.values().map(stop => stop.pile(:gold)) == [0, 0]
   expect network.count_out(:gold) == 1
@@ -36,7 +36,7 @@ test "two stops are linked once at most, and no stop is linked to itself" {
 test "cutting a link sends its parcel back" {
   var network = pair()
   network.make(1, :violet)
-  network.serve(0, :coral)
+  network.serve(0, 0)
   network.cut(0)
   expect network.links.is_empty() and network.stops[1].pile(:violet) == 1
 }
@@ -44,7 +44,7 @@ test "cutting a link sends its parcel back" {
 test "a stop that's removed hands on its piles, and the parcel that was leaving it" {
   var network = pair()
   for color in [Color.coral, :coral, :gold] { network.make(0, color) }
-  network.serve(0, :coral)
+  network.serve(0, 0)
   network.remove_stop(0, 1)
   expect network.links.is_empty() and network.stops.keys() == [1]
   expect network.stops[1].piles == [2, 1, 0, 0]
@@ -57,6 +57,6 @@ test "an emptied network keeps its shape, its roles and its hint" {
   fresh = copy network
   network.make(0, :gold)
   network.make(0, :gold)
-  network.serve(0, :gold)
+  network.serve(0, 0)
   expect network.emptied() == fresh
 }

@@ -44,9 +44,14 @@ pub spec fn is_steepest(color: Color, high: End, low: End, hint: Hint) -> Bool {
   }
 }
 
+// A throw of a die settles a tie. Its faces can be shared evenly among two, three or four colors.
+pub const die_faces = 12
+
+pub type Luck = Int where 0 <= it < die_faces
+
 // The slope that a link serves, or none if it rests. A tie goes to a color that has a parcel to
-// send, and then to `favorite`, which callers vary so that no color is always last.
-pub fn steepest(a: End, b: End, hint: Hint, favorite: Color) -> Slope? {
+// send, and then by `luck`.
+pub fn steepest(a: End, b: End, hint: Hint, luck: Luck) -> Slope? {
   claim (result is none) == every color: Color { difference(color, a, b, hint) == 0 }
   claim if result is some(slope) {
     (high, low) = if slope.is_forward { (a, b) } else { (b, a) }
@@ -63,13 +68,14 @@ pub fn steepest(a: End, b: End, hint: Hint, favorite: Color) -> Slope? {
     }
   }
 
-  var best = slope_of(favorite, a, b, hint)
-  for color in Color.all {
-    rival = slope_of(color, a, b, hint)
-    if rival.beats(best) { best = rival }
-  }
+  tied = unbeaten(a, b, hint)
+  if tied.is_empty() { none } else { tied[luck % tied.size] }
+}
 
-  if best.drop > 0 { best } else { none }
+// The slopes that only luck can choose between. There are none if the link is level.
+pub fn unbeaten(a: End, b: End, hint: Hint) -> List<Slope> {
+  slopes = Color.all.map(color => slope_of(color, a, b, hint))
+  slopes.filter(slope => slope.drop > 0 and not slopes.any(rival => rival.beats(slope)))
 }
 
 fn Slope.beats(self, other: Slope) -> Bool {
@@ -82,20 +88,43 @@ spec fn contends(color: Color, a: End, b: End, hint: Hint) -> Bool {
     or (is_steepest(color, b, a, hint) and b.pile(color) > 0)
 }
 
-// In how many of the possible draws the link serves this color.
-spec fn chances(color: Color, a: End, b: End, hint: Hint) -> Int {
-  Color.all.count(favorite => steepest(a, b, hint, favorite)?.color == color)
+// On how many of the die's first `faces` the link serves this color.
+spec fn wins(color: Color, a: End, b: End, hint: Hint, faces: Int) -> Int {
+  require 0 <= faces <= die_faces
+
+  if faces == 0 { return 0 }
+  is_served = steepest(a, b, hint, faces - 1)?.color == color
+  wins(color, a, b, hint, faces - 1) + (if is_served { 1 } else { 0 })
 }
 
 // No color has an advantage because of which color it is.
 pub proof fn ties_are_fair(a: End, b: End, hint: Hint, one: Color, other: Color) {
   require contends(one, a, b, hint) and contends(other, a, b, hint)
-  claim chances(one, a, b, hint) == chances(other, a, b, hint)
+  claim wins(one, a, b, hint, die_faces) == wins(other, a, b, hint, die_faces)
+
+  wins_in_turn(one, a, b, hint, die_faces)
+  wins_in_turn(other, a, b, hint, die_faces)
+}
+
+// The faces are dealt round the tied colors like cards.
+proof fn wins_in_turn(color: Color, a: End, b: End, hint: Hint, faces: Int) {
+  require contends(color, a, b, hint) and 0 <= faces <= die_faces
+
+  spec tied = unbeaten(a, b, hint)
+  spec place = tied.find_where(slope => slope.color == color) else -1
+  claim 0 <= place < tied.size <= 4
+  claim wins(color, a, b, hint, faces) == (faces + tied.size - 1 - place) / tied.size
+
+  prove every k in 0..tied.size { (tied[k].color == color) == (k == place) }
+  if faces > 0 {
+    wins_in_turn(color, a, b, hint, faces - 1)
+    prove steepest(a, b, hint, faces - 1) == tied[(faces - 1) % tied.size]
+  }
 }
 
 // Without a hint, a link only ever sends a real parcel, and only toward a smaller pile.
-pub proof fn runs_downhill(a: End, b: End, favorite: Color) {
-  claim if steepest(a, b, 0, favorite) is some(slope) {
+pub proof fn runs_downhill(a: End, b: End, luck: Luck) {
+  claim if steepest(a, b, 0, luck) is some(slope) {
     (high, low) = if slope.is_forward { (a, b) } else { (b, a) }
     slope.has_parcel and high.pile(slope.color) > low.pile(slope.color)
   }
@@ -103,11 +132,11 @@ pub proof fn runs_downhill(a: End, b: End, favorite: Color) {
 
 // However strong the hint, a link doesn't waste its turn on an empty pile while some parcel could
 // step onto a smaller pile that's nearer its sink. Neighbors' distances differ by one at most.
-pub proof fn hint_never_jams(a: End, b: End, hint: Hint, favorite: Color, waiting: Color) {
+pub proof fn hint_never_jams(a: End, b: End, hint: Hint, luck: Luck, waiting: Color) {
   require every color: Color { -1 <= a.hops[Int(color)] - b.hops[Int(color)] <= 1 }
   require a.pile(waiting) > b.pile(waiting) and a.hops[Int(waiting)] > b.hops[Int(waiting)]
-  claim steepest(a, b, hint, favorite) is some(slope) and slope.has_parcel
-  claim steepest(b, a, hint, favorite) is some(slope) and slope.has_parcel
+  claim steepest(a, b, hint, luck) is some(slope) and slope.has_parcel
+  claim steepest(b, a, hint, luck) is some(slope) and slope.has_parcel
 
   // The waiting color's difference is more than the hint.
   prove difference(waiting, a, b, hint) > hint

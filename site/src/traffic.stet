@@ -1,6 +1,6 @@
 // One tick of the clock: parcels land, sinks take theirs, sources make more, and free links choose.
 import random { Rng }
-import ./colors { Color, color_count }
+import ./colors { Color }
 import ./network { Network }
 import ./parts { Link, Parcel, StopId }
 import ./slope
@@ -29,9 +29,9 @@ pub fn tick(edit network: Network, supply: Supply, edit rng: Rng) -> List<Event>
 
   for id in network.stops.keys() { tend_stop(edit network, id, supply, edit rng, edit events) }
 
-  favorite = Color.all[rng.below(color_count)]
   for index in serving_order(network, edit rng) {
-    network.serve(index, favorite)
+    // Links that shared a throw would not be fair, since what one takes changes the next one's tie.
+    network.serve(index, rng.below(slope.die_faces))
     link = network.links[index]
     if link.parcel is some(parcel) { events.push(:left(link, parcel)) }
   }
@@ -67,7 +67,7 @@ fn serving_order(network: Network, edit rng: Rng) -> List<Size> {
   var free = List<(Size, Int)>()
   for index, link in network.links {
     if link.parcel is not none { continue }
-    best = slope.steepest(network.end(link.a), network.end(link.b), network.hint, :coral)
+    best = slope.steepest(network.end(link.a), network.end(link.b), network.hint, 0)
     free.push((index, best?.drop else 0))
   }
 

@@ -1,5 +1,5 @@
 import shading { vec2 }
-import ./colors { Counts, no_counts }
+import ./colors { Counts, color_count, no_counts }
 import ./parts { Role }
 import ./scenes { Scene }
 import ./slope { Hint }
@@ -211,7 +211,7 @@ test "every free link gets its turn, and sinks are empty, whatever is edited" (
       events = tick(edit network, 240, edit rng)
       for index, link in before.links {
         if link.parcel is not none or events.any(event => disturbs(event, link)) { continue }
-        best = slope.steepest(before.end(link.a), before.end(link.b), before.hint, :coral)
+        best = slope.steepest(before.end(link.a), before.end(link.b), before.hint, 0)
         expect (network.links[index].parcel is not none) == (best?.has_parcel == true)
       }
 
