@@ -4,6 +4,7 @@ import ./colors { Color }
 import ./looking {
   brightness, color_at, drag, draw, hue, open_with_gpu, place_of, point_at, run_for,
 }
+import ./reading { Figures, figures }
 
 with test_tabs
 
@@ -37,6 +38,28 @@ test "the ground starts bare, and a hill of each color grows around its source" 
   }
 
   expect brightness(color_at(tab, vec2(-85, -65))) < 40
+}
+
+test "a source that's cut off has the only hill of its color in the picture" {
+  set_time_limit(480s)
+
+  tab = open_with_gpu()
+  source = place_of(:meadow, :source(:gold))
+  tab.click("Pause")
+  tab.click("Start again")
+  drag(tab, List.filled_by(9, k => source + direction(F32(k) * 0.8) * 6))
+  tab.click("Play")
+  tab.click("Gold")
+  run_for(tab, 40s)
+  expect figures(tab, :gold) == Figures { made: 55, delivered: 0, out: 55 }
+  expect hue(color_at(tab, source + vec2(0, 4.5))) == :gold
+
+  // An outline is about a pixel thick, so this looks at each pixel on a line out from the hill.
+  for angle in [0.6, 1.6, 2.6] {
+    for k in 0..90 {
+      expect hue(color_at(tab, source + direction(F32(angle)) * (22.5 + F32(k) * 0.2))) != :gold
+    }
+  }
 }
 
 // A paused world with one link, from (0, 0) to (14, 0).

@@ -1,10 +1,41 @@
-import shading { vec2 }
+import math { tau }
+import shading { direction, vec2 }
+import ./editing
+import ./geometry { span, stops_by_distance }
+import ./looking { place_of }
 import ./scenes { Scene }
+import ./world { World }
+
+// A link and a half, by the links that Draw lays.
+const near: F32 = 22.5
 
 fn settled(network: Network) -> Terrain {
   var terrain = Terrain()
   for _ in 0..60 { terrain.follow(network, 1) }
   terrain
+}
+
+// What's below the ground isn't drawn.
+fn height_of(terrain: Terrain, color: Color, at: Vec2) -> F32 {
+  max(height_at(terrain.mounds.values(), at).component(Int(color)), 0)
+}
+
+// The hill is as tall as the pile at its stop, and nothing at the others. Whichever way one walks
+// from there it never rises again, and its last step, at half a parcel, is near the stop.
+fn expect_one_hill(terrain: Terrain, color: Color, summit: Vec2, pile: F32) {
+  for _, mound in terrain.mounds {
+    expected = if mound.at == summit { pile } else { 0 }
+    expect (height_of(terrain, color, mound.at) - expected).abs() < 0.05
+  }
+
+  for turn in 0..48 {
+    var lowest = pile
+    for distance in 1..70 {
+      height = height_of(terrain, color, summit + direction(F32(turn) * tau / 48) * F32(distance))
+      expect height < lowest + 0.05 and (F32(distance) <= near or height < 0.5)
+      lowest = min(lowest, height)
+    }
+  }
 }
 
 test "each hill passes through the top of every pile of its color" {
@@ -24,12 +55,68 @@ test "each hill passes through the top of every pile of its color" {
   expect (terrain.peaks() - vec4(0, 6, 0, 3)).length() < 0.05
 }
 
+test "a heap in the middle of the meadow makes one hill" {
+  var network = Scene.meadow.build(false)
+  middle = stops_by_distance(network, vec2(0, 0))[0]
+  for _ in 0..55 { network.make(middle, :violet) }
+  expect_one_hill(settled(network), :violet, network.stops[middle].at, 55)
+}
+
+test "a source that's cut off makes one hill" {
+  var world = World(:meadow)
+  for _ in 0..80 { world.run(0.25) }
+  world.empty_piles()
+  at = place_of(:meadow, :source(:gold))
+  source = stops_by_distance(world.network, at)[0]
+  while world.network.links.find_where(link => link.touches(source)) is some(index) {
+    world.network.cut(index)
+  }
+
+  for _ in 0..160 { world.run(0.25) }
+  gold = Int(Color.gold)
+  expect (world.network.made[gold], world.network.delivered[gold]) == (55, 0)
+  expect world.network.count_out(:gold) == 55
+  expect_one_hill(world.terrain, :gold, at, 55)
+}
+
+test "a heap in the largest web, with its stops close together, makes one hill" {
+  var network = Network()
+  for k in 0..160 {
+    _ = editing.settle(edit network, vec2(F32(k % 15 - 7), F32(k / 15 - 5)) * 10.5)
+  }
+
+  for _ in 0..55 { editing.pour(edit network, vec2(0, 0), :gold) }
+  expect network.stops.size == 160
+  expect_one_hill(settled(network), :gold, vec2(0, 0), 55)
+}
+
+test "in the running meadow, each hill slopes from source to sink, unbroken between stops" {
+  var world = World(:meadow)
+  for _ in 0..240 { world.run(0.25) }
+  for color in [Color.coral, :gold, :aqua] {
+    for _, mound in world.terrain.mounds {
+      average = mound.level.component(Int(color))
+      expect (height_of(world.terrain, color, mound.at) - average).abs() < 0.05
+    }
+
+    (source, sink) = (place_of(:meadow, :source(color)), place_of(:meadow, :sink(color)))
+    way = [source, source.mix(sink, 0.5), sink].map(at => height_of(world.terrain, color, at))
+    expect way[0] > way[1] + 1 and way[1] > 1 and way[2] < 0.05
+
+    for link in world.network.links {
+      (a, b) = span(world.network, link)
+      lower = min(height_of(world.terrain, color, a), height_of(world.terrain, color, b))
+      expect height_of(world.terrain, color, a.mix(b, 0.5)) > lower - 0.5
+    }
+  }
+}
+
 test "a stop that's removed takes its hill with it" {
   var network = Network()
-  (near, far) = (network.add_stop(vec2(0, 0)), network.add_stop(vec2(80, 0)))
-  network.make(near, :coral)
+  (here, far) = (network.add_stop(vec2(0, 0)), network.add_stop(vec2(80, 0)))
+  network.make(here, :coral)
   var terrain = settled(network)
-  network.remove_stop(near, far)
+  network.remove_stop(here, far)
   terrain.follow(network, 1)
   expect height_at(terrain.mounds.values(), vec2(0, 0)) == Vec4.zero()
 }
