@@ -1,4 +1,5 @@
 import math { tau }
+import random { Rng }
 import shading { direction, vec2 }
 import ./editing
 import ./geometry { span, stops_by_distance }
@@ -125,4 +126,84 @@ test "a mound's tilt is the slope of its height" {
   (mound, at) = (Mound { at: vec2(3, 4) }, vec2(12, -2))
   rise = mound.share_at(at + vec2(0.1, 0)) - mound.share_at(at - vec2(0.1, 0))
   expect (rise / 0.2 - mound.tilt_at(at).x).abs() < 0.001
+}
+
+// ## Any web
+
+type Taps = Int where 1 <= it <= 60
+
+fn anywhere(edit rng: Rng, within: F32) -> Vec2 {
+  vec2(F32(rng.float() * 2.0 - 1.0), F32(rng.float() * 2.0 - 1.0)) * within
+}
+
+// What tapping at random with Draw leaves, from a lone stop to stops as close as they can be.
+fn tapped_web(taps: Taps, edit rng: Rng) -> Network {
+  var network = Network()
+  for _ in 0..taps { _ = editing.settle(edit network, anywhere(edit rng, 35)) }
+  network
+}
+
+// Each color is hard in its own way: a few heaps, a ragged field, a plateau with holes and a ramp.
+fn heaped_terrain(taps: Taps, edit rng: Rng) -> Terrain {
+  var network = tapped_web(taps, edit rng)
+  for id in network.stops.keys() {
+    ramp = (network.stops[id].at.x * 1.5).to_int_clamped(0, 55)
+    piles = [
+      if rng.chance(0.1) { 55 } else { 0 },
+      rng.below(56),
+      if rng.chance(0.8) { 55 } else { 0 },
+      ramp,
+    ]
+    for color in Color.all {
+      for _ in 0..piles[Int(color)] { network.make(id, color) }
+    }
+  }
+
+  settled(network)
+}
+
+test "on any web, one pile makes one hill" (seed: u32, taps: Taps, color: Color) {
+  var rng = random.new(seed), network = tapped_web(taps, edit rng)
+  pile = rng.between(1, 55)
+  for _ in 0..pile { network.make(0, color) }
+  expect_one_hill(settled(network), color, network.stops[0].at, F32(pile))
+}
+
+test "on any web, no step shows far from a pile, or two above the tallest that's near" (
+  seed: u32,
+  taps: Taps,
+) {
+  var rng = random.new(seed)
+  terrain = heaped_terrain(taps, edit rng)
+  for _ in 0..400 {
+    at = anywhere(edit rng, 65)
+    nearby = terrain.mounds.values().filter(mound => (mound.at - at).length() <= near)
+    for color in Color.all {
+      tallest = nearby.map(mound => mound.level.component(Int(color))).max() else 0
+      steps = height_of(terrain, color, at).round()
+      expect steps <= if tallest == 0 { 0 } else { tallest + 1 }
+    }
+  }
+}
+
+test "on any web, the hills pass through the piles, and have no crease or seam" (
+  seed: u32,
+  taps: Taps,
+  color: Color,
+) {
+  var rng = random.new(seed)
+  terrain = heaped_terrain(taps, edit rng)
+  for _, mound in terrain.mounds {
+    expect (height_of(terrain, color, mound.at) - mound.level.component(Int(color))).abs() < 0.05
+  }
+
+  // This walks through a stop and out of the web. At a crease, the slope would change in one pace.
+  (start, pace) = (terrain.mounds[0].at, direction(F32(rng.float() * tau)) * 0.02)
+  heights = List.filled_by(3000, k => height_of(terrain, color, start + pace * F32(k - 500)))
+  for k in 2..heights.size {
+    if heights[k - 1] < 0.5 { continue }
+    (before, after) =
+      ((heights[k - 1] - heights[k - 2]) / 0.02, (heights[k] - heights[k - 1]) / 0.02)
+    expect (after - before).abs() < 0.5 and after.abs() < 15
+  }
 }
