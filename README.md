@@ -27,9 +27,19 @@ These are only tested:
 - that the die is thrown fairly, and afresh for each link's turn
 - that the hint goes by the true number of links to the nearest sink, after any edits
 - that the five webs come to deliver about as much as they make, and that a hint cuts the wandering
-- the tools, the hills, the followed parcel, and what the page says and draws
+- the rules for the hills, below, most of them on generated webs and piles
+- the tools, the followed parcel, and what the page says and draws
 
 The tests' GPU is drawn in software, so the frame rate on a real one hasn't been measured.
+
+## The hills
+A hill shows only where there are parcels of its color, or lately were. Call a place and a stop *near* if they're within one and a half of the links that Draw lays in open ground. Going by the piles' recent averages:
+- Where all the near stops are empty of a color, or no stop is near, no step of that color shows.
+- No place stands more than one step above the tallest near pile of its color.
+- One pile makes one hill, with its summit at that stop and no other humps or rings around it.
+- A hill passes through the top of each of its piles, and is smooth and unbroken between neighboring stops.
+
+Hills go by where the stops are, and not by the links. So one can lean across a cut as far as the next stop, and it dips to the ground along a link that's about three times the usual length.
 
 ## Where the brief was silent
 - A hint can raise an empty pile. If that color has the largest difference, the link still serves it, and so carries nothing. A tie goes to a color that has a parcel, and among those the chances are equal.

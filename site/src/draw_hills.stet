@@ -3,11 +3,11 @@
 import gpu
 import graphics { Frame, Output, RenderPass, Texture }
 import shading {
-  Rgb, Rgba, Vec2, Vec4, abs, black, exp, floor, fract, mix, rgba, saturate, smoothstep, srgb, vec2,
-  white,
+  Rgb, Rgba, Vec2, Vec4, abs, black, exp, floor, fract, mix, rgba, saturate, smoothstep, srgb,
+  transparent, vec2, white,
 }
 import ./lens { Lens }
-import ./terrain { Mound, Terrain, per_color }
+import ./terrain { Terrain, height_at, per_color }
 
 const ground = srgb(0x0b101e)  // The page's style sheet has the same color.
 
@@ -18,40 +18,53 @@ const toward_light = vec2(-0.6, -0.8)
 // color.
 pub data Survey { heights: Texture, x_slopes: Texture, y_slopes: Texture, peaks: Vec4 }
 
-// Each pixel here visits every mound, so this is done coarsely. The hills are smooth enough.
+// Each pixel of a survey visits every mound, so it's done coarsely. The hills are smooth enough.
+const survey_size = 320
+
 pub fn survey(edit frame: Frame, terrain: Terrain, lens: Lens) -> Survey {
   shown = per_color(color => if lens.shows(color) { 1 } else { 0 })
-  mounds =
-    gpu.Buffer.of(terrain.mounds.map((_, mound) => Mound { ..mound, size: mound.size * shown }))
-  textures = frame.render_to_textures(
-    320,
-    320,
-    [:rgba16_float, :rgba16_float, :rgba16_float],
+  (mounds, limits) = (gpu.Buffer.of(terrain.mounds.values()), gpu.Buffer.of(terrain.limits))
+
+  // With only 16 bits, a step's edge would be ragged where a tall hill is nearly level.
+  heights = frame.render_to_texture(
+    survey_size,
+    survey_size,
+    transparent,
+    format: :rgba32_float,
     (edit pass) => {
       pass.camera = lens.camera
       pass.fill_with_output(:replace, pixel => {
-        at = pixel.position_2d()
-        var height = Vec4.zero(), x_slope = Vec4.zero(), y_slope = Vec4.zero()
-        for mound in mounds.items() {
-          share = mound.share_at(at)
-          if share == 0 { continue }
-          tilt = mound.tilt_at(at)
-          height += mound.size * share
-          x_slope += mound.size * tilt.x
-          y_slope += mound.size * tilt.y
-        }
-
-        Output { color: channels(height), second: channels(x_slope), third: channels(y_slope) }
+        height = height_at(mounds.items(), limits.items(), pixel.position_2d())
+        Output { color: channels(height.times(shown)) }
       })
     },
   )
 
-  Survey {
-    heights: textures[0],
-    x_slopes: textures[1],
-    y_slopes: textures[2],
-    peaks: terrain.peaks(),
-  }
+  two_pixels = lens.camera.size * (2 / F32(survey_size))
+  slopes = frame.render_to_textures(
+    survey_size,
+    survey_size,
+    [:rgba16_float, :rgba16_float],
+    (edit pass) => pass.fill_with_output(:replace, pixel => {
+      (x, y) = (pixel.column(), pixel.row())
+      Output {
+        color: (heights.load(x + 1, y) - heights.load(x - 1, y)) / two_pixels.x,
+        second: (heights.load(x, y + 1) - heights.load(x, y - 1)) / two_pixels.y,
+      }
+    }),
+  )
+
+  Survey { heights, x_slopes: slopes[0], y_slopes: slopes[1], peaks: terrain.peaks() }
+}
+
+// Many phones can't sample a 32-bit texture, so this blends the four nearest pixels itself.
+fn sample_heights(heights: Texture, uv: Vec2) -> Rgba {
+  at = uv * F32(survey_size) - vec2(0.5, 0.5)
+  (x, y) =
+    (floor(at.x).to_int_clamped(-1, survey_size), floor(at.y).to_int_clamped(-1, survey_size))
+  above = heights.load(x, y).mix(heights.load(x + 1, y), fract(at.x))
+  below = heights.load(x, y + 1).mix(heights.load(x + 1, y + 1), fract(at.x))
+  above.mix(below, fract(at.y))
 }
 
 fn channels(v: Vec4) -> Rgba { rgba(v.x, v.y, v.z, v.w) }
@@ -64,7 +77,7 @@ pub fn hills(edit pass: RenderPass, survey: Survey, lens: Lens) {
     (lens.ink(:coral), lens.ink(:gold), lens.ink(:aqua), lens.ink(:violet))
   peaks = survey.peaks
   pass.fill(pixel => {
-    heights = pixel.sample(survey.heights, pixel.uv)
+    heights = sample_heights(survey.heights, pixel.uv)
     (x, y) = (pixel.sample(survey.x_slopes, pixel.uv), pixel.sample(survey.y_slopes, pixel.uv))
     here = [
       Hill { height: heights.r, slope: vec2(x.r, y.r), peak: peaks.x, ink: coral },

@@ -18,7 +18,7 @@ fn settled(network: Network) -> Terrain {
 
 // What's below the ground isn't drawn.
 fn height_of(terrain: Terrain, color: Color, at: Vec2) -> F32 {
-  max(height_at(terrain.mounds.values(), at).component(Int(color)), 0)
+  max(height_at(terrain.mounds.values(), terrain.limits, at).component(Int(color)), 0)
 }
 
 // The hill is as tall as the pile at its stop, and nothing at the others. Whichever way one walks
@@ -49,7 +49,7 @@ test "each hill passes through the top of every pile of its color" {
   terrain = settled(network)
   for id, stop in network.stops {
     expected = vec4(0, F32(id % 7), 0, F32(id / 20))
-    expect (height_at(terrain.mounds.values(), stop.at) - expected).length() < 0.05
+    expect (height_at(terrain.mounds.values(), terrain.limits, stop.at) - expected).length() < 0.05
   }
 
   // The meadow has 65 stops.
@@ -119,13 +119,22 @@ test "a stop that's removed takes its hill with it" {
   var terrain = settled(network)
   network.remove_stop(here, far)
   terrain.follow(network, 1)
-  expect height_at(terrain.mounds.values(), vec2(0, 0)) == Vec4.zero()
+  expect height_at(terrain.mounds.values(), terrain.limits, vec2(0, 0)) == Vec4.zero()
 }
 
-test "a mound's tilt is the slope of its height" {
-  (mound, at) = (Mound { at: vec2(3, 4) }, vec2(12, -2))
-  rise = mound.share_at(at + vec2(0.1, 0)) - mound.share_at(at - vec2(0.1, 0))
-  expect (rise / 0.2 - mound.tilt_at(at).x).abs() < 0.001
+test "an even ramp of piles makes an even hillside, with no ledge at each stop" {
+  var network = Network()
+  for k in 0..49 {
+    id = network.add_stop(vec2(F32(k % 7), F32(k / 7)) * 15)
+    for _ in 0..k % 7 + k / 7 { network.make(id, :aqua) }
+  }
+
+  terrain = settled(network)
+  for x in 30..=60 {
+    for y in 30..=60 {
+      expect (height_of(terrain, :aqua, vec2(F32(x), F32(y))) - F32(x + y) / 15).abs() < 0.03
+    }
+  }
 }
 
 // ## Any web
