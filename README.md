@@ -24,7 +24,7 @@ These are proved, in site/src/slope.stet and site/src/network.stet. Nothing else
 
 These are only tested:
 - that each tick moves every parcel on, empties every sink and gives every free link its turn
-- that the die is thrown fairly, and afresh for each link's turn
+- that each link's turn goes by a fair throw of the die, made afresh
 - that the hint goes by the true number of links to the nearest sink, after any edits
 - that the five webs come to deliver about as much as they make, and that a hint cuts the wandering
 - the rules for the hills, below, most of them on generated webs and piles
