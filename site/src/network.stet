@@ -49,6 +49,22 @@ spec fn one_pile_changed(
   }
 }
 
+// The same stops are in the same places, with the same roles, and the hint is as it was.
+spec fn same_stops(now: Network, before: Network) -> Bool {
+  now.hint == before.hint
+    and now.stops.keys() == before.stops.keys()
+    and every id, stop in before.stops {
+      now.stops.has(id) and identical(now.stops[id].at, stop.at) and now.stops[id].role == stop.role
+    }
+}
+
+// This link now holds `parcel`. It joins the same stops, and every other link is as it was.
+spec fn one_link_changed(now: Network, before: Network, index: Int, parcel: Parcel?) -> Bool {
+  now.links.size == before.links.size and every k, link in before.links {
+    now.links[k] == if k == index { Link { ..link, parcel } } else { link }
+  }
+}
+
 pub fn Network.new() -> Network { Network {} }
 
 // This counts the parcels where they are, and doesn't go by the ledger.
@@ -90,7 +106,17 @@ pub fn Network.make(edit self, id: StopId, color: Color) {
 pub fn Network.serve(edit self, index: Size, luck: Luck) {
   require index < @links.size and @links[index].parcel is none
   spec link = old @links[index]
-  claim same_parcels(self, old self)
+  claim same_parcels(self, old self) and same_stops(self, old self)
+
+  // It carries just what `steepest` chose for this throw, from the start of the link.
+  spec choice = slope.steepest((old self).end(link.a), (old self).end(link.b), old @hint, luck)
+  claim if choice is some(best) and best.has_parcel {
+    parcel = Parcel { color: best.color, is_forward: best.is_forward, progress: 0 }
+    one_link_changed(self, old self, index, parcel)
+  } else {
+    identical(self, old self)
+  }
+
   claim if @links[index].parcel is some(parcel) {
     (high, low) = (link.origin(parcel), link.target(parcel))
     is_steepest(parcel.color, (old self).end(high), (old self).end(low), @hint)
@@ -114,10 +140,14 @@ pub fn Network.serve(edit self, index: Size, luck: Luck) {
 pub fn Network.advance(edit self, index: Size) -> Parcel? {
   require index < @links.size
   spec link = old @links[index]
-  claim same_parcels(self, old self)
-  claim (result is not none) == (link.parcel?.progress == crossing_ticks - 1)
+  claim same_parcels(self, old self) and same_stops(self, old self)
+
+  // A parcel sets out at 0, so it lands at its 24th tick. Till then it keeps its color and its way.
+  claim (result is not none) == (link.parcel?.progress == 23)
   claim if link.parcel is some(parcel) and result is none {
-    @links[index].parcel?.progress == parcel.progress + 1
+    one_link_changed(self, old self, index, Parcel { ..parcel, progress: parcel.progress + 1 })
+  } else {
+    one_link_changed(self, old self, index, none)
   }
 
   claim if result is some(parcel) {

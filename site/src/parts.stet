@@ -44,5 +44,7 @@ pub fn Link.origin(self, parcel: Parcel) -> StopId {
 }
 
 pub fn Link.target(self, parcel: Parcel) -> StopId {
+  claim @joins(@origin(parcel), result)
+
   if parcel.is_forward { @b } else { @a }
 }
