@@ -23,14 +23,19 @@ pub type Network {
     link.a != link.b and @stops.has(link.a) and @stops.has(link.b)
   }
   claim every id, _ in @stops { id < @next_id }
+  claim every later in 0..@links.size {
+    every earlier in 0..later { not @links[earlier].joins(@links[later].a, @links[later].b) }
+  }
+  // Only the methods that are named can make, deliver or move a parcel, whatever is added later.
+  claim every method except [make] { @made == old @made }
+  claim every method except [deliver] { @delivered == old @delivered }
+  claim every method except [make, serve, advance, deliver, cut, remove_stop] {
+    @links.starts_with(old @links)
+      and every id, stop in old @stops { @stops.has(id) and @stops[id].piles == stop.piles }
+  }
 
 spec fn still_out(stops: Map<StopId, Stop>, links: [Link], color: Color) -> Int {
   stops.values().sum(stop => stop.pile(color)) + links.count(link => link.carries(color))
-}
-
-// No parcel has come into the network or left it.
-spec fn same_parcels(now: Network, before: Network) -> Bool {
-  now.made == before.made and now.delivered == before.delivered
 }
 
 // The pile of this color at this stop has grown by `change`, and no other pile has changed.
@@ -96,7 +101,8 @@ pub fn Network.end(self, id: StopId) -> End {
 
 pub fn Network.make(edit self, id: StopId, color: Color) {
   require @stops.has(id)
-  claim one_pile_changed(self, old self, id, color, 1) and @delivered == old @delivered
+  claim one_pile_changed(self, old self, id, color, 1)
+  claim same_stops(self, old self) and @links == old @links
 
   @stops[id].piles[Int(color)] += 1
   @made[Int(color)] += 1
@@ -106,7 +112,7 @@ pub fn Network.make(edit self, id: StopId, color: Color) {
 pub fn Network.serve(edit self, index: Size, luck: Luck) {
   require index < @links.size and @links[index].parcel is none
   spec link = old @links[index]
-  claim same_parcels(self, old self) and same_stops(self, old self)
+  claim same_stops(self, old self)
 
   // It carries just what `steepest` chose for this throw, from the start of the link.
   spec choice = slope.steepest((old self).end(link.a), (old self).end(link.b), old @hint, luck)
@@ -140,7 +146,7 @@ pub fn Network.serve(edit self, index: Size, luck: Luck) {
 pub fn Network.advance(edit self, index: Size) -> Parcel? {
   require index < @links.size
   spec link = old @links[index]
-  claim same_parcels(self, old self) and same_stops(self, old self)
+  claim same_stops(self, old self)
 
   // A parcel sets out at 0, so it lands at its 24th tick. Till then it keeps its color and its way.
   claim (result is not none) == (link.parcel?.progress == 23)
@@ -172,7 +178,7 @@ pub fn Network.advance(edit self, index: Size) -> Parcel? {
 pub fn Network.deliver(edit self, id: StopId) -> Size {
   require @stops.has(id)
   spec stop = old @stops[id]
-  claim @made == old @made
+  claim same_stops(self, old self) and @links == old @links
   claim every color: Color {
     taken = if stop.role == :sink(color) { stop.pile(color) } else { 0 }
     @delivered[Int(color)] == (old @delivered)[Int(color)] + taken
@@ -194,7 +200,10 @@ pub fn Network.deliver(edit self, id: StopId) -> Size {
 // ## Building
 
 pub fn Network.add_stop(edit self, at: Vec2) -> StopId {
-  claim same_parcels(self, old self) and @stops.has(result)
+  claim @stops.keys() == (old @stops).keys() + [result] and @links == old @links
+  claim @stops.has(result)
+    and identical(@stops[result], Stop { at, role: :plain, piles: [0, 0, 0, 0] })
+  claim every id, stop in old @stops { identical(@stops[id], stop) }
 
   @stops[@next_id] = Stop { at }
   @next_id += 1
@@ -203,7 +212,10 @@ pub fn Network.add_stop(edit self, at: Vec2) -> StopId {
 
 pub fn Network.set_role(edit self, id: StopId, role: Role) {
   require @stops.has(id)
-  claim same_parcels(self, old self) and @stops[id].role == role
+  claim @stops.keys() == (old @stops).keys() and @links == old @links
+  claim every other, stop in old @stops {
+    identical(@stops[other], if other == id { Stop { ..stop, role } } else { stop })
+  }
 
   @stops[id].role = role
   @distances = distance.measure(@stops, @links)
@@ -212,7 +224,9 @@ pub fn Network.set_role(edit self, id: StopId, role: Role) {
 // Returns false if the two are the same stop, or are linked already.
 pub fn Network.connect(edit self, a: StopId, b: StopId) -> ignorable Bool {
   require @stops.has(a) and @stops.has(b)
-  claim same_parcels(self, old self)
+  claim result == (a != b and every link in old @links { not link.joins(a, b) })
+  claim @links == if result { old @links + [Link { a, b, parcel: none }] } else { old @links }
+  claim identical(@stops, old @stops)
 
   if a == b or @are_linked(a, b) { return false }
   @links.push(Link { a, b })
@@ -224,7 +238,7 @@ pub fn Network.connect(edit self, a: StopId, b: StopId) -> ignorable Bool {
 pub fn Network.cut(edit self, index: Size) {
   require index < @links.size
   spec link = old @links[index]
-  claim same_parcels(self, old self) and @links == (old @links).without(index)
+  claim same_stops(self, old self) and @links == (old @links).without(index)
   claim if link.parcel is some(parcel) {
     one_pile_changed(self, old self, link.origin(parcel), parcel.color, 1)
   } else {
@@ -236,15 +250,60 @@ pub fn Network.cut(edit self, index: Size) {
   @distances = distance.measure(@stops, @links)
 }
 
+// What the pile at `at` would be if every link of the stop `gone` were cut.
+spec fn pile_after_cuts(network: Network, gone: StopId, at: StopId, color: Color) -> Int {
+  require network.stops.has(at)
+
+  network.stops[at].pile(color) + network.links.count(
+    link => link.touches(gone)
+      and link.parcel is some(parcel)
+      and parcel.color == color
+      and link.origin(parcel) == at
+  )
+}
+
 // Parcels can't vanish with their stop, so its piles are handed to `heir`.
 pub fn Network.remove_stop(edit self, id: StopId, heir: StopId) {
   require @stops.has(id) and @stops.has(heir) and id != heir
-  claim same_parcels(self, old self) and not @stops.has(id)
+  claim @links == (old @links).filter(link => not link.touches(id))
+  claim every other: StopId {
+    @stops.has(other) == (other != id and (old @stops).has(other))
+  }
+
+  claim every other, stop in @stops {
+    identical(stop.at, (old @stops)[other].at) and stop.role == (old @stops)[other].role
+  }
+
+  claim every other, stop in @stops {
+    (old @stops).has(other) and every color: Color {
+      handed_on = if other == heir { pile_after_cuts(old self, id, id, color) } else { 0 }
+      stop.pile(color) == pile_after_cuts(old self, id, other, color) + handed_on
+    }
+  }
 
   while @links.find_where(link => link.touches(id)) is some(index) {
-    invariant same_parcels(self, old self) and @stops.has(id) and @stops.has(heir)
+    invariant @made == old @made and @delivered == old @delivered and same_stops(self, old self)
+    invariant @links.filter(link => not link.touches(id))
+      == (old @links).filter(link => not link.touches(id))
+    invariant every other, _ in old @stops {
+      every color: Color {
+        pile_after_cuts(self, id, other, color) == pile_after_cuts(old self, id, other, color)
+      }
+    }
 
     @cut(index)
+  }
+
+  prove every other, stop in @stops {
+    (old @stops).has(other)
+      and identical(stop.at, (old @stops)[other].at)
+      and stop.role == (old @stops)[other].role
+  }
+
+  prove every other, stop in @stops {
+    (old @stops).has(other) and every color: Color {
+      stop.pile(color) == pile_after_cuts(old self, id, other, color)
+    }
   }
 
   gone = @stops.swap_remove(id) else panic("the stop was there")
@@ -254,7 +313,9 @@ pub fn Network.remove_stop(edit self, id: StopId, heir: StopId) {
 
 // The same web before its first parcel was made, with a new ledger.
 pub fn Network.emptied(self) -> Network {
-  claim result.made == no_counts and result.delivered == no_counts
+  claim result.made == [0, 0, 0, 0] and result.delivered == [0, 0, 0, 0]
+  claim same_stops(result, self)
+    and result.links == @links.map(link => Link { ..link, parcel: none })
 
   var stops = Map<StopId, Stop>()
   for id, stop in @stops { stops[id] = Stop { ..stop, piles: no_counts } }
