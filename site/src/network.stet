@@ -2,7 +2,7 @@
 // methods, so the rules here hold whatever the clock or the pointer asks for.
 import shading { Vec2 }
 import ./colors { Color, Counts, no_counts }
-import ./distance { Distances }
+import ./distance { Distances, is_within }
 import ./parts { Link, Parcel, Role, Stop, StopId, crossing_ticks }
 import ./slope { End, Hint, Luck, is_steepest }
 
@@ -26,6 +26,8 @@ pub type Network {
   claim every later in 0..@links.size {
     every earlier in 0..later { not @links[earlier].joins(@links[later].a, @links[later].b) }
   }
+  // No edit leaves the hint going by an old web.
+  claim distance.are_true(@distances, @stops, @links)
   // Only the methods that are named can make, deliver or move a parcel, whatever is added later.
   claim every method except [make] { @made == old @made }
   claim every method except [deliver] { @delivered == old @delivered }
@@ -84,17 +86,49 @@ pub fn Network.are_linked(self, a: StopId, b: StopId) -> Bool {
 }
 
 // It's none if no sink of that color can be reached.
-pub fn Network.hops_to_sink(self, id: StopId, color: Color) -> Size? { @distances.get((id, color)) }
+pub fn Network.hops_to_sink(self, id: StopId, color: Color) -> Size? {
+  claim every most: Size {
+    is_within(@stops, @links, id, color, most) == (result is some(hops) and hops <= most)
+  } by {
+    distance.is_shortest_way(@distances, @stops, @links, id, color, most)
+  }
+
+  @distances.get((id, color))
+}
 
 // All that a link can see of a stop. Stops that are cut off from a color's sinks all count as being
 // at the same distance, so the hint leaves them level.
 pub fn Network.end(self, id: StopId) -> End {
   require @stops.has(id)
   claim result.piles == @stops[id].piles
+  claim every color: Color { result.hops[Int(color)] == (@hops_to_sink(id, color) else 0) }
 
   var hops = no_counts
   for color in Color.all { hops[Int(color)] = @hops_to_sink(id, color) else 0 }
   End { piles: @stops[id].piles, hops }
+}
+
+// Linked stops' distances differ by one at most, so `slope.hint_never_jams` holds of every link.
+pub proof fn no_link_jams(network: Network, index: Size, luck: Luck, waiting: Color) {
+  require index < network.links.size
+
+  spec a = network.end(network.links[index].a)
+  spec b = network.end(network.links[index].b)
+
+  require could_step(waiting, a, b) or could_step(waiting, b, a)
+
+  claim slope.steepest(a, b, network.hint, luck) is some(best) and best.has_parcel
+
+  if could_step(waiting, a, b) {
+    slope.hint_never_jams(a, b, network.hint, luck, waiting)
+  } else {
+    slope.hint_never_jams(b, a, network.hint, luck, waiting)
+  }
+}
+
+// A parcel could step onto a smaller pile that's nearer its sink.
+spec fn could_step(color: Color, from: End, to: End) -> Bool {
+  from.pile(color) > to.pile(color) and from.hops[Int(color)] > to.hops[Int(color)]
 }
 
 // ## Parcels
