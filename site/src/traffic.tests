@@ -64,6 +64,24 @@ test "when two links want one parcel, the steeper gets it" (seed: u8) {
   expect link.target(parcel) == 1
 }
 
+test "the steeper link gets a parcel, even if the other only turns to it during the tick" (
+  seed: u8,
+) {
+  // Stop 0 has a gold parcel and two coral ones. Stop 1 is a gold sink, and 2 to 4 are dead ends.
+  var network = Network(), rng = random.new(seed)
+  for k in 0..5 { _ = network.add_stop(vec2(F32(k), 0)) }
+  for other in 1..5 { network.connect(0, other) }
+  network.set_role(1, :sink(:gold))
+  network.hint = 5
+  for color in [Color.gold, :coral, :coral] { network.make(0, color) }
+  network.make(1, :coral)
+
+  // The dead ends all want coral, by 2 parcels. Once it's gone, the third wants the gold by half a
+  // parcel, but the way to the sink wants it by one and a half.
+  _ = tick(edit network, 0, edit rng)
+  expect network.links[0].parcel?.color == :gold
+}
+
 // Stops 0 and 1, with a parcel of each color that's listed for them.
 fn lone_link(first: [Color], second: [Color] = []) -> Network {
   var network = Network()
