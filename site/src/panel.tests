@@ -30,13 +30,14 @@ test "the hint's slider cuts the wandering" {
 test "sources make what their slider says, at each speed" {
   set_time_limit(120s)
 
-  (speed, each_makes) = each(("Slow", 20), ("Normal", 100), ("Fast", 500))
+  // Sources work by chance, so each run has to make enough for luck to even out.
+  (speed, time, each_makes) = each(("Slow", 100s, 100), ("Normal", 20s, 100), ("Fast", 20s, 500))
   tab = open_plain()
   tab.type("Each source makes", "300")
   expect tab.texts(css("#supply-value")) == ["5.0 a second"]
   tab.click("Start again")
   tab.click(speed)
-  wait(20s)
+  wait(time)
   made = Color.all.sum(color => figures(tab, color).made)
   expect each_makes * 24 < made * 10 < each_makes * 36
 }

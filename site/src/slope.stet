@@ -72,6 +72,12 @@ pub fn steepest(a: End, b: End, hint: Hint, luck: Luck) -> Slope? {
   if tied.is_empty() { none } else { tied[luck % tied.size] }
 }
 
+// The difference by which a link would carry a parcel, or 0 if it would carry none.
+pub fn pull(a: End, b: End, hint: Hint) -> Int {
+  best = steepest(a, b, hint, 0) else return 0
+  if best.has_parcel { best.drop } else { 0 }
+}
+
 // The slopes that only luck can choose between. There are none if the link is level.
 pub fn unbeaten(a: End, b: End, hint: Hint) -> List<Slope> {
   slopes = Color.all.map(color => slope_of(color, a, b, hint))

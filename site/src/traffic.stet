@@ -29,13 +29,7 @@ pub fn tick(edit network: Network, supply: Supply, edit rng: Rng) -> List<Event>
 
   for id in network.stops.keys() { tend_stop(edit network, id, supply, edit rng, edit events) }
 
-  for index in serving_order(network, edit rng) {
-    // Links that shared a throw would not be fair, since what one takes changes the next one's tie.
-    network.serve(index, rng.below(slope.die_faces))
-    link = network.links[index]
-    if link.parcel is some(parcel) { events.push(:left(link, parcel)) }
-  }
-
+  serve_links(edit network, edit rng, edit events)
   events
 }
 
@@ -61,17 +55,35 @@ fn tend_stop(
   }
 }
 
-// The free links. Several may want the same parcel, so the steepest goes first, and equals go in a
-// random order, which keeps the order that links were drawn in from steering anything.
-fn serving_order(network: Network, edit rng: Rng) -> List<Size> {
-  var free = List<(Size, Int)>()
+// A free link, by its place in the network's list.
+data Turn { index: Size, pull: Int }
+
+// Several links may want the same parcel, so the steepest goes first. Equals go in a random order,
+// which keeps the order that links were drawn in from steering anything.
+fn serve_links(edit network: Network, edit rng: Rng, edit events: List<Event>) {
+  var turns = List<Turn>()
   for index, link in network.links {
-    if link.parcel is not none { continue }
-    best = slope.steepest(network.end(link.a), network.end(link.b), network.hint, 0)
-    free.push((index, best?.drop else 0))
+    if link.parcel is none { turns.push(Turn { index, pull: pull_on(network, link) }) }
   }
 
-  rng.shuffle(edit free)
-  free.sort_by(((_, drop)) => -drop)
-  free.map(((index, _)) => index)
+  rng.shuffle(edit turns)
+  while turns.find_max_by(turn => turn.pull) is some(first) and turns[first].pull > 0 {
+    index = turns.remove(first).index
+
+    // Links that shared a throw would not be fair, since what one takes changes the next one's tie.
+    network.serve(index, rng.below(slope.die_faces))
+    link = network.links[index]
+    parcel = link.parcel else panic("a link that pulls has a parcel to carry")
+    events.push(:left(link, parcel))
+
+    // That pile is now smaller, which its other links can see.
+    for edit turn in turns {
+      other = network.links[turn.index]
+      if other.touches(link.origin(parcel)) { turn.pull = pull_on(network, other) }
+    }
+  }
+}
+
+fn pull_on(network: Network, link: Link) -> Int {
+  slope.pull(network.end(link.a), network.end(link.b), network.hint)
 }

@@ -46,6 +46,20 @@ test "a hint means fewer parcels out, and fewer crossings for each delivery" {
   expect hinted_crossings / hinted.delivered[0] < 10 and blind_crossings / blind.delivered[0] > 20
 }
 
+test "a source makes its supply each minute, on average" {
+  supply: Supply = each(0, 60, 300, 600)
+  var made = 0, rng = random.new(1)
+  for _ in 0..4000 {
+    var network = lone_link([])
+    network.set_role(0, :source(:aqua))
+    for _ in 0..90 { _ = tick(edit network, supply, edit rng) }
+    made += network.made[Int(Color.aqua)]
+  }
+
+  // That was 100 minutes in all.
+  expect supply * 95 <= made <= supply * 105
+}
+
 test "a source that's cut off fills up and waits" {
   var network = grid(2)
   while not network.links.is_empty() { network.cut(0) }
