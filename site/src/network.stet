@@ -57,7 +57,7 @@ spec fn one_pile_changed(
 }
 
 // The same stops are in the same places, with the same roles, and the hint is as it was.
-spec fn same_stops(now: Network, before: Network) -> Bool {
+pub spec fn same_stops(now: Network, before: Network) -> Bool {
   now.hint == before.hint
     and now.stops.keys() == before.stops.keys()
     and every id, stop in before.stops {
@@ -147,6 +147,7 @@ pub fn Network.serve(edit self, index: Size, luck: Luck) {
   require index < @links.size and @links[index].parcel is none
   spec link = old @links[index]
   claim same_stops(self, old self)
+  claim every id, _ in old @stops { @end(id).hops == (old self).end(id).hops }
 
   // It carries just what `steepest` chose for this throw, from the start of the link.
   spec choice = slope.steepest((old self).end(link.a), (old self).end(link.b), old @hint, luck)

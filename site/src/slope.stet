@@ -74,6 +74,11 @@ pub fn steepest(a: End, b: End, hint: Hint, luck: Luck) -> Slope? {
 
 // The difference by which a link would carry a parcel, or 0 if it would carry none.
 pub fn pull(a: End, b: End, hint: Hint) -> Int {
+  claim result >= 0 and (result > 0) == any color: Color { contends(color, a, b, hint) }
+  claim every color: Color {
+    if contends(color, a, b, hint) { result == difference(color, a, b, hint).abs() }
+  }
+
   best = steepest(a, b, hint, 0) else return 0
   if best.has_parcel { best.drop } else { 0 }
 }
@@ -89,7 +94,7 @@ fn Slope.beats(self, other: Slope) -> Bool {
 }
 
 // The color has the largest difference, one way or the other, and a parcel to send that way.
-spec fn contends(color: Color, a: End, b: End, hint: Hint) -> Bool {
+pub spec fn contends(color: Color, a: End, b: End, hint: Hint) -> Bool {
   (is_steepest(color, a, b, hint) and a.pile(color) > 0)
     or (is_steepest(color, b, a, hint) and b.pile(color) > 0)
 }

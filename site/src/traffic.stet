@@ -1,9 +1,9 @@
 // One tick of the clock: parcels land, sinks take theirs, sources make more, and free links choose.
 import random { Rng }
 import ./colors { Color }
-import ./network { Network }
-import ./parts { Link, Parcel, StopId }
-import ./slope
+import ./network { Network, same_stops }
+import ./parts { Link, Parcel, Role, StopId }
+import ./turns { is_resting, leaving, may_have_loaded, serve_links }
 
 pub const ticks_per_second = 60
 
@@ -21,16 +21,115 @@ pub type Event =
   | delivered(at: StopId, color: Color, count: Size)
 
 pub fn tick(edit network: Network, supply: Supply, edit rng: Rng) -> List<Event> {
-  var events = List<Event>()
-  for index in 0..network.links.size {
-    parcel = network.advance(index) else continue
-    events.push(:landed(network.links[index], parcel))
+  claim same_stops(network, old network) and network.links.size == (old network.links).size
+
+  // Every parcel on a link moves on, and any other that's there has just set out.
+  claim every k, link in old network.links { may_have_loaded(network.links[k], moved_on(link)) }
+
+  // A pile changes only by what lands on it, what sets out from it, and what its stop's role does.
+  claim every id, stop in old network.stops {
+    every color: Color {
+      with_landings = stop.pile(color) + landing(old network.links, id, color)
+      before_leaving = network.stops[id].pile(color) + leaving(network.links, id, color)
+      is_tended(stop.role, color, with_landings, before_leaving)
+    }
   }
 
-  for id in network.stops.keys() { tend_stop(edit network, id, supply, edit rng, edit events) }
+  // No link is left idle while its steepest color has a parcel to send.
+  claim every link in network.links { link.parcel is not none or is_resting(network, link) }
+
+  var events = List<Event>()
+  move_parcels(edit network, edit events)
+  tend_stops(edit network, supply, edit rng, edit events)
+  prove every id, _ in old network.stops {
+    every color: Color { leaving(network.links, id, color) == 0 }
+  }
 
   serve_links(edit network, edit rng, edit events)
   events
+}
+
+// How many parcels of this color will land at this stop in the next tick.
+spec fn landing(links: [Link], at: StopId, color: Color) -> Int {
+  links.count(
+    link => link.parcel is some(parcel)
+      and parcel.progress == 23
+      and parcel.color == color
+      and link.target(parcel) == at
+  )
+}
+
+// The link a tick later, if it doesn't pick up another parcel.
+spec fn moved_on(link: Link) -> Link {
+  if link.parcel is some(parcel) and parcel.progress < 23 {
+    Link { ..link, parcel: Parcel { ..parcel, progress: parcel.progress + 1 } }
+  } else {
+    Link { ..link, parcel: none }
+  }
+}
+
+fn move_parcels(edit network: Network, edit events: List<Event>) {
+  claim same_stops(network, old network)
+  claim network.made == old network.made and network.delivered == old network.delivered
+  claim network.links.size == (old network.links).size
+  claim every k, link in old network.links { network.links[k] == moved_on(link) }
+  claim every id, stop in old network.stops {
+    every color: Color {
+      network.stops[id].pile(color) == stop.pile(color) + landing(old network.links, id, color)
+    }
+  }
+
+  for index in 0..network.links.size {
+    invariant same_stops(network, old network)
+    invariant network.made == old network.made and network.delivered == old network.delivered
+    invariant network.links.size == (old network.links).size
+    invariant every k, link in old network.links {
+      network.links[k] == if k < index { moved_on(link) } else { link }
+    }
+
+    invariant every id, stop in old network.stops {
+      every color: Color {
+        network.stops[id].pile(color)
+          == stop.pile(color) + landing((old network.links)[..index], id, color)
+      }
+    }
+
+    parcel = network.advance(index) else continue
+    events.push(:landed(network.links[index], parcel))
+  }
+}
+
+// What a stop's role allows a pile to become. A sink takes all of its own color, a source may add
+// one of its own to a pile that isn't full, and any other pile is left alone.
+spec fn is_tended(role: Role, color: Color, before: Int, after: Int) -> Bool {
+  if role == :sink(color) { return after == 0 }
+  after == before or (role == :source(color) and before < 55 and after == before + 1)
+}
+
+fn tend_stops(edit network: Network, supply: Supply, edit rng: Rng, edit events: List<Event>) {
+  claim same_stops(network, old network) and network.links == old network.links
+  claim every id, stop in old network.stops {
+    every color: Color {
+      is_tended(stop.role, color, stop.pile(color), network.stops[id].pile(color))
+    }
+  }
+
+  ids = network.stops.keys()
+  for at, id in ids {
+    invariant same_stops(network, old network) and network.links == old network.links
+    invariant every other, stop in old network.stops {
+      every color: Color {
+        pile = network.stops[other].pile(color)
+        if ids[..at].has(other) {
+          is_tended(stop.role, color, stop.pile(color), pile)
+        } else {
+          pile == stop.pile(color)
+        }
+      }
+    }
+
+    tend_stop(edit network, id, supply, edit rng, edit events)
+  }
 }
 
 fn tend_stop(
@@ -53,37 +152,4 @@ fn tend_stop(
       events.push(:made(id, color))
     }
   }
-}
-
-// A free link, by its place in the network's list.
-data Turn { index: Size, pull: Int }
-
-// Several links may want the same parcel, so the steepest goes first. Equals go in a random order,
-// which keeps the order that links were drawn in from steering anything.
-fn serve_links(edit network: Network, edit rng: Rng, edit events: List<Event>) {
-  var turns = List<Turn>()
-  for index, link in network.links {
-    if link.parcel is none { turns.push(Turn { index, pull: pull_on(network, link) }) }
-  }
-
-  rng.shuffle(edit turns)
-  while turns.find_max_by(turn => turn.pull) is some(first) and turns[first].pull > 0 {
-    index = turns.remove(first).index
-
-    // Links that shared a throw would not be fair, since what one takes changes the next one's tie.
-    network.serve(index, rng.below(slope.die_faces))
-    link = network.links[index]
-    parcel = link.parcel else panic("a link that pulls has a parcel to carry")
-    events.push(:left(link, parcel))
-
-    // That pile is now smaller, which its other links can see.
-    for edit turn in turns {
-      other = network.links[turn.index]
-      if other.touches(link.origin(parcel)) { turn.pull = pull_on(network, other) }
-    }
-  }
-}
-
-fn pull_on(network: Network, link: Link) -> Int {
-  slope.pull(network.end(link.a), network.end(link.b), network.hint)
 }

@@ -254,6 +254,51 @@ test "every free link gets its turn, and sinks are empty, whatever is edited" (
   }
 }
 
+// The followed parcel, the currents and the ripples know nothing but what the events tell them.
+test "a tick's events tell of every change to a pile or a link, in order" (
+  changes: Edits,
+  seed: u8,
+) {
+  var network = grid(3), rng = random.new(seed)
+  for change in changes {
+    apply(edit network, change)
+    for _ in 0..13 {
+      var stops = copy network.stops
+      var riding = Map.of(network.links, link => ((link.a, link.b), link.parcel?.color))
+      for event in tick(edit network, 600, edit rng) {
+        match event {
+          :made(at, color) => stops[at].piles[Int(color)] += 1
+          :delivered(at, color, count) => stops[at].piles[Int(color)] -= count
+          :left(link, parcel) => {
+            stops[link.origin(parcel)].piles[Int(parcel.color)] -= 1
+            expect replace(edit riding[(link.a, link.b)], parcel.color) is none
+          }
+          :landed(link, parcel) => {
+            stops[link.target(parcel)].piles[Int(parcel.color)] += 1
+            expect riding[(link.a, link.b)].take() == parcel.color
+          }
+        }
+      }
+
+      expect stops == network.stops
+      expect network.links.all(link => riding[(link.a, link.b)] == link.parcel?.color)
+    }
+  }
+}
+
+test "links that are equally steep get a parcel equally often, whichever was drawn first" {
+  var star = lone_link([:gold]), counts = [0, 0, 0], rng = random.new(1)
+  star.connect(star.add_stop(vec2(0, 15)), 0)
+  star.connect(0, star.add_stop(vec2(-15, 0)))
+  for _ in 0..3000 {
+    var network = copy star
+    _ = tick(edit network, 0, edit rng)
+    for k, link in network.links { counts[k] += Int(link.parcel is not none) }
+  }
+
+  expect counts.all(count => 880 <= count <= 1120)
+}
+
 // Whether anything but the link itself changed a pile at one of its ends.
 fn disturbs(event: Event, link: Link) -> Bool {
   match event {
