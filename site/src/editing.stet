@@ -101,8 +101,8 @@ pub fn slash(edit network: Network, from: Vec2, to: Vec2) {
 // Removes the stop at this place, or else cuts the link there.
 pub fn snip(edit network: Network, at: Vec2) {
   if stop_near(network, at, scissors_reach) is some(id) {
-    heir =
-      stops_by_distance(network, at).first_where(other => other != id) else fail Refusal.last_stop
+    nearest_first = stops_by_distance(network, network.stops[id].at)
+    heir = nearest_first.first_where(other => other != id) else fail Refusal.last_stop
     network.remove_stop(id, heir)
   } else if link_near(network, at, scissors_reach) is some(index) {
     network.cut(index)

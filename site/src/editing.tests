@@ -75,6 +75,14 @@ test "a snip cuts a link, or removes a stop and hands its parcels to the nearest
   expect pairs(network) == [(0, 1)] and network.stops[2].pile(:aqua) == 1
 }
 
+test "a stop's parcels go to the stop that's nearest to it, wherever on it the snip was" {
+  var network = Network()
+  for x in [0, -14, 16] { _ = settle(edit network, vec2(F32(x), 0)) }
+  network.make(0, :aqua)
+  snip(edit network, vec2(each(-2, 0, 2), 0))
+  expect network.stops[1].pile(:aqua) == 1 and network.stops[2].pile(:aqua) == 0
+}
+
 test "the last stop can't be removed" {
   var network = Network()
   _ = settle(edit network, vec2(0, 0))
