@@ -4,13 +4,35 @@ import gpu
 import graphics
 import widgets/toasts
 import widgets/tooltips
+import ./editing
 import ./keys
 import ./link_card { LinkCard }
+import ./network { Network }
 import ./panel { Panel }
 import ./picture
-import ./scenes { suggestion }
+import ./scenes { Scene, suggestion }
 import ./session
 import ./toolbar { Playback, ScenePicker, Toolbox }
+import ./traffic
+import ./turns
+import ./world { World }
+
+// Whatever is added to the page, only the clock and these tools can make, move or take a parcel.
+claim never uses Network.make except [traffic.tick, editing.pour]
+claim never uses Network.advance except [traffic.tick]
+claim never uses Network.deliver except [traffic.tick]
+claim never uses Network.serve except [turns.take_turn]
+claim never uses turns.take_turn except [traffic.tick]
+claim never uses Network.cut except [editing.slash, editing.snip, Scene.build]
+claim never uses Network.remove_stop except [editing.snip]
+claim never uses Network.emptied except [World.empty_piles]
+
+// Nothing makes a parcel on a full pile, and no tool gets round the limit on stops.
+claim before Network.make(network, id, color) {
+  network.stops.get(id) is some(stop) and stop.pile(color) < 55
+}
+
+claim never uses Network.add_stop except [editing.add_stop, Scene.build]
 
 var screen: HTMLCanvasElement? = none
 var has_gpu: Bool? = none

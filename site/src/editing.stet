@@ -23,6 +23,9 @@ pub const most_stops = 160
 pub type Refusal = too_many_stops | last_stop
 
 fn add_stop(edit network: Network, at: Vec2) -> StopId {
+  claim fails == ((old network.stops).size >= 160)
+  claim if fails { identical(network, old network) } else { network.stops.size <= 160 }
+
   if network.stops.size >= most_stops { fail Refusal.too_many_stops }
   network.add_stop(at)
 }
