@@ -119,6 +119,48 @@ test "a pile has a bead for each parcel, on its color's side of the stop" {
   expect bead_at(tab, 2.356, 1.5) == :violet and bead_at(tab, 2.356 + 0.18, 2.36) is none
 }
 
+// The square is tilted so that its edge cuts across the pixels, and clear of the violet beads.
+fn in_square(across: F32, along: F32) -> Vec2 {
+  direction(0.7) * across + direction(0.7).perpendicular() * along
+}
+
+test "a tall hill that's nearly level has a clean edge to its step" {
+  set_time_limit(480s)
+
+  tab = open_with_gpu()
+  tab.click("Blank")
+  tab.click("Pause")
+  (high, low) =
+    ([in_square(-6.5, -6.5), in_square(-6.5, 6.5)], [in_square(6.5, -6.5), in_square(6.5, 6.5)])
+  for side in [high, low] { drag(tab, side) }
+  tab.click("Pour")
+  for at in high[..] + low {
+    point_at(tab, at)
+    tab.pointer_down()
+    wait(1500ms)
+    tab.pointer_up()
+  }
+
+  // Each pile goes from 49 to 50, but one side has a head start. So when the picture is drawn, the
+  // sides average 49.55 and 49.45, and the last step's edge runs between them.
+  wait(30s)
+  for at in high { drag(tab, [at]) }
+  wait(500ms)
+  for at in low { drag(tab, [at]) }
+  run_for(tab, 1s)
+  expect figures(tab, :violet).out == 200
+
+  // Each line of pixels crosses an even step, then a thin bright edge, and then a fading shadow.
+  for along in -4..=4 {
+    line = List.filled_by(15, k => brightness(color_at(tab, in_square(F32(k - 8) / 4, F32(along)))))
+    step = line[0]
+    darkest = line.find_min_by(seen => seen) else 0
+    expect line[..6].all(seen => (seen - step).abs() <= 1)
+    expect 1 <= line.count(seen => seen > step + 3) <= 3
+    expect 8 <= darkest <= 12 and line[darkest] < step - 15 and line[darkest..].is_sorted()
+  }
+}
+
 test "a parcel is drawn on its way from the taller pile" {
   set_time_limit(480s)
 
