@@ -119,6 +119,21 @@ test "a pile has a bead for each parcel, on its color's side of the stop" {
   expect bead_at(tab, 2.356, 1.5) == :violet and bead_at(tab, 2.356 + 0.18, 2.36) is none
 }
 
+test "a hill has a step for each parcel of height" {
+  set_time_limit(480s)
+
+  tab = open_one_link()
+  pile = each(1, 4)
+  for _ in 0..pile { place(tab, :violet, "Pour", vec2(0, 0)) }
+  tab.click("Look")
+  run_for(tab, 20s)
+
+  // Going down the lit side of the hill, the picture darkens sharply just after each step's edge.
+  line = List.filled_by(80, k => brightness(color_at(tab, vec2(0, -1.5 - F32(k) / 4))))
+  darkens = List.filled_by(79, k => line[k] - line[k + 1] > 10)
+  expect darkens.chunks_by(is_dark => is_dark).count(run => run[0]) == pile
+}
+
 // The square is tilted so that its edge cuts across the pixels, and clear of the violet beads.
 fn in_square(across: F32, along: F32) -> Vec2 {
   direction(0.7) * across + direction(0.7).perpendicular() * along

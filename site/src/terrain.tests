@@ -137,6 +137,43 @@ test "an even ramp of piles makes an even hillside, with no ledge at each stop" 
   }
 }
 
+test "a hill takes a few seconds to rise and to sink, at any frame rate" {
+  frames = each(4, 60)
+  var network = Network(), terrain = Terrain()
+  id = network.add_stop(vec2(0, 0))
+  for _ in 0..40 { network.make(id, :gold) }
+  for _ in 0..2 * frames { terrain.follow(network, 1 / F32(frames)) }
+  expect 21 < height_of(terrain, :gold, vec2(0, 0)) < 23
+
+  for _ in 0..15 * frames { terrain.follow(network.emptied(), 1 / F32(frames)) }
+  expect height_of(terrain, :gold, vec2(0, 0)) < 0.5
+}
+
+test "the hills show the piles alone, whatever the hint and the links" {
+  var network = Scene.meadow.build(false)
+  for id in network.stops.keys() {
+    for _ in 0..id % 5 { network.make(id, :gold) }
+  }
+
+  plain = settled(network)
+  network.hint = 20
+  expect settled(network) == plain
+  while not network.links.is_empty() { network.cut(0) }
+  expect settled(network) == plain
+}
+
+test "a hill spans a link of the usual length, and dips to the ground along one three times that" {
+  (length, least, most) = each((F32(15), F32(54), F32(55)), (45, 0, 0))
+  var network = Network()
+  for x in [0, length] {
+    id = network.add_stop(vec2(x, 0))
+    for _ in 0..55 { network.make(id, :aqua) }
+  }
+
+  network.connect(0, 1)
+  expect least <= height_of(settled(network), :aqua, vec2(length / 2, 0)).round() <= most
+}
+
 // ## Any web
 
 type Taps = Int where 1 <= it <= 60
