@@ -1,4 +1,6 @@
 import shading { vec2 }
+import ./parts { Role }
+import ./slope { Hint }
 
 // Stop 0 is on the right, and is the link's first end.
 fn pair() -> Network {
@@ -33,6 +35,35 @@ test "a hint counts toward a height, even with no parcel on it" {
   seen = compare(network, network.links[0])
   expect seen.rows == [Row { color: :aqua, left: 15, right: 0, is_steepest: true }]
   expect seen.verdict == "It would serve aqua, but there's no parcel to send."
+}
+
+type Pile = Int where 0 <= it <= 3
+
+test "the card names just the colors that the link could carry" (
+  piles: [[Pile; 4]; 2],
+  roles: [Role; 2],
+  hint: Hint,
+) {
+  var network = pair()
+  network.hint = hint
+  for id in 0..2 {
+    network.set_role(id, roles[id])
+    for color in Color.all {
+      for _ in 0..piles[id][Int(color)] { network.make(id, color) }
+    }
+  }
+
+  var carried = Set<Color>()
+  for luck in 0..12 {
+    var served = copy network
+    served.serve(0, luck)
+    if served.links[0].parcel is some(parcel) { carried.add(parcel.color) }
+  }
+
+  verdict = compare(network, network.links[0]).verdict
+  for color in Color.all {
+    expect carried.has(color) == (verdict.contains("would carry") and verdict.contains(color.name))
+  }
 }
 
 expect [0, 5, 30, 125].map(in_parcels) == ["0", "0.5", "3", "12.5"]

@@ -1,3 +1,6 @@
+import shading { vec2 }
+import ./hand { Hand, Tool }
+
 // Returns how many parcels were made and how many were delivered.
 fn run_minutes(edit world: World, minutes: Int) -> (Int, Int) {
   (made, delivered) = (world.network.made.sum(), world.network.delivered.sum())
@@ -28,15 +31,42 @@ test "a parcel that's followed is always really there, whatever is cut" (cuts: C
   for cut in cuts {
     if cut < world.network.links.size { world.network.cut(cut) }
     world.run(0.5)
-    :following(journey) = world.tracking else continue
-    match journey.place {
-      :waiting(at, ahead) => expect world.network.stops[at].pile(:violet) > ahead
-      :crossing(from, to) => expect world.network.links.any(
-        link => link.parcel is some(parcel)
-          and link.origin(parcel) == from
-          and link.target(parcel) == to
-      )
-      :delivered => expect world.network.delivered[Int(Color.violet)] > 0
+    expect_really_there(world)
+  }
+}
+
+data Gesture { tool: Tool, stop: u8, drag: (i8, i8)? }
+type Gestures = List<Gesture> where it.size <= 30
+
+test "a parcel that's followed is always really there, whatever the tools do" (gestures: Gestures) {
+  var world = World(:roads), hand = Hand()
+  for gesture in gestures {
+    if world.tracking is :off { world.tracking = :awaited(none) }
+
+    // Half of the gestures are aimed at the parcel itself.
+    var at = world.network.stops.value_at(gesture.stop % world.network.stops.size).at
+    if gesture.stop % 2 == 0 and world.tracking is :following(journey) {
+      at = journey.position(world.network, 0)
     }
+
+    hand.pick_up(gesture.tool)
+    hand.press(edit world.network, at)
+    if gesture.drag is some((x, y)) { hand.move(edit world.network, at + vec2(F32(x), F32(y)) / 4) }
+    hand.release(edit world.network) catch :last_stop {}
+    world.run(0.3)
+    expect_really_there(world)
+  }
+}
+
+fn expect_really_there(world: World) {
+  :following(journey) = world.tracking else return
+  match journey.place {
+    :waiting(at, ahead) => expect world.network.stops[at].pile(:violet) > ahead
+    :crossing(from, to) => expect world.network.links.any(
+      link => link.parcel is some(parcel)
+        and link.origin(parcel) == from
+        and link.target(parcel) == to
+    )
+    :delivered => expect world.network.delivered[Int(Color.violet)] > 0
   }
 }
