@@ -353,7 +353,20 @@ pub fn Network.emptied(self) -> Network {
     and result.links == @links.map(link => Link { ..link, parcel: none })
 
   var stops = Map<StopId, Stop>()
-  for id, stop in @stops { stops[id] = Stop { ..stop, piles: no_counts } }
+  for id, stop in @stops {
+    invariant stops.keys() == @stops.keys()[..stops.size]
+      and stops.size + _rest.size() == @stops.size
+    invariant every other, done in @stops {
+      if _rest.has(other) {
+        not stops.has(other)
+      } else {
+        stops.has(other) and identical(stops[other], Stop { ..done, piles: no_counts })
+      }
+    }
+
+    stops[id] = Stop { ..stop, piles: no_counts }
+  }
+
   links = @links.map(link => Link { ..link, parcel: none })
   Network { ..copy self, stops, links, made: no_counts, delivered: no_counts }
 }
