@@ -62,6 +62,7 @@ spec fn other_end(link: Link, id: StopId) -> StopId {
   if link.a == id { link.b } else { link.a }
 }
 
+// A stop's distance is the fewest links that lead to a sink, and it has none if none do.
 pub proof fn is_shortest_way(
   distances: Distances,
   stops: Map<StopId, Stop>,
@@ -111,11 +112,13 @@ fn neighbors_of(links: [Link]) -> Neighbors {
   neighbors
 }
 
+// The search has spread from this stop to all its neighbors.
 spec fn is_explored(found: Distances, neighbors: Neighbors, key: (StopId, Color)) -> Bool {
   nearby = neighbors.get(key.0) else return true
   every next in nearby { spreads(found, key.0, next, key.1) }
 }
 
+// The nearest stops are at the front, which is why the first way found to a stop is the shortest.
 spec fn is_in_order(found: Distances, frontier: [(StopId, Color)]) -> Bool {
   (every key in frontier { found.has(key) }) and every later in 0..frontier.size {
     every earlier in 0..later { found[frontier[earlier]] <= found[frontier[later]] }

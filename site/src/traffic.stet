@@ -81,8 +81,6 @@ fn move_parcels(edit network: Network, edit events: List<Event>) {
 
   for index in 0..network.links.size {
     invariant same_stops(network, old network)
-    invariant network.made == old network.made and network.delivered == old network.delivered
-    invariant network.links.size == (old network.links).size
     invariant every k, link in old network.links {
       network.links[k] == if k < index { moved_on(link) } else { link }
     }
