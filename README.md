@@ -14,21 +14,29 @@ Parcels find their sinks with no routes at all. Every stop keeps a pile for each
 Each bead is one parcel. A hill shows its piles' average over the last few seconds, with a step for each parcel of height. The wide bands show what a link has lately carried one way, less what it carried back.
 
 ## The rules
-These are proved, in site/src/slope.stet and site/src/network.stet. Nothing else can move a parcel.
+These are proved, in slope.stet, distance.stet, network.stet, traffic.stet, turns.stet and editing.stet, and for the whole page in app.stet.
 - **For every color, those made equal those delivered plus those still out,** on piles or on links. That holds through every edit too. "Start again" and choosing a web begin a new ledger.
-- **Parcels leave only at a sink of their own color,** which takes that whole pile and no other.
-- **A link that's given its turn serves the color with the largest positive difference, counting the hint,** and takes one parcel from the higher end. It takes nothing only if there's no difference, or if no color with the largest one has a parcel at its higher end. After 24 ticks of crossing, the parcel lands on its color's pile at the other end.
-- **Tied colors have equal chances.** When several share the largest difference and each has a parcel to send, a throw of a twelve-sided die decides, and each of them wins on as many faces, whichever colors they are and whichever way they'd travel.
+- **Parcels leave only at a sink of their own color.** At every tick, each sink takes that whole pile and no other.
+- **A link that's given its turn serves the color with the largest positive difference, counting the hint,** and takes one parcel from the higher end. A tick leaves a link empty only if there's no difference, or if no color with the largest one has a parcel at its higher end.
+- **The steepest link goes first,** of those that are free and have a parcel to carry, going by the piles as they are at each turn.
+- **A parcel moves on at every tick,** keeping its color and its way. At the 24th it lands on its color's pile at the other end, unless its link has been cut.
+- **Tied colors have equal chances.** When several share the largest difference and each has a parcel to send, a throw of a twelve-sided die decides, and each of them wins on as many faces, whichever colors they are and whichever way they'd travel. Each turn has a throw of its own, and the link carries the color that won it.
 - **With no hint, a parcel only sets out toward a smaller pile** of its color.
-- **A hint doesn't make a link waste its turn** while a parcel could step onto a smaller pile that's nearer its sink, provided that neighbors' distances differ by one at most.
+- **The hint goes by the fewest links to a sink of that color,** after any edits. It adds nothing where no such sink can be reached.
+- **A hint doesn't make a link waste its turn** while a parcel could step onto a smaller pile that's nearer its sink.
+- **Nothing else moves a parcel.** In a tick, a pile changes only by what lands, what sets out, what its sink takes, and one parcel at most from its source. Pouring only adds to a pile. Cutting a link puts its parcel back where it came from, and removing a stop cuts its links and hands all its piles to one other stop. Every other edit leaves each parcel where it is.
+- **No parcel is made on a pile of 55 or more, and no tool adds a stop to a web that has 160.**
+
+The proofs cover any method that's added to the network later, and any handler that calls one. They don't stop code from replacing the whole network, as choosing a web does. They're about calls that finish, and say nothing of speed. That a tool's edit names a stop or a link that exists is checked at run time, on every call.
 
 These are only tested:
-- that each tick moves every parcel on, empties every sink and gives every free link its turn
-- that each link's turn goes by a fair throw of the die, made afresh
-- that the hint goes by the true number of links to the nearest sink, after any edits
+- that the die is fair, and that equally steep links are equally likely to go first
+- that the clock ticks at the chosen speed, and that sources make as many as their slider says
+- which stop or link a tool acts on, and that a removed stop's piles go to the nearest
 - that the five webs come to deliver about as much as they make, and that a hint cuts the wandering
+- that a tick's events tell what really happened, which the followed parcel, the currents and the ripples go by
 - the rules for the hills, below, most of them on generated webs and piles
-- the tools, the followed parcel, and what the page says and draws
+- what the page says and draws, which includes a hill's step for each parcel, and the clean edge of a step on a tall, level hill
 
 The tests' GPU is drawn in software, so the frame rate on a real one hasn't been measured.
 
@@ -43,9 +51,9 @@ Hills go by where the stops are, and not by the links. So one can lean across a 
 
 ## Where the brief was silent
 - A hint can raise an empty pile. If that color has the largest difference, the link still serves it, and so carries nothing. A tie goes to a color that has a parcel, and among those the chances are equal.
-- A link carries one parcel at a time. When several want the same parcel, the steepest goes first.
+- A link carries one parcel at a time. When several want the same parcel, the steepest goes first, and the others then look again.
 - The hint has no effect on a color whose sinks can't be reached. The hills on the map show the piles alone, and the chart from the side adds the hint.
-- Cutting a link puts its parcel back where it came from. Removing a stop hands its piles to the nearest stop, so the last stop can't be removed.
+- Cutting a link puts its parcel back where it came from. Removing a stop hands its piles to the stop that's nearest to it, so the last stop can't be removed.
 - A source waits, and pouring stops, while that pile has 55 parcels or more. A web can have 160 stops.
 
 ## The code
@@ -53,7 +61,7 @@ It's all in site/src.
 
 | Part | Files |
 |-|-|
-| The rules | colors, parts, slope, network, distance, traffic |
+| The rules | colors, parts, slope, network, distance, traffic, turns |
 | The world, and what watches it | world, scenes, terrain, currents, wandering, journey, traces, profile, comparison |
 | Editing | hand, editing, geometry |
 | Drawing | picture, lens, draw_hills, draw_links, draw_currents, draw_stops, overlay, marks |
