@@ -195,10 +195,18 @@ test "a busy link gets a wide current of its color" {
   set_time_limit(480s)
 
   tab = open_one_link()
-  place(tab, :aqua, "Source", vec2(0, 0))
   place(tab, :aqua, "Sink", vec2(14, 0))
+
+  // A source works by chance, and may leave the link idle. A full pile keeps it busy for 22
+  // seconds.
+  tab.click("Pour")
+  point_at(tab, vec2(0, 0))
+  tab.pointer_down()
+  wait(2s)
+  tab.pointer_up()
   tab.click("Play")
   run_for(tab, 20s)
+  expect figures(tab, :aqua) == Figures { made: 55, delivered: 51, out: 4 }
   for x in [6, 7, 8] {
     (inside, outside) = (color_at(tab, vec2(F32(x), 0.4)), color_at(tab, vec2(F32(x), 3)))
     expect hue(inside) == :aqua and brightness(inside) > brightness(outside) + 20
