@@ -105,6 +105,39 @@ fn lone_link(first: [Color], second: [Color] = []) -> Network {
   network
 }
 
+// Runs with the sources off until these colors have no parcel out, and returns false if time is up.
+fn empties(edit network: Network, colors: [Color], minutes: Int, edit rng: Rng) -> Bool {
+  for _ in 0..minutes * 60 {
+    if colors.all(color => network.count_out(color) == 0) { return true }
+    for _ in 0..ticks_per_second { _ = tick(edit network, 0, edit rng) }
+  }
+
+  false
+}
+
+test "two parcels that set out from each other's sinks get past one another" {
+  var network = lone_link([:coral]), rng = random.new(1)
+  network.connect(1, network.add_stop(vec2(30, 0)))
+  network.set_role(0, :sink(:gold))
+  network.set_role(2, :sink(:coral))
+  network.hint = each(0, 1, 5)
+
+  // Each will land in the middle while the link ahead of it is busy with the other.
+  for _ in 0..12 { _ = tick(edit network, 0, edit rng) }
+  network.make(2, :gold)
+  expect empties(edit network, Color.all, 30, edit rng)
+}
+
+test "with a gentle hint, a web delivers all its parcels once the sources stop" {
+  set_time_limit(120s)
+
+  scene = each(Scene.bridges, :ring)
+  var network = scene.build(false), rng = random.new(1)
+  network.hint = each(1, 5)
+  for _ in 0..120 * ticks_per_second { _ = tick(edit network, scene.supply, edit rng) }
+  expect empties(edit network, Color.all, 30, edit rng)
+}
+
 // How often each color sets out in the first tick, in 4,000 fresh tries.
 fn departures(start: Network) -> Counts {
   var counts = no_counts, rng = random.new(1)
