@@ -138,6 +138,36 @@ test "with a gentle hint, a web delivers all its parcels once the sources stop" 
   expect empties(edit network, Color.all, 30, edit rng)
 }
 
+type WebSize = Int where 2 <= it <= 8
+
+// Each stop is linked to an earlier one, so the web is in one piece, and a few links close loops.
+fn random_web(size: WebSize, edit rng: Rng) -> Network {
+  var network = lone_link([])
+  for k in 2..size { network.connect(rng.below(k), network.add_stop(vec2(0, 0))) }
+  for _ in 0..rng.below(3) { network.connect(rng.below(size), rng.below(size)) }
+  network
+}
+
+// Colors that have no sink stay to get in the way, and so do the hints of those with no parcels.
+test "on any web, with any hint, every parcel that can reach a sink is delivered" (
+  seed: u32,
+  size: WebSize,
+  hint: Hint,
+) {
+  set_time_limit(120s)
+
+  var rng = random.new(seed), network = random_web(size, edit rng)
+  network.hint = hint
+  for color in Color.all { network.set_role(rng.below(size), :sink(color)) }
+  for _ in 0..rng.below(4 * size) {
+    network.make(rng.below(size), Color.all[rng.below(color_count)])
+    for _ in 0..rng.below(12) { _ = tick(edit network, 0, edit rng) }
+  }
+
+  wanted = Color.all.filter(color => network.hops_to_sink(0, color) is not none)
+  expect empties(edit network, wanted, 120, edit rng)
+}
+
 // How often each color sets out in the first tick, in 4,000 fresh tries.
 fn departures(start: Network) -> Counts {
   var counts = no_counts, rng = random.new(1)
