@@ -19,7 +19,7 @@ These are proved, in slope.stet, distance.stet, network.stet, traffic.stet, turn
 - **Parcels leave only at a sink of their own color.** At every tick, each sink takes that whole pile and no other.
 - **A link that's given its turn serves the color with the largest positive difference, counting the hint,** and takes one parcel from the higher end. A tick leaves a link empty only if there's no difference, or if no color with the largest one has a parcel at its higher end.
 - **The steepest link goes first,** of those that are free and have a parcel to carry, going by the piles as they are at each turn.
-- **A parcel moves on at every tick,** keeping its color and its way. At the 24th it lands on its color's pile at the other end, unless its link has been cut.
+- **A parcel moves on at every tick,** keeping its color and its way. After 21 to 27 ticks it lands on its color's pile at the other end, unless its link has been cut.
 - **Tied colors have equal chances.** When several share the largest difference and each has a parcel to send, a throw of a twelve-sided die decides, and each of them wins on as many faces, whichever colors they are and whichever way they'd travel. Each turn has a throw of its own, and the link carries the color that won it.
 - **With no hint, a parcel only sets out toward a smaller pile** of its color.
 - **The hint goes by the fewest links to a sink of that color,** after any edits. It adds nothing where no such sink can be reached.
@@ -33,6 +33,8 @@ These are only tested:
 - that the die is fair, and that equally steep links are equally likely to go first
 - that the clock ticks at the chosen speed, and that sources make as many as their slider says
 - which stop or link a tool acts on, and that a removed stop's piles go to the nearest
+- that every parcel which can reach a sink is delivered in the end, even once the sources stop
+- that a crossing takes 24 ticks unless the parcel is being carried straight back
 - that the five webs come to deliver about as much as they make, and that a hint cuts the wandering
 - that a tick's events tell what really happened, which the followed parcel, the currents and the ripples go by
 - the rules for the hills, below, most of them on generated webs and piles
@@ -52,6 +54,7 @@ Hills go by where the stops are, and not by the links. So one can lean across a 
 ## Where the brief was silent
 - A hint can raise an empty pile. If that color has the largest difference, the link still serves it, and so carries nothing. A tie goes to a color that has a parcel, and among those the chances are equal.
 - A link carries one parcel at a time. When several want the same parcel, the steepest goes first, and the others then look again.
+- A crossing takes 24 ticks. When a link carries a color straight back, it takes from 21 to 27, by chance. Otherwise a parcel could find the link that it needs busy at every landing, and never arrive.
 - The hint has no effect on a color whose sinks can't be reached. The hills on the map show the piles alone, and the chart from the side adds the hint.
 - Cutting a link puts its parcel back where it came from. Removing a stop hands its piles to the stop that's nearest to it, so the last stop can't be removed.
 - A source waits, and pouring stops, while that pile has 55 parcels or more. A web can have 160 stops.

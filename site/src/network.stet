@@ -3,7 +3,7 @@
 import shading { Vec2 }
 import ./colors { Color, Counts, no_counts }
 import ./distance { Distances, is_within }
-import ./parts { Link, Parcel, Role, Stop, StopId, crossing_ticks }
+import ./parts { CrossingTicks, Link, Parcel, Role, Stop, StopId, crossing_ticks }
 import ./slope { End, Hint, Luck, is_steepest }
 
 pub type Network {
@@ -143,7 +143,7 @@ pub fn Network.make(edit self, id: StopId, color: Color) {
 }
 
 // A link that's free picks up a parcel of the steepest color, from the higher end.
-pub fn Network.serve(edit self, index: Size, luck: Luck) {
+pub fn Network.serve(edit self, index: Size, luck: Luck, ticks: CrossingTicks = crossing_ticks) {
   require index < @links.size and @links[index].parcel is none
   spec link = old @links[index]
   claim same_stops(self, old self)
@@ -152,7 +152,7 @@ pub fn Network.serve(edit self, index: Size, luck: Luck) {
   // It carries just what `steepest` chose for this throw, from the start of the link.
   spec choice = slope.steepest((old self).end(link.a), (old self).end(link.b), old @hint, luck)
   claim if choice is some(best) and best.has_parcel {
-    parcel = Parcel { color: best.color, is_forward: best.is_forward, progress: 0 }
+    parcel = Parcel { color: best.color, is_forward: best.is_forward, ticks, progress: 0 }
     one_link_changed(self, old self, index, parcel)
   } else {
     identical(self, old self)
@@ -172,7 +172,7 @@ pub fn Network.serve(edit self, index: Size, luck: Luck) {
 
   chosen = slope.steepest(@end(@links[index].a), @end(@links[index].b), @hint, luck) else return
   if not chosen.has_parcel { return }
-  parcel = Parcel { color: chosen.color, is_forward: chosen.is_forward }
+  parcel = Parcel { color: chosen.color, is_forward: chosen.is_forward, ticks }
   @stops[@links[index].origin(parcel)].piles[Int(parcel.color)] -= 1
   @links[index].parcel = parcel
 }
@@ -183,8 +183,9 @@ pub fn Network.advance(edit self, index: Size) -> Parcel? {
   spec link = old @links[index]
   claim same_stops(self, old self)
 
-  // A parcel sets out at 0, so it lands at its 24th tick. Till then it keeps its color and its way.
-  claim (result is not none) == (link.parcel?.progress == 23)
+  // A parcel sets out at 0, and lands at its last tick. Till then it keeps its color and its way.
+  claim (result is not none)
+    == (link.parcel is some(parcel) and parcel.progress + 1 == parcel.ticks)
   claim if link.parcel is some(parcel) and result is none {
     one_link_changed(self, old self, index, Parcel { ..parcel, progress: parcel.progress + 1 })
   } else {
@@ -198,7 +199,7 @@ pub fn Network.advance(edit self, index: Size) -> Parcel? {
   }
 
   parcel = try @links[index].parcel
-  if parcel.progress + 1 < crossing_ticks {
+  if parcel.progress + 1 < parcel.ticks {
     @links[index].parcel = Parcel { ..parcel, progress: parcel.progress + 1 }
     return none
   }

@@ -12,18 +12,26 @@ pub data Stop { at: Vec2, role: Role = :plain, piles: Counts = no_counts }
 
 pub fn Stop.pile(self, color: Color) -> Size { @piles[Int(color)] }
 
-// Every link takes this many ticks to cross, however long it's drawn.
+// A link takes this many ticks to cross, however long it's drawn.
 pub const crossing_ticks = 24
 
-pub type Progress = Int where 0 <= it < crossing_ticks
+// A parcel that's carried straight back takes up to this many ticks more or fewer, by chance. If it
+// kept perfect time, it could find the link that it needs busy at every landing, forever.
+pub const crossing_spread = 3
 
-// A parcel that's crossing a link, from `a` to `b` if `is_forward`.
-pub data Parcel { color: Color, is_forward: Bool, progress: Progress = 0 }
+pub type CrossingTicks = Int where 21 <= it <= 27
+
+// A parcel that's crossing a link, from `a` to `b` if `is_forward`. It lands when its `progress`
+// reaches its `ticks`.
+pub data Parcel {
+  color: Color,
+  is_forward: Bool,
+  ticks: CrossingTicks = crossing_ticks,
+  progress: Size = 0,
+} where progress < ticks
 
 // `early` is the part of a tick that has passed since the last one, which keeps slow motion smooth.
-pub fn Parcel.share_crossed(self, early: F32) -> F32 {
-  (F32(@progress) + early) / F32(crossing_ticks)
-}
+pub fn Parcel.share_crossed(self, early: F32) -> F32 { (F32(@progress) + early) / F32(@ticks) }
 
 // A link works both ways, but carries one parcel at a time.
 pub data Link { a: StopId, b: StopId, parcel: Parcel? = none }

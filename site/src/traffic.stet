@@ -53,7 +53,7 @@ pub fn tick(edit network: Network, supply: Supply, edit rng: Rng) -> List<Event>
 spec fn landing(links: [Link], at: StopId, color: Color) -> Int {
   links.count(
     link => link.parcel is some(parcel)
-      and parcel.progress == 23
+      and parcel.progress + 1 == parcel.ticks
       and parcel.color == color
       and link.target(parcel) == at
   )
@@ -61,7 +61,7 @@ spec fn landing(links: [Link], at: StopId, color: Color) -> Int {
 
 // The link a tick later, if it doesn't pick up another parcel.
 spec fn moved_on(link: Link) -> Link {
-  if link.parcel is some(parcel) and parcel.progress < 23 {
+  if link.parcel is some(parcel) and parcel.progress + 1 < parcel.ticks {
     Link { ..link, parcel: Parcel { ..parcel, progress: parcel.progress + 1 } }
   } else {
     Link { ..link, parcel: none }

@@ -35,7 +35,16 @@ test "with no hint, piles form a slope that delivers nearly all that's made" {
   _ = run(edit network, 30)
   expect 90 < network.made[0] - made < 150
   expect (network.delivered[0] - delivered) * 10 > (network.made[0] - made) * 8
-  expect network.stops[0].pile(:coral) > network.stops[10].pile(:coral)
+
+  // At any one tick the source's parcels may all be on links, so the piles are added up over time.
+  var at_source = 0, halfway = 0, rng = random.new(2)
+  for _ in 0..30 * ticks_per_second {
+    _ = tick(edit network, 240, edit rng)
+    at_source += network.stops[0].pile(:coral)
+    halfway += network.stops[10].pile(:coral)
+  }
+
+  expect at_source > halfway
 }
 
 test "a hint means fewer parcels out, and fewer crossings for each delivery" {
@@ -103,6 +112,18 @@ fn lone_link(first: [Color], second: [Color] = []) -> Network {
   for color in first { network.make(0, color) }
   for color in second { network.make(1, color) }
   network
+}
+
+test "a parcel crosses in 24 ticks, or in 21 to 27 if it's being carried straight back" {
+  var network = lone_link([:gold]), rng = random.new(1), times = List<Int>(), since = -1
+  while times.size < 200 {
+    since += 1
+    if tick(edit network, 0, edit rng).any(event => event is :landed(_, _)) {
+      times.push(replace(edit since, 0))
+    }
+  }
+
+  expect times[0] == 24 and Set.of(times.sorted()) == Set.of([21, 22, 23, 24, 25, 26, 27])
 }
 
 // Runs with the sources off until these colors have no parcel out, and returns false if time is up.

@@ -2,8 +2,8 @@
 import random { Rng }
 import ./colors { Color }
 import ./network { Network, same_stops }
-import ./parts { Link, Parcel, StopId }
-import ./slope { contends }
+import ./parts { Link, Parcel, StopId, crossing_spread, crossing_ticks }
+import ./slope { Luck, contends }
 import ./traffic { Event }
 
 // A free link, by its place in the network's list.
@@ -33,14 +33,23 @@ pub fn serve_links(edit network: Network, edit rng: Rng, edit events: List<Event
     invariant are_distinct(turns) and are_complete(network, turns)
 
     index = turns.remove(first).index
-    parcel = take_turn(edit network, index, edit rng)
+    parcel = take_turn(edit network, index, landed_from(network.links[index], events), edit rng)
     link = network.links[index]
     events.push(:left(link, parcel))
     look_again(network, link.origin(parcel), edit turns)
   }
 }
 
-fn take_turn(edit network: Network, index: Size, edit rng: Rng) -> Parcel {
+// The parcel that this link has set down in this tick, if any.
+fn landed_from(link: Link, events: [Event]) -> Parcel? {
+  for event in events {
+    if event is :landed(crossed, parcel) and crossed.joins(link.a, link.b) { return parcel }
+  }
+
+  none
+}
+
+fn take_turn(edit network: Network, index: Size, landed: Parcel?, edit rng: Rng) -> Parcel {
   proved require index < network.links.size and network.links[index].parcel is none
   proved require pull_on(network, network.links[index]) > 0
 
@@ -53,6 +62,8 @@ fn take_turn(edit network: Network, index: Size, edit rng: Rng) -> Parcel {
 
   claim only_set_out(network, old network)
   claim network.links[index].parcel == result
+  claim result.ticks == 24
+    or (landed?.color == result.color and landed?.is_forward != result.is_forward)
   claim every k, link in old network.links { k == index or network.links[k] == link }
   claim every link in old network.links {
     link.touches(network.links[index].origin(result))
@@ -66,11 +77,21 @@ fn take_turn(edit network: Network, index: Size, edit rng: Rng) -> Parcel {
 
   claim Network.serve.calls.size == 1
 
-  network.serve(index, rng.below(slope.die_faces))
+  uneven = crossing_ticks + rng.between(-crossing_spread, crossing_spread)
+  throw = rng.below(slope.die_faces)
+  is_back = takes_back(network, network.links[index], throw, landed)
+  network.serve(index, throw, ticks: if is_back { uneven } else { crossing_ticks })
 
   // The panic can't happen, since `serve` carries what `steepest` chose.
   prove network.links[index].parcel is not none
   network.links[index].parcel else panic("a link that pulls has a parcel to carry")
+}
+
+// Whether the link is about to carry the color that it has just landed back the way it came.
+fn takes_back(network: Network, link: Link, luck: Luck, landed: Parcel?) -> Bool {
+  parcel = landed else return false
+  choice = slope.steepest(network.end(link.a), network.end(link.b), network.hint, luck)
+  choice is some(best) and best.color == parcel.color and best.is_forward != parcel.is_forward
 }
 
 // A pile at this stop has shrunk, which its links can see.
