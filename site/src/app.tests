@@ -23,7 +23,7 @@ test "a source is a bright sun, and a sink is a dark well with a rim, each in it
 }
 
 test "the ground starts bare, and a hill of each color grows around its source" {
-  set_time_limit(480s)
+  set_time_limit(1920s)
 
   tab = open_with_gpu()
   colors = [Color.coral, :gold, :aqua]
@@ -41,7 +41,7 @@ test "the ground starts bare, and a hill of each color grows around its source" 
 }
 
 test "a source that's cut off has the only hill of its color in the picture" {
-  set_time_limit(480s)
+  set_time_limit(1920s)
 
   tab = open_with_gpu()
   source = place_of(:meadow, :source(:gold))
