@@ -243,6 +243,17 @@ test "a parcel that's followed leaves a white path" {
   expect [6, 7, 8].all(x => color_at(tab, vec2(F32(x), 0.25)).r < 120)
 }
 
+test "a source that's placed at the edge of the picture is seen whole" {
+  set_time_limit(480s)
+
+  tab = open_one_link()
+  place(tab, :gold, "Source", vec2(0, -68.5))
+  tab.click("Look")
+  draw(tab)
+  column = List.filled_by(20, k => brightness(color_at(tab, vec2(0, F32(k) - 68.5))))
+  expect column[0] < 40 and column.any(seen => seen > 220)
+}
+
 test "a blank world is bare ground" {
   set_time_limit(480s)
 

@@ -22,6 +22,24 @@ test "cutting all round a sink stops its deliveries, and drawing a link to it st
   expect figures(tab, :gold).delivered > before + 5
 }
 
+test "a link that's drawn along the edge of the picture can be cut by a drag" {
+  set_time_limit(120s)
+
+  tab = open_plain()
+  tab.click("Blank")
+  way: F32 = each(1, -1)
+  drag(tab, [vec2(0, -40), vec2(0, -80), vec2(60 * way, -80)])
+  tab.click("Look")
+  point_at(tab, vec2(37 * way, -63))
+  expect tab.count(css(".link-card")) == 1
+
+  tab.click("Cut")
+  for x in 20..=60 by 5 { drag(tab, [vec2(F32(x) * way, -40), vec2(F32(x) * way, -80)]) }
+  tab.click("Look")
+  point_at(tab, vec2(37 * way, -63))
+  expect tab.count(css(".link-card")) == 0
+}
+
 test "poured parcels stay out until there's a sink of their color" {
   set_time_limit(120s)
 
