@@ -6,6 +6,9 @@ import ./network { Network }
 // The space that a scene is laid out in, with room for its hills.
 const board = vec2(178, 138)
 
+// How far a stop has to be from the picture's edge for a full pile to be seen.
+const stop_room = vec2(12, 12)
+
 const inks: List<Rgb> = Color.all.map(color => srgb(color.hex))
 
 // `pixel` is the width of one of the picture's pixels, in the world's units.
@@ -20,9 +23,16 @@ pub fn Lens.ink(self, color: Color) -> Rgb {
 // Shows the whole board in a picture of this size, and any stop that was drawn beyond it.
 pub fn frame(network: Network, is_upright: Bool, picture: Vec2) -> Camera2d {
   var needed = if is_upright { vec2(board.y, board.x) } else { board }
-  for _, stop in network.stops { needed = needed.max(stop.at.abs() * 2) }
+  for _, stop in network.stops { needed = needed.max((stop.at.abs() + stop_room) * 2) }
   size = picture * max(needed.x / picture.x, needed.y / picture.y)
   Camera2d { top_left: size * -0.5, size }
+}
+
+// The nearest place that's in the picture. A stop that's put at one that `has_room` is seen whole,
+// so the camera doesn't have to back away from it.
+pub fn keep_in_sight(camera: Camera2d, at: Vec2, has_room: Bool) -> Vec2 {
+  margin = if has_room { stop_room } else { Vec2.zero() }
+  at.max(camera.top_left + margin).min(camera.top_left + camera.size - margin)
 }
 
 // How much of a pixel a shape covers, given how far outside the shape the pixel's center is.

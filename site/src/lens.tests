@@ -20,3 +20,17 @@ test "in any picture, every stop is seen with all its beads" (
     }
   }
 }
+
+test "the picture holds still when a stop is added, wherever the pointer is" (
+  x: i16,
+  y: i16,
+  width: Side,
+  height: Side,
+  is_upright: Bool,
+) {
+  var network = Network()
+  picture = vec2(F32(width), F32(height))
+  before = frame(network, is_upright, picture)
+  _ = network.add_stop(keep_in_sight(before, vec2(F32(x), F32(y)), true))
+  expect (frame(network, is_upright, picture).size / before.size - vec2(1, 1)).length() < 1e-5
+}

@@ -1,9 +1,10 @@
 // What the page knows, and every way to change it.
-import shading { Vec2, saturate, vec2 }
+import shading { Vec2, vec2 }
 import widgets/toasts
 import ./colors { Color }
 import ./editing { Refusal, most_stops }
 import ./hand { Hand, Tool }
+import ./lens
 import ./scenes { Scene }
 import ./slope { Hint }
 import ./traffic { Supply }
@@ -106,7 +107,8 @@ fn is_another_finger(event: PointerEvent) -> Bool {
 fn place_of(event: PointerEvent) -> Vec2 {
   picture = vec2(F32(max(event.width, 1.0)), F32(max(event.height, 1.0)))
   camera = @world.camera(picture)
-  camera.top_left + (vec2(F32(event.x), F32(event.y)) / picture).map(saturate) * camera.size
+  at = camera.top_left + vec2(F32(event.x), F32(event.y)) / picture * camera.size
+  lens.keep_in_sight(camera, at, @hand.tool.adds_stops)
 }
 
 fn refuse(refusal: Refusal) {
