@@ -40,6 +40,27 @@ test "a stop that's placed is linked to its neighbors, but not across a link" {
   expect settle(edit network, vec2(31, 3)) == 2
 }
 
+test "three stops that are tapped in a row get two links, with no third hidden under them" {
+  var network = Network()
+  for x in [0, 10, 20] { _ = settle(edit network, vec2(F32(x), 0)) }
+  expect pairs(network) == [(1, 0), (2, 1)]
+}
+
+test "a sink that's placed on a link is at one of its ends, and not under it" {
+  var network = Network()
+  draw(edit network, [vec2(0, 0), vec2(14, 0)])
+  network.connect(1, network.add_stop(vec2(36, 0)))
+  toggle_role(edit network, vec2(24, 1), :sink(:gold))
+  expect pairs(network) == [(0, 1), (1, 2)] and network.stops[1].role == :sink(:gold)
+}
+
+test "a stroke that swerves round a stop lays no link over it" {
+  var network = Network()
+  for x in [0, 22, 11] { _ = network.add_stop(vec2(F32(x), 0)) }
+  draw(edit network, [vec2(0, 0), vec2(6, 6), vec2(16, 6), vec2(22, 0)])
+  expect pairs(network) == [(0, 2), (2, 1)]
+}
+
 test "a role replaces another, and is taken away if it's given twice" {
   var network = line()
   toggle_role(edit network, vec2(15, 2), :source(:gold))
