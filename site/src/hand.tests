@@ -1,4 +1,5 @@
 import shading { vec2 }
+import ./geometry { distance_to_segment, span }
 import ./scenes { Scene }
 
 fn drag(edit network: Network, tool: Tool, path: [Vec2]) {
@@ -53,5 +54,27 @@ test "whatever the hand does, stops keep their distance" (motions: Motions) {
 
   for id, stop in network.stops {
     expect network.stops.all((other, near) => other == id or (near.at - stop.at).length() >= 9)
+  }
+}
+
+type Corners = List<(i8, i8)> where 1 <= it.size <= 4
+type Strokes = List<(Tool, Corners)> where it.size <= 20
+
+// A sink's badge is the widest, with a radius of 3.
+test "whatever is drawn on any web, a link only touches the two stops that it joins" (
+  scene: Scene,
+  strokes: Strokes,
+) {
+  var network = scene.build(false)
+  for (tool, corners) in strokes {
+    path = corners.map(((x, y)) => vec2(F32(x), F32(y)) / 3)
+    drag(edit network, tool, path) catch :last_stop {}
+  }
+
+  for link in network.links {
+    (a, b) = span(network, link)
+    for id, stop in network.stops {
+      expect link.touches(id) or distance_to_segment(stop.at, a, b) > 2.99
+    }
   }
 }
