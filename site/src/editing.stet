@@ -1,15 +1,17 @@
 // The changes that a person can make to the web, by places in the world.
 import shading { Vec2 }
 import ./colors { Color }
-import ./geometry { crosses, link_near, stop_near, stops_by_distance }
+import ./geometry { crosses, distance_to_segment, link_near, stop_near, stops_by_distance }
 import ./network { Network }
 import ./parts { Role, StopId }
 import ./scenes { spacing }
 import ./traffic { full_pile }
 
-// No two stops are closer than this, so that their piles have room. A press that's too near a stop
-// to make another means that stop.
+// No two stops are closer than this, so that their piles have room.
 pub const elbow_room: F32 = 9
+
+// A link keeps this far from the stops that it doesn't join, or it would seem to join them.
+const clearance: F32 = 3
 
 // How near the scissors have to be to a stop to remove it, or to a link to cut it.
 pub const scissors_reach: F32 = 2.6
@@ -32,10 +34,24 @@ fn add_stop(edit network: Network, at: Vec2) -> StopId {
 
 // ## Placing
 
+// A press that's too near a stop or a link to make another stop means the nearest one.
+pub fn stop_meant(network: Network, at: Vec2) -> StopId? {
+  if link_near(network, at, clearance) is not none { return stops_by_distance(network, at).first() }
+  stop_near(network, at, elbow_room)
+}
+
+// A stop that a straight link between these two would lie over.
+fn stop_between(network: Network, a: StopId, b: StopId) -> StopId? {
+  (from, to) = (network.stops[a].at, network.stops[b].at)
+  network.stops.keys().first_where(
+    id => id != a and id != b and distance_to_segment(network.stops[id].at, from, to) <= clearance
+  )
+}
+
 // The stop at this place. If there's none, one is made, and linked to the neighbors that it can
-// reach without crossing a link.
+// reach without crossing a link or a stop.
 pub fn settle(edit network: Network, at: Vec2) -> StopId {
-  if stop_near(network, at, elbow_room) is some(id) { return id }
+  if stop_meant(network, at) is some(id) { return id }
   id = add_stop(edit network, at)
   for other in stops_by_distance(network, at) {
     there = network.stops[other].at
@@ -43,7 +59,7 @@ pub fn settle(edit network: Network, at: Vec2) -> StopId {
     is_blocked = network.links.any(
       link => not link.touches(id) and not link.touches(other) and crosses(network, link, at, there)
     )
-    if not is_blocked { network.connect(id, other) }
+    if not is_blocked and stop_between(network, id, other) is none { network.connect(id, other) }
   }
 
   id
@@ -65,7 +81,7 @@ pub fn pour(edit network: Network, at: Vec2, color: Color) {
 
 // Returns the stop that a stroke begins at.
 pub fn start_stroke(edit network: Network, at: Vec2) -> StopId {
-  stop_near(network, at, elbow_room) else add_stop(edit network, at)
+  stop_meant(network, at) else add_stop(edit network, at)
 }
 
 // Moves a pen whose last stop is `anchor`. It joins the stops that it passes, and leaves new ones
@@ -77,19 +93,29 @@ pub fn extend_stroke(edit network: Network, edit anchor: StopId, from: Vec2, to:
     is_far = (at - network.stops[anchor].at).length() >= spacing
     if stop_near(network, at, pen_reach) is some(passed) {
       join(edit network, edit anchor, passed)
-    } else if is_far and stop_near(network, at, elbow_room) is none {
+    } else if is_far and stop_meant(network, at) is none {
       join(edit network, edit anchor, add_stop(edit network, at))
     }
   }
 }
 
 pub fn finish_stroke(edit network: Network, anchor: StopId, at: Vec2) {
-  network.connect(anchor, start_stroke(edit network, at))
+  lay(edit network, anchor, start_stroke(edit network, at))
 }
 
 fn join(edit network: Network, edit anchor: StopId, next: StopId) {
-  network.connect(anchor, next)
+  lay(edit network, anchor, next)
   anchor = next
+}
+
+// Links two stops, by way of any that lie between them.
+fn lay(edit network: Network, a: StopId, b: StopId) {
+  if stop_between(network, a, b) is some(middle) {
+    lay(edit network, a, middle)
+    lay(edit network, middle, b)
+  } else {
+    network.connect(a, b)
+  }
 }
 
 // ## Cutting

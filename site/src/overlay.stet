@@ -1,8 +1,8 @@
 // Works out the marks that are drawn on top of the world.
 import shading { Vec2, black, rgb, white }
-import ./editing { elbow_room, scissors_reach }
+import ./editing { scissors_reach, stop_meant }
 import ./geometry { link_near, span, stop_near }
-import ./hand { Hand }
+import ./hand { Hand, Tool }
 import ./journey { Journey }
 import ./lens { Lens }
 import ./marks { Mark, dashes, line, ring }
@@ -65,16 +65,16 @@ pub fn of_hand(hand: Hand, network: Network, lens: Lens) -> List<Mark> {
     (_, some(:slashing)) => [ring(at, 0.4, 0.8, spark.opaque())]
     (:look, _) => []
     (:cut, _) => of_scissors(network, at)
-    (:draw, _) => [ring(aim(network, at, elbow_room), 2, 0.3, pale)]
-    (:source | :sink, _) => [
-      ring(aim(network, at, elbow_room), 3.6, 0.4, lens.ink(hand.color).opaque()),
+    (:draw, _) => [ring(aim(hand.tool, network, at), 2, 0.3, pale)]
+    (:source | :sink | :pour, _) => [
+      ring(aim(hand.tool, network, at), 3.6, 0.4, lens.ink(hand.color).opaque()),
     ]
-    (:pour, _) => [ring(aim(network, at, spacing), 3.6, 0.4, lens.ink(hand.color).opaque())]
   }
 }
 
-fn aim(network: Network, at: Vec2, within: F32) -> Vec2 {
-  if stop_near(network, at, within) is some(id) { network.stops[id].at } else { at }
+fn aim(tool: Tool, network: Network, at: Vec2) -> Vec2 {
+  stop = if tool == :pour { stop_near(network, at, spacing) } else { stop_meant(network, at) }
+  if stop is some(id) { network.stops[id].at } else { at }
 }
 
 fn of_scissors(network: Network, at: Vec2) -> List<Mark> {

@@ -34,7 +34,10 @@ test "a link that's drawn along the edge of the picture can be cut by a drag" {
   expect tab.count(css(".link-card")) == 1
 
   tab.click("Cut")
-  for x in 20..=60 by 5 { drag(tab, [vec2(F32(x) * way, -40), vec2(F32(x) * way, -80)]) }
+  for x in 20..=60 by 5 {
+    drag(tab, [vec2(F32(x) * way, -40), vec2(F32(x) * way, -80)])
+  }
+
   tab.click("Look")
   point_at(tab, vec2(37 * way, -63))
   expect tab.count(css(".link-card")) == 0
