@@ -1,5 +1,5 @@
-import test_tabs { css, role, wait }
-import ./reading { figures, open_plain }
+import test_tabs { BrowserTab, css, role, wait }
+import ./reading { Figures, figures, open_plain }
 
 with test_tabs
 
@@ -22,4 +22,28 @@ test "the explanation opens and closes" {
   expect tab.has_text(role(:dialog), "If nothing differs, it rests.")
   tab.click("Close")
   expect tab.count(role(:dialog)) == 0
+}
+
+// Tab reaches the picture straight after the last button above it.
+fn tab_to_picture(tab: BrowserTab) {
+  tab.focus("How it works")
+  tab.press("tab")
+}
+
+fn press_all(tab: BrowserTab, keys: Str) {
+  for key in keys.split(' ') { tab.press(key) }
+}
+
+test "with only a keyboard, a person can draw a link, and send parcels over it" {
+  set_time_limit(120s)
+
+  tab = open_plain()
+  tab.press_in("Blank", "enter")
+  tab_to_picture(tab)
+  tab.key_down("space")
+  press_all(tab, "right right right right")
+  tab.key_up("space")
+  press_all(tab, "4 enter left left left left 5 space space")
+  wait(2s)
+  expect figures(tab, :violet) == Figures { made: 2, delivered: 2, out: 0 }
 }
