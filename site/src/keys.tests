@@ -1,4 +1,6 @@
+import shading { vec2 }
 import test_tabs { BrowserTab, css, role, wait }
+import ./looking { drag }
 import ./reading { Figures, figures, open_plain }
 
 with test_tabs
@@ -46,4 +48,28 @@ test "with only a keyboard, a person can draw a link, and send parcels over it" 
   press_all(tab, "4 enter left left left left 5 space space")
   wait(2s)
   expect figures(tab, :violet) == Figures { made: 2, delivered: 2, out: 0 }
+}
+
+test "with every tool, the keys do what the pointer does" {
+  set_time_limit(240s)
+
+  tool = each(Tool.all)
+  [pointed, keyed, left_alone] = [open_plain(), open_plain(), open_plain()]
+  for tab in [pointed, keyed, left_alone] {
+    tab.click("Two roads")
+    tab.click(tool.label)
+  }
+
+  // A tap on the short road, and then a drag over the long one. A step is 3, or 15 with Shift.
+  drag(pointed, [vec2(6, 42)])
+  drag(pointed, [vec2(6, -33), vec2(6, -48)])
+  tab_to_picture(keyed)
+  press_all(keyed, "right right shift+down shift+down shift+down up space")
+  for _ in 0..5 { keyed.press("shift+up") }
+  keyed.key_down("space")
+  keyed.press("shift+up")
+  keyed.key_up("space")
+
+  wait(10s)
+  expect keyed.screen() == pointed.screen() and keyed.screen() != left_alone.screen()
 }
