@@ -10,6 +10,7 @@ Parcels find their sinks with no routes at all. Every stop keeps a pile for each
 - Start from one of five webs or a blank one. **Draw** links, **cut** them, place **sources** (suns) and **sinks** (wells), or **pour** a heap of parcels anywhere.
 - Slide the **hint of distance** up, and watch the hills shrink and the wandering drop. Change how fast the sources work, to overload a web.
 - **Look** at a link to see how it chooses, **follow a parcel** as it wanders, or press a color in the ledger to see its hill alone.
+- Use any tool from the keyboard: Tab to the picture, move with the arrows, and press Space to tap, or hold it to drag.
 
 Each bead is one parcel. A hill shows its piles' average over the last few seconds, with a step for each parcel of height. The wide bands show what a link has lately carried one way, less what it carried back.
 

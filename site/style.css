@@ -35,6 +35,9 @@ main { display: grid; grid-template-columns: minmax(0, 1fr) 21rem; height: 100dv
 .advice { margin: 0; text-align: center; color: var(--muted-foreground); }
 .picture { position: relative; }
 canvas { position: absolute; inset: 0; width: 100%; height: 100%; touch-action: none; cursor: crosshair; }
+canvas:focus-visible { outline-offset: -2px; }
+#key-advice { display: none; position: absolute; inset: auto 1rem 0.4rem; margin: 0; text-align: center; pointer-events: none; }
+canvas:focus-visible + #key-advice { display: block; }
 .no-gpu { position: absolute; inset: 40% 1rem auto; text-align: center; }
 
 /* The card for one link */

@@ -60,7 +60,7 @@ task play {
     last_frame = now
     if @has_gpu == true and @screen is some(canvas) {
       graphics.resize_to_display(canvas)
-      picture.draw(session.world, session.hand, session.focus, canvas)
+      picture.draw(session.world, session.hand, session.shown_cursor, session.focus, canvas)
     }
   }
 }
@@ -75,15 +75,21 @@ view Page() {
       </div>
       <div class="picture">
         <canvas
-          role="img"
+          role="application"
+          tabindex="0"
+          aria-describedby="key-advice"
           aria-label="A web of links, along which colored parcels move from taller piles to smaller ones."
           on.mount={@screen = element}
           on.pointerdown={session.press(event)}
           on.pointermove={session.move(event)}
-          on.pointerup={session.release(event)}
-          on.pointercancel={session.withdraw(event)}
-          on.pointerleave={session.withdraw(event)}
+          on.pointerup={session.release(:pointer(event.id))}
+          on.pointercancel={session.withdraw(:pointer(event.id))}
+          on.pointerleave={session.withdraw(:pointer(event.id))}
+          on.keydown={keys.press_on_picture(event)}
+          on.keyup={keys.release_on_picture(event)}
+          on.blur={session.withdraw(:keys)}
         ></canvas>
+        <p id="key-advice">"Arrows move, further with Shift. Space taps, or hold it to drag."</p>
         <LinkCard/>
         if @has_gpu == false { <p class="no-gpu">"This page needs WebGPU."</p> }
       </div>

@@ -223,6 +223,20 @@ test "the stop that a tool would act on is ringed" {
   expect hue(color_at(tab, vec2(14, -3.6))) == :gold and hue(color_at(tab, vec2(0, -3.6))) is none
 }
 
+test "the keys have a cursor, until the focus leaves the picture" {
+  set_time_limit(480s)
+
+  tab = open_one_link()
+  tab.click("Look")
+  tab.press_in(css("canvas"), "shift+down")
+  draw(tab)
+  expect brightest_across(tab, vec2(1, 15)) > 220
+
+  tab.press("tab")
+  draw(tab)
+  expect brightest_across(tab, vec2(1, 15)) < 40
+}
+
 test "a parcel that's followed leaves a white path" {
   set_time_limit(480s)
 

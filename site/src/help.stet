@@ -17,6 +17,7 @@ pub view Help() {
       <details>
         <summary>"Keys"</summary>
         <shortcuts.Sheet commands={keys.commands}/>
+        <p>"To use a tool, Tab to the picture. The arrows move, and Space taps or drags."</p>
       </details>
       <footer><button class="primary" on.click={@is_open = false}>"Close"</button></footer>
     </dialog.Dialog>

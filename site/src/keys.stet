@@ -1,6 +1,9 @@
-// The keyboard's shortcuts.
+// The keyboard's shortcuts, and the keys that use a tool on the picture.
+import page
+import shading { Vec2, vec2 }
 import widgets/shortcuts { Command, Listener }
 import ./hand { Tool }
+import ./scenes { spacing }
 import ./session
 
 pub type Action = pick_up(Tool) | pause | start_again | follow
@@ -25,4 +28,45 @@ pub fn press(event: KeyEvent) {
     :start_again => session.empty_piles()
     :follow => session.follow_a_parcel()
   }
+}
+
+// ## On the picture
+
+// With steps this short, the cursor can get within the scissors' reach of any stop.
+const short_step: F32 = 3
+
+// The arrows move the hand, and Space or Enter is the pointer's button.
+pub fn press_on_picture(event: KeyEvent) {
+  if event.ctrl or event.alt or event.meta { return }
+  if arrow(event.key) is some(way) {
+    session.steer(way * (if event.shift { spacing } else { short_step }), picture_size())
+  } else if not is_button(event.key) {
+    return
+  } else if not event.repeat {
+    session.press_at_cursor(picture_size())
+  }
+
+  event.prevent_default()
+}
+
+pub fn release_on_picture(event: KeyEvent) {
+  if is_button(event.key) { session.release(:keys) }
+
+  // Tab has just brought the focus here, so the cursor is shown.
+  if event.key == "Tab" { session.steer(vec2(0, 0), picture_size()) }
+}
+
+table arrow(key: Str) -> Vec2? {
+  "ArrowLeft"  => vec2(-1, 0)
+  "ArrowRight" => vec2(1, 0)
+  "ArrowUp"    => vec2(0, -1)
+  "ArrowDown"  => vec2(0, 1)
+  else         => none
+}
+
+fn is_button(key: Str) -> Bool { key == " " or key == "Enter" }
+
+fn picture_size() -> Vec2 {
+  box = page.rect("canvas") else panic("the picture has the focus")
+  vec2(F32(max(box.width, 1.0)), F32(max(box.height, 1.0)))
 }

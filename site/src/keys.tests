@@ -70,6 +70,28 @@ test "with every tool, the keys do what the pointer does" {
   keyed.press("shift+up")
   keyed.key_up("space")
 
+  // The advice on the keys goes when the focus does.
+  keyed.press("tab")
   wait(10s)
   expect keyed.screen() == pointed.screen() and keyed.screen() != left_alone.screen()
+}
+
+test "a key that's held down presses once, and pouring ends when the focus leaves" {
+  set_time_limit(120s)
+
+  tab = open_plain()
+  tab_to_picture(tab)
+  press_all(tab, "p 3")
+  tab.key_down("space")
+  tab.key_repeat("space")
+  tab.key_up("space")
+  tab.press("5")
+  tab.key_down("space")
+  tab.press("tab")
+  wait(2s)
+  expect figures(tab, :violet).made == 1
+
+  tab.press("p")
+  wait(5s)
+  expect figures(tab, :violet).made > 10
 }

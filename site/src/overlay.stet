@@ -1,5 +1,5 @@
 // Works out the marks that are drawn on top of the world.
-import shading { Vec2, black, rgb, white }
+import shading { Vec2, black, rgb, vec2, white }
 import ./editing { scissors_reach, stop_meant }
 import ./geometry { link_near, span, stop_near }
 import ./hand { Hand, Tool }
@@ -50,6 +50,13 @@ pub fn of_journey(journey: Journey, network: Network, early: F32) -> List<Mark> 
   found.push(ring(now, 1.7, 0.9, black.with_alpha(0.6)))
   found.push(ring(now, 1.7, 0.45, white.opaque()))
   found
+}
+
+// A white cross in a dark casing, which shows against the ground and against a summit.
+pub fn of_cursor(at: Vec2) -> List<Mark> {
+  arms = [vec2(1.8, 0), vec2(0, 1.8)]
+  arms.map(arm => line(at - arm, at + arm, 1, black.with_alpha(0.6)))
+    + arms.map(arm => line(at - arm, at + arm, 0.5, white.opaque()))
 }
 
 // Shows what the tool would act on.

@@ -24,8 +24,17 @@ pub var is_paused = false
 // The one color that's being looked at, if any. The others fade, but go on as before.
 pub var focus: Color? = none
 
-// The pointer that the hand is following while it's down.
-var pointer_id = 0
+// The hand can be moved by the keys, or by any of several pointers.
+pub type Mover = keys | pointer(id: Int)
+
+// What moved the hand last. While that's down, the hand follows nothing else.
+var mover = Mover.pointer(0)
+
+// Where the keys left the hand.
+var cursor = vec2(0, 0)
+
+// The keys have no pointer on the screen, so the picture draws one.
+pub live shown_cursor = if @mover == :keys { @hand.at } else { none }
 
 fn is_window_upright() -> Bool { Window.size().1 > Window.size().0 }
 
@@ -77,38 +86,56 @@ pub fn choose_color(color: Color) {
 }
 
 pub fn press(event: PointerEvent) {
-  if event.button != 0 or @hand.grip is not none { return }
-  @pointer_id = event.id
+  if event.button == 0 { press_at(:pointer(event.id), place_of(event)) }
+}
+
+pub fn move(event: PointerEvent) { move_to(:pointer(event.id), place_of(event)) }
+
+pub fn press_at_cursor(picture: Vec2) {
+  steer(vec2(0, 0), picture)
+  press_at(:keys, @cursor)
+}
+
+pub fn steer(step: Vec2, picture: Vec2) {
+  @cursor = in_sight(@cursor + step, picture)
+  move_to(:keys, @cursor)
+}
+
+fn press_at(who: Mover, at: Vec2) {
+  if @hand.grip is not none { return }
+  @mover = who
 
   // What's being added shouldn't be hidden.
   if @hand.tool.is_colored and @focus != @hand.color { @focus = none }
-  @hand.press(edit @world.network, place_of(event)) catch refusal { refuse(refusal) }
+  @hand.press(edit @world.network, at) catch refusal { refuse(refusal) }
 }
 
-pub fn move(event: PointerEvent) {
-  if is_another_finger(event) { return }
-  @hand.move(edit @world.network, place_of(event)) catch refusal { refuse(refusal) }
+fn move_to(who: Mover, at: Vec2) {
+  if is_held_by_another(who) { return }
+  @mover = who
+  @hand.move(edit @world.network, at) catch refusal { refuse(refusal) }
 }
 
-pub fn release(event: PointerEvent) {
-  if is_another_finger(event) { return }
+pub fn release(who: Mover) {
+  if is_held_by_another(who) { return }
   @hand.release(edit @world.network) catch refusal { refuse(refusal) }
 }
 
-pub fn withdraw(event: PointerEvent) {
-  if not is_another_finger(event) { @hand.withdraw() }
+pub fn withdraw(who: Mover) {
+  if not is_held_by_another(who) { @hand.withdraw() }
 }
 
-fn is_another_finger(event: PointerEvent) -> Bool {
-  @hand.grip is not none and event.id != @pointer_id
-}
+fn is_held_by_another(who: Mover) -> Bool { @hand.grip is not none and who != @mover }
 
-// A drag can leave the picture, but what it draws has to stay in sight.
 fn place_of(event: PointerEvent) -> Vec2 {
   picture = vec2(F32(max(event.width, 1.0)), F32(max(event.height, 1.0)))
   camera = @world.camera(picture)
-  at = camera.top_left + vec2(F32(event.x), F32(event.y)) / picture * camera.size
-  lens.keep_in_sight(camera, at, @hand.tool.adds_stops)
+  in_sight(camera.top_left + vec2(F32(event.x), F32(event.y)) / picture * camera.size, picture)
+}
+
+// A drag can leave the picture, but what it draws has to stay in sight.
+fn in_sight(at: Vec2, picture: Vec2) -> Vec2 {
+  lens.keep_in_sight(@world.camera(picture), at, @hand.tool.adds_stops)
 }
 
 fn refuse(refusal: Refusal) {
