@@ -1,5 +1,5 @@
 import shading { vec2 }
-import test_tabs { css, open_blank_tab, wait }
+import test_tabs { BrowserTab, css, open_blank_tab, wait }
 import ./looking { drag, on_canvas, place_of, point_at }
 import ./reading { Figures, figures, open_plain }
 
@@ -135,4 +135,38 @@ test "removing the last stop is refused, and the person is told why" {
   tab.click("Cut")
   drag(tab, [vec2(0, 0)])
   expect tab.is_visible("The last stop has to stay, so that no parcel is lost.")
+}
+
+// A blank web, on which three links have been drawn to a sink.
+fn open_own_web() -> BrowserTab {
+  tab = open_plain()
+  tab.click("Blank")
+  drag(tab, [vec2(0, 0), vec2(44, 0)])
+  tab.click("Sink")
+  drag(tab, [vec2(0, 0)])
+  tab
+}
+
+fn shows_own_web(tab: BrowserTab) -> Bool {
+  wait(250ms)
+  tab.texts(css(".axis span")) == ["3 links away", "sink"]
+}
+
+test "a web that was drawn can be brought back after another is chosen" {
+  set_time_limit(120s)
+
+  tab = open_own_web()
+  tab.click("Blank")
+  tab.click("Maze")
+  expect not shows_own_web(tab)
+  tab.click("Undo")
+  expect shows_own_web(tab) and tab.texts(css(".scenes [aria-pressed=true]")) == ["Blank"]
+}
+
+test "the browser asks before a reload loses a web that was drawn" {
+  set_time_limit(120s)
+
+  tab = open_own_web()
+  tab.reload()
+  expect tab.browser_messages() == ["Leave site?"]
 }
