@@ -170,3 +170,29 @@ test "the browser asks before a reload loses a web that was drawn" {
   tab.reload()
   expect tab.browser_messages() == ["Leave site?"]
 }
+
+// Going by Tab finds a control that's added later too.
+test "whatever control is pressed, a web that was drawn stays, or Undo brings it back" {
+  set_time_limit(240s)
+
+  tab = open_own_web()
+  tab.focus("Meadow")
+  var replaced = 0
+  for _ in 0..40 {
+    // The second press turns a switch back, and Escape closes a dialog.
+    if not tab.is_focused(css("canvas")) {
+      for key in ["enter", "enter", "escape"] { tab.press(key) }
+    }
+
+    if not shows_own_web(tab) {
+      replaced += 1
+      for key in ["f8", "enter"] { tab.press(key) }
+      expect shows_own_web(tab)
+    }
+
+    if tab.is_focused("Follow a parcel") { break }
+    tab.press("tab")
+  }
+
+  expect replaced == 6 and tab.is_focused("Follow a parcel")
+}
