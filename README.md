@@ -59,6 +59,7 @@ Hills go by where the stops are, and not by the links. So one can lean across a 
 - The hint has no effect on a color whose sinks can't be reached. The hills on the map show the piles alone, and the chart from the side adds the hint.
 - Cutting a link puts its parcel back where it came from. Removing a stop hands its piles to the stop that's nearest to it, so the last stop can't be removed.
 - A source waits, and pouring stops, while that pile has 55 parcels or more. A web can have 160 stops.
+- Nothing is saved. If a web has been changed, choosing another offers Undo for 30 seconds, and the browser asks before a reload.
 - No link lies over a stop that it doesn't join. A line that would is laid by way of that stop, and a tap on a link means the nearest stop.
 - A stop isn't put so near the picture's edge that a full pile would be cut off, and the picture backs away if the window leaves one there.
 

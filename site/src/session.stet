@@ -1,4 +1,5 @@
 // What the page knows, and every way to change it.
+import router
 import shading { Vec2, vec2 }
 import widgets/toasts
 import ./colors { Color }
@@ -45,10 +46,28 @@ fn first_world() -> World {
   first
 }
 
-pub fn open(scene: Scene) {
-  @world = World(scene, is_upright: is_window_upright())
+// A web that a person has changed is offered back, even if it's Undo that replaced it.
+pub action open(scene: Scene) {
+  overlap if running
+
+  var gone = switch_to(World(scene, is_upright: is_window_upright()))
+  while gone.is_edited() {
+    if not await toasts.show_with_button("Your web was replaced.", "Undo", duration: 30s) { return }
+    gone = switch_to(gone)
+  }
+}
+
+// Returns the world that was showing.
+fn switch_to(take next: World) -> World {
   (@focus, @is_paused) = (none, false)
-  @hand.pick_up(if scene == :blank { :draw } else { @hand.tool })
+  @hand.pick_up(if next.scene == :blank { :draw } else { @hand.tool })
+  replace(edit @world, next)
+}
+
+task guard_edits {
+  run while @world.is_edited()
+
+  await router.ask_before_leaving("Leave, and lose the web that you drew?")
 }
 
 // Called for each frame, with the real time that has passed.

@@ -196,3 +196,24 @@ test "whatever control is pressed, a web that was drawn stays, or Undo brings it
 
   expect replaced == 6 and tab.is_focused("Follow a parcel")
 }
+
+test "Undo offers back the web that it replaces, and a web that wasn't changed goes quietly" {
+  set_time_limit(120s)
+
+  tab = open_own_web()
+  tab.click("Blank")
+  drag(tab, [vec2(0, 0)])
+  tab.click("Undo")
+  wait(1s)
+  expect shows_own_web(tab)
+  tab.click("Undo")
+  wait(1s)
+  expect not shows_own_web(tab)
+
+  tab.click("Ring")
+  wait(1m)
+  tab.click("Maze")
+  expect not tab.is_visible("Undo")
+  tab.reload()
+  expect tab.browser_messages().is_empty()
+}

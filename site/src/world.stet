@@ -7,6 +7,7 @@ import ./currents { Currents }
 import ./journey { Journey }
 import ./lens
 import ./network { Network }
+import ./parts { Role, StopId }
 import ./scenes { Scene }
 import ./terrain { Terrain }
 import ./traces { Traces }
@@ -16,6 +17,16 @@ import ./wandering { Wandering }
 // Whether one parcel is being followed. `awaited` is for the next one to be made, of any color if
 // it names none.
 pub type Tracking = off | awaited(Color?) | following(Journey)
+
+// A web without its parcels. A stop never moves, so its id stands for its place.
+data Outline { roles: List<(StopId, Role)>, links: List<(StopId, StopId)> }
+
+fn Outline.of(network: Network) -> Outline {
+  Outline {
+    roles: network.stops.map((id, stop) => (id, stop.role)),
+    links: network.links.map(link => (link.a, link.b)),
+  }
+}
 
 // `early` is the part of a tick that has passed since the last whole one.
 pub type World {
@@ -30,18 +41,24 @@ pub type World {
   pub readonly early: F64 = 0.0,
   ticks: Int = 0,
   is_upright: Bool,
+  as_built: Outline,
   rng: Rng,
 }
 
 pub fn World.new(scene: Scene, is_upright: Bool = false) -> World {
+  built = scene.build(is_upright)
   World {
     scene,
-    network: scene.build(is_upright),
+    as_built: Outline.of(built),
+    network: built,
     supply: scene.supply,
     is_upright,
     rng: random.new(1),
   }
 }
+
+// Whether a person has changed the scene's stops, links, sources or sinks.
+pub fn World.is_edited(self) -> Bool { Outline.of(@network) != @as_built }
 
 pub fn World.camera(self, picture: Vec2) -> Camera2d { lens.frame(@network, @is_upright, picture) }
 

@@ -23,6 +23,23 @@ test "the two roads both come into use" {
   expect world.network.links.all(link => world.currents.along(link, :violet).abs() > 0.2)
 }
 
+test "a web counts as edited once a stop, a link or a role changes, and not as parcels move" {
+  var world = World(:roads)
+  world.network.hint = 10
+  world.network.make(0, :gold)
+  world.run(5.0)
+  expect not world.is_edited()
+
+  match each(0..4) {
+    0 => _ = world.network.add_stop(vec2(0, 0))
+    1 => world.network.connect(0, 9)
+    2 => world.network.cut(0)
+    else => world.network.set_role(0, :sink(:gold))
+  }
+
+  expect world.is_edited()
+}
+
 type Cuts = List<u8> where it.size <= 30
 
 test "a parcel that's followed is always really there, whatever is cut" (cuts: Cuts) {
