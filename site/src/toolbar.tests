@@ -126,6 +126,14 @@ test "the page fits a phone" {
   expect tab.bounding_box(css("canvas")).height > 400.0
 }
 
+test "a phone on its side has room for the picture" {
+  set_time_limit(120s)
+
+  tab = open_plain()
+  tab.resize(844, 390)
+  expect tab.bounding_box(css("canvas")).height > 220.0
+}
+
 test "removing the last stop is refused, and the person is told why" {
   set_time_limit(120s)
 
