@@ -134,6 +134,20 @@ test "a phone on its side has room for the picture" {
   expect tab.bounding_box(css("canvas")).height > 220.0
 }
 
+test "in a window of any shape, the picture has room and the page fits across" {
+  set_time_limit(240s)
+
+  tab = open_plain()
+  tab.click("Pause")
+  for width in [320, 568, 760, 761, 932, 1400] {
+    for height in [220, 320, 430, 520, 521, 900] {
+      tab.resize(width, height)
+      box = tab.bounding_box(css("canvas"))
+      expect min(box.width, box.height) > 200.0 and not tab.overflows_horizontally(css("html"))
+    }
+  }
+}
+
 test "removing the last stop is refused, and the person is told why" {
   set_time_limit(120s)
 
