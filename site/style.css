@@ -86,9 +86,9 @@ aside .wandering { margin-top: 0.5rem; }
 .help { width: 34rem; }
 .help p { color: var(--foreground); }
 
-@media (max-width: 760px) {
+@media (max-width: 760px), (max-height: 520px) {
   main { display: block; height: auto; }
-  .stage { height: 94dvh; min-height: 26rem; }
+  .stage { min-height: 94dvh; grid-template-rows: auto minmax(16rem, 1fr) auto; }
   .stage > .bar { justify-content: center; gap: 0.35rem; padding: 0.4rem 0.5rem 0; }
   .scenes button { padding-inline: 0.45rem; font-size: 0.85rem; }
   .suggestion, .advice { min-height: 2.6em; font-size: 0.85rem; line-height: 1.3; text-align: center; }
