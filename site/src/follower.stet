@@ -17,7 +17,8 @@ pub view Follower() {
     <p>
       match session.world.tracking {
         :off => "See how far one wanders on its way."
-        :awaited(_) => "Waiting for a source to make one…"
+        :awaited(none) => "Waiting for a source to make one…"
+        :awaited(some(color)) => "Waiting for a source of {color.name} to make one…"
         :following(journey) => "{report(journey)}"
       }
     </p>

@@ -9,8 +9,8 @@ import ./parts { Link, StopId }
 pub table Tool | label: Str | is_colored: Bool | adds_stops: Bool | advice: Str {
   cut          | "Cut"      | false            | false            | "Drag across links to cut them, or tap a stop to remove it."
   draw         | "Draw"     | false            | true             | "Drag to lay links, or tap open ground to add a stop."
-  source       | "Source"   | true             | true             | "Tap a stop to make it a source. Tap it again to undo that."
-  sink         | "Sink"     | true             | true             | "Tap a stop to make it a sink. Tap it again to undo that."
+  source       | "Source"   | true             | true             | "Tap a stop to make it a source. Tap it again to make it plain."
+  sink         | "Sink"     | true             | true             | "Tap a stop to make it a sink. Tap it again to make it plain."
   pour         | "Pour"     | true             | false            | "Hold over a stop to heap parcels on it, and watch them spread."
   look         | "Look"     | false            | false            | "Point at a link to see how it chooses. Pause, or slow down, to keep up."
 }

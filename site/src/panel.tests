@@ -74,6 +74,13 @@ test "a parcel that's followed takes the short road when the hint is strong" {
   expect tab.texts(css(".follower p")) == ["See how far one wanders on its way."]
 }
 
+test "the follower says which color it's waiting for, even once all the colors show again" {
+  tab = open_plain()
+  for button in ["Violet", "Follow a parcel", "Violet"] { tab.click(button) }
+  wait(5s)
+  expect tab.texts(css(".follower p")) == ["Waiting for a source of violet to make one…"]
+}
+
 test "the side view has a hill for each color that has a sink, standing on the hint" {
   tab = open_plain()
   expect tab.count(css(".side-view g")) == 3

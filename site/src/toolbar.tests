@@ -67,7 +67,8 @@ test "choosing a color picks up the source tool, which places a source of it" {
 
   tab = open_plain()
   tab.click("Add violet")
-  expect tab.texts(css(".advice")) == ["Tap a stop to make it a source. Tap it again to undo that."]
+  expect tab.texts(css(".advice"))
+    == ["Tap a stop to make it a source. Tap it again to make it plain."]
   drag(tab, [vec2(0, 0)])
   wait(5s)
   expect figures(tab, :violet).made > 10
