@@ -26,9 +26,10 @@ These are proved, in slope.stet, distance.stet, network.stet, traffic.stet, turn
 - **The hint goes by the fewest links to a sink of that color,** after any edits. It adds nothing where no such sink can be reached.
 - **A hint doesn't make a link waste its turn** while a parcel could step onto a smaller pile that's nearer its sink.
 - **Nothing else moves a parcel.** In a tick, a pile changes only by what lands, what sets out, what its sink takes, and one parcel at most from its source. Pouring only adds to a pile. Cutting a link puts its parcel back where it came from, and removing a stop cuts its links and hands all its piles to one other stop. Short of starting again, every other edit leaves each parcel where it is.
+- **A tick only makes a parcel at a source of its color.**
 - **No parcel is made on a pile of 55 or more, and no tool adds a stop to a web that has 160.**
 
-A method that's added to the network later has to keep the ledger and the distances true, and can't move a parcel. Only the clock and the tools may call the ones that can. The proofs don't stop code from replacing the whole network, as choosing a web does. They're about calls that finish, and say nothing of speed. That a tool's edit names a stop or a link that exists is checked at run time, on every call.
+A method that's added to the network later has to keep the ledger and the distances true, and can't move a parcel. Only the clock and the tools may call the ones that can. Only starting again and choosing a web may make a new network. The proofs don't stop code from putting back an earlier one, as Undo does. They're about calls that finish, and say nothing of speed. That a tool's edit names a stop or a link that exists is checked at run time, on every call.
 
 These are only tested:
 - that the die is fair, and that equally steep links are equally likely to go first

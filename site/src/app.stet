@@ -5,6 +5,7 @@ import graphics
 import widgets/toasts
 import widgets/tooltips
 import ./editing
+import ./hand { Hand }
 import ./keys
 import ./link_card { LinkCard }
 import ./network { Network }
@@ -25,7 +26,20 @@ claim never uses Network.serve except [turns.take_turn]
 claim never uses turns.take_turn except [traffic.tick]
 claim never uses Network.cut except [editing.slash, editing.snip, Scene.build]
 claim never uses Network.remove_stop except [editing.snip]
+
+// Nor can it get round those lines by running the clock or a tool from somewhere else.
+claim never uses traffic.tick except [World.run]
+claim never uses World.run except [session.advance, session.first_world]
+claim never uses editing.pour except [Hand.press, Hand.hold]
+claim never uses editing.slash except [Hand.move]
+claim never uses editing.snip except [Hand.release]
+
+// A new ledger only comes from starting again, or from choosing a web.
 claim never uses Network.emptied except [World.empty_piles]
+claim never uses World.empty_piles except [session.empty_piles]
+claim never uses Network.new except [Scene.build]
+claim never uses Scene.build except [World.new]
+claim never uses World.new except [session.open, session.first_world]
 
 // Nothing makes a parcel on a full pile, and no tool gets round the limit on stops.
 claim before Network.make(network, id, color) {

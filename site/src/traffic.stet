@@ -35,6 +35,9 @@ pub fn tick(edit network: Network, supply: Supply, edit rng: Rng) -> List<Event>
     }
   }
 
+  // A parcel that was made at its own sink would leave no trace on a pile, but pad the ledger.
+  claim before Network.make(now, id, color) { now.stops.get(id)?.role == :source(color) }
+
   // No link is left idle while its steepest color has a parcel to send.
   claim every link in network.links { link.parcel is not none or is_resting(network, link) }
 
