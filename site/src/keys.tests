@@ -95,3 +95,15 @@ test "a key that's held down presses once, and pouring ends when the focus leave
   wait(5s)
   expect figures(tab, :violet).made > 10
 }
+
+test "after the pointer has been used, Space shows the cursor before it taps" {
+  set_time_limit(120s)
+
+  tab = open_plain()
+  press_all(tab, "p 5")
+  drag(tab, [vec2(30, 0)])
+  tab.press("space")
+  expect figures(tab, :violet).made == 1
+  tab.press("space")
+  expect figures(tab, :violet).made == 2
+}

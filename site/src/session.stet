@@ -110,9 +110,11 @@ pub fn press(event: PointerEvent) {
 
 pub fn move(event: PointerEvent) { move_to(:pointer(event.id), place_of(event)) }
 
+// A click gives the picture the focus too, so a stray key mustn't edit where there's no cursor yet.
 pub fn press_at_cursor(picture: Vec2) {
+  was_shown = @shown_cursor is not none
   steer(vec2(0, 0), picture)
-  press_at(:keys, @cursor)
+  if was_shown { press_at(:keys, @cursor) }
 }
 
 pub fn steer(step: Vec2, picture: Vec2) {
