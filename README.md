@@ -6,13 +6,6 @@ Parcels find their sinks with no routes at all. Every stop keeps a pile for each
     stet test    # runs the tests, some of them in Chromium
     stet prove   # proves the claims
 
-## Questions for the owner
-- **Should a color with no parcels be able to win a link?** The brief counts the hint, so today it can, and the link carries nothing. With a hint of 2, an unused gold sink freezes ten violet parcels that have no sink, in piles of 4, 3, 2 and 1. The alternative is to compare only the colors that have a parcel to send.
-- **Should a source wait at 55?** That keeps a source that's cut off from growing forever, but with a hint of 2 a detour of 60 links is never used, so an overloaded web delivers 150 a minute where it could deliver 240. The alternative is no limit, or one that rises with the hint.
-- **Where should a removed stop's parcels go?** Today they go to the nearest stop, linked or not, so they can jump a cut into a sink. The alternative is the nearest linked stop, when there is one.
-- **Should hills follow the links?** Today they go by where the stops are, so one can lean across a cut as far as the next stop.
-- **Should a drawn web be saved?** Today it lasts until the page is closed.
-
 ## What you can do
 - Start from one of five webs or a blank one. **Draw** links, **cut** them, place **sources** (suns) and **sinks** (wells), or **pour** a heap of parcels anywhere.
 - Slide the **hint of distance** up, and watch the hills shrink and the wandering drop. Change how fast the sources work, to overload a web.
@@ -62,13 +55,14 @@ A hill shows only where there are parcels of its color, or lately were. Call a p
 Hills go by where the stops are, and not by the links. So one can lean across a cut as far as the next stop, and it dips to the ground along a link that's about three times the usual length.
 
 ## Where the brief was silent
-- A hint can raise an empty pile. If that color has the largest difference, the link still serves it, and so carries nothing. A tie goes to a color that has a parcel, and among those the chances are equal.
+- A color with no parcels can win a link, since the brief counts the hint, and a hint can raise an empty pile. The link then carries nothing. A tie goes to a color that has a parcel, and among those the chances are equal.
 - A link carries one parcel at a time. When several want the same parcel, the steepest goes first, and the others then look again.
 - A crossing takes 24 ticks. When a link carries a color straight back, it takes from 21 to 27, by chance. Otherwise a parcel could find the link that it needs busy at every landing, and never arrive.
 - The hint adds nothing to a color whose sinks can't be reached. The hills on the map show the piles alone, and the chart from the side adds the hint.
 - Cutting a link puts its parcel back where it came from. Removing a stop hands its piles to the stop that's nearest to it, so the last stop can't be removed.
-- A source waits, and pouring stops, while that pile has 55 parcels or more. A web can have 160 stops.
-- If a web has been changed, choosing another offers Undo for 30 seconds, and the browser asks before a reload.
+- A source waits, and pouring stops, while that pile has 55 parcels or more, whatever the hint. So a very long detour may go unused.
+- A web can have 160 stops.
+- A drawn web lasts until the page is closed. If a web has been changed, choosing another offers Undo for 30 seconds, and the browser asks before a reload.
 - No link lies over a stop that it doesn't join. A line that would is laid by way of that stop, and a tap on a link means the nearest stop.
 - A stop isn't put so near the picture's edge that a full pile would be cut off, and the picture backs away if the window leaves one there.
 
