@@ -104,6 +104,70 @@ test "a stop's parcels go to the stop that's nearest to it, wherever on it the s
   expect network.stops[1].pile(:aqua) == 1 and network.stops[2].pile(:aqua) == 0
 }
 
+const stop_a = 0
+const stop_b = 1
+const stop_c = 2
+
+// A, B and C are in a row, and B is nearer to C than to A. It's linked to the stops that are named.
+fn b_linked_to(others: [StopId]) -> Network {
+  var network = Network()
+  for x in [-20, 0, 12] { _ = network.add_stop(vec2(F32(x), 0)) }
+  for other in others { network.connect(stop_b, other) }
+  network
+}
+
+fn heap(edit network: Network, id: StopId, color: Color, count: Int) {
+  for _ in 0..count { network.make(id, color) }
+}
+
+test "a removed stop's piles go along its link, and not to a nearer sink" {
+  var network = b_linked_to([stop_a])
+  network.set_role(stop_c, :sink(:violet))
+  heap(edit network, stop_b, :violet, 10)
+  heap(edit network, stop_b, :gold, 3)
+  snip(edit network, vec2(0, 0))
+  expect network.stops[stop_a].piles == [0, 3, 0, 10]
+  expect network.stops[stop_c].piles == [0, 0, 0, 0]
+}
+
+test "a removed stop's piles go to the nearest of the stops that it's linked to" {
+  var network = b_linked_to([stop_a])
+  stop_d = network.add_stop(vec2(0, 16))
+  network.connect(stop_d, stop_b)
+  heap(edit network, stop_b, :coral, 5)
+  snip(edit network, vec2(0, 0))
+  expect network.stops[stop_d].piles == [5, 0, 0, 0]
+}
+
+test "parcels on a removed stop's links go back before its piles are handed on" {
+  var network = b_linked_to([stop_a, stop_c])
+
+  // A link carries one parcel at a time, so the aqua and the gold can't both be between A and B.
+  if each(true, false) {
+    heap(edit network, stop_b, :aqua, 5)
+    network.serve(0, 0)
+    network.make(stop_a, :gold)
+    expect network.links[0].carries(:aqua)
+  } else {
+    network.make(stop_a, :gold)
+    network.serve(0, 0)
+    heap(edit network, stop_b, :aqua, 5)
+    network.serve(1, 0)
+    expect network.links[0].carries(:gold) and network.links[1].carries(:aqua)
+  }
+
+  snip(edit network, vec2(0, 0))
+  expect network.stops[stop_c].piles == [0, 0, 5, 0]
+  expect network.stops[stop_a].piles == [0, 1, 0, 0]
+}
+
+test "one stop takes all of a removed stop's pile, even if its own is full" {
+  var network = b_linked_to([stop_a])
+  for id in [stop_a, stop_b] { heap(edit network, id, :violet, 55) }
+  snip(edit network, vec2(0, 0))
+  expect network.stops[stop_a].pile(:violet) == 110 and network.count_out(:violet) == 110
+}
+
 test "the last stop can't be removed" {
   var network = Network()
   _ = settle(edit network, vec2(0, 0))

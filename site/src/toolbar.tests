@@ -2,6 +2,7 @@ import shading { vec2 }
 import test_tabs { BrowserTab, css, open_blank_tab, wait }
 import ./looking { drag, on_canvas, place_of, point_at }
 import ./reading { Figures, figures, open_plain }
+import ./scenes { Scene }
 
 with test_tabs
 
@@ -147,6 +148,33 @@ test "in a window of any shape, the picture has room and the page fits across" {
       expect min(box.width, box.height) > 200.0 and not tab.overflows_horizontally(css("html"))
     }
   }
+}
+
+test "a removed stop's parcels don't jump a cut into a sink" {
+  set_time_limit(120s)
+
+  tab = open_plain()
+  tab.click("Two roads")
+  tab.click("Pause")
+  tab.type("Each source makes", "0")
+  tab.click("Start again")
+
+  // The short road is built last, from left to right.
+  places = Scene.roads.build(false).stops.values().map(stop => stop.at).reversed()
+  (sink, beside, next) = (places[0], places[1], places[2])
+  drag(tab, [vec2(-5, 5), vec2(-5, -5), vec2(9, -5)].map(to => sink + to))
+  tab.click("Pour")
+  for _ in 0..20 { drag(tab, [beside]) }
+  tab.click("Cut")
+  drag(tab, [beside])
+
+  tab.click("Look")
+  point_at(tab, next.mix(places[3], 0.5))
+  expect tab.texts(css(".link-card li")) == ["Violet 0 ← 20 20"]
+
+  tab.click("Play")
+  wait(1m)
+  expect figures(tab, :violet) == Figures { made: 20, delivered: 0, out: 20 }
 }
 
 test "removing the last stop is refused, and the person is told why" {
