@@ -129,6 +129,21 @@ pub fn slash(edit network: Network, from: Vec2, to: Vec2) {
 
 // Removes the stop at this place, or else cuts the link there.
 pub fn snip(edit network: Network, at: Vec2) {
+  spec before = old network
+
+  // If a stop has a link, removing it never puts a parcel on a stop that it wasn't linked to.
+  claim every gone, _ in before.stops {
+    if not network.stops.has(gone) and before.links.any(link => link.touches(gone)) {
+      every id, stop in network.stops {
+        before.are_linked(gone, id) or before.stops.get(id)?.piles == stop.piles
+      }
+    }
+  }
+
+  // No figure in the ledger changes.
+  claim network.made == before.made and network.delivered == before.delivered
+  claim every color: Color { network.count_out(color) == before.count_out(color) }
+
   if stop_near(network, at, scissors_reach) is some(id) {
     nearest_first = stops_by_distance(network, network.stops[id].at)
     heir = nearest_first.first_where(other => other != id) else fail Refusal.last_stop

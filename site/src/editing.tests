@@ -1,4 +1,7 @@
+import random
 import shading { vec2 }
+import ./colors
+import ./scenes { Scene }
 
 // Draws a line through the corners, with one move of the pen for each.
 fn draw(edit network: Network, corners: [Vec2]) {
@@ -166,6 +169,36 @@ test "one stop takes all of a removed stop's pile, even if its own is full" {
   for id in [stop_a, stop_b] { heap(edit network, id, :violet, 55) }
   snip(edit network, vec2(0, 0))
   expect network.stops[stop_a].pile(:violet) == 110 and network.count_out(:violet) == 110
+}
+
+test "as any web is taken apart, piles go to the nearest linked stop, or else to the nearest" (
+  scene: Scene,
+  seed: u32,
+) {
+  var network = scene.build(false), rng = random.new(seed)
+  while network.stops.size > 1 {
+    id = network.stops.keys()[rng.below(network.stops.size)]
+    at = network.stops[id].at
+    for color in Color.all { heap(edit network, id, color, rng.below(3)) }
+    _ = traffic.tick(edit network, 0, edit rng)
+    if not network.links.is_empty() { network.cut(rng.below(network.links.size)) }
+
+    var expected = copy network.stops
+    for link in network.links {
+      if link.touches(id) and link.parcel is some(parcel) {
+        expected[link.origin(parcel)].piles[Int(parcel.color)] += 1
+      }
+    }
+
+    gone = expected.swap_remove(id) else panic("the stop was there")
+    linked = expected.keys().filter(other => network.links.any(link => link.joins(id, other)))
+    choices = if linked.is_empty() { expected.keys() } else { linked }
+    heir = choices.min_by(other => (expected[other].at - at).length()) else panic("one is left")
+    expected[heir].piles = colors.add(expected[heir].piles, gone.piles)
+
+    snip(edit network, at + vec2(F32(rng.between(-2, 2)), 0))
+    expect network.stops == expected
+  }
 }
 
 test "the last stop can't be removed" {

@@ -301,6 +301,10 @@ spec fn pile_after_cuts(network: Network, gone: StopId, at: StopId, color: Color
 // Parcels can't vanish with their stop, so its piles are handed to `heir`.
 pub fn Network.remove_stop(edit self, id: StopId, heir: StopId) {
   require @stops.has(id) and @stops.has(heir) and id != heir
+
+  // Parcels only get about by links, unless their stop has none.
+  proved require @are_linked(id, heir) or every link in @links { not link.touches(id) }
+
   claim @links == (old @links).filter(link => not link.touches(id))
   claim every other: StopId {
     @stops.has(other) == (other != id and (old @stops).has(other))
