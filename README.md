@@ -26,6 +26,7 @@ These are proved, in slope.stet, distance.stet, network.stet, traffic.stet, turn
 - **The hint goes by the fewest links to a sink of that color,** after any edits. It adds nothing where no such sink can be reached.
 - **A hint doesn't make a link waste its turn** while a parcel could step onto a smaller pile that's nearer its sink.
 - **Nothing else moves a parcel.** In a tick, a pile changes only by what lands, what sets out, what its sink takes, and one parcel at most from its source. Pouring only adds to a pile. Cutting a link puts its parcel back where it came from, and removing a stop cuts its links and hands all its piles to one other stop. Short of starting again, every other edit leaves each parcel where it is.
+- **If a stop has a link, removing it never puts a parcel on a stop that it wasn't linked to.** Removing any stop leaves every figure in the ledger as it was.
 - **A tick only makes a parcel at a source of its color.**
 - **No parcel is made on a pile of 55 or more, and no tool adds a stop to a web that has 160.**
 
@@ -34,7 +35,7 @@ A method that's added to the network later has to keep the ledger and the distan
 These are only tested:
 - that the die is fair, and that equally steep links are equally likely to go first
 - that the clock ticks at the chosen speed, and that sources make as many as their slider says
-- which stop or link a tool acts on, and that a removed stop's piles go to the nearest
+- which stop or link a tool acts on, and that a removed stop's piles go to the nearest of the stops that may take them
 - that no link lies over another stop, that every stop is in sight, that the keys do what the pointer does, and that Undo brings a web back
 - that every parcel which can reach a sink is delivered in the end, even once the sources stop
 - that a crossing takes 24 ticks unless the parcel is being carried straight back
@@ -59,7 +60,9 @@ Hills go by where the stops are, and not by the links. So one can lean across a 
 - A link carries one parcel at a time. When several want the same parcel, the steepest goes first, and the others then look again.
 - A crossing takes 24 ticks. When a link carries a color straight back, it takes from 21 to 27, by chance. Otherwise a parcel could find the link that it needs busy at every landing, and never arrive.
 - The hint adds nothing to a color whose sinks can't be reached. The hills on the map show the piles alone, and the chart from the side adds the hint.
-- Cutting a link puts its parcel back where it came from. Removing a stop hands its piles to the stop that's nearest to it, so the last stop can't be removed.
+- Cutting a link puts its parcel back where it came from.
+- Removing a stop cuts its links, and hands its piles to the nearest of the stops that it was linked to. That one takes them all, even if it brings a pile over 55.
+- A stop with no links hands its piles to the nearest stop. The last stop can't be removed.
 - A source waits, and pouring stops, while that pile has 55 parcels or more, whatever the hint. So a very long detour may go unused.
 - A web can have 160 stops.
 - A drawn web lasts until the page is closed. If a web has been changed, choosing another offers Undo for 30 seconds, and the browser asks before a reload.

@@ -146,8 +146,9 @@ pub fn snip(edit network: Network, at: Vec2) {
 
   if stop_near(network, at, scissors_reach) is some(id) {
     nearest_first = stops_by_distance(network, network.stops[id].at)
-    heir = nearest_first.first_where(other => other != id) else fail Refusal.last_stop
-    network.remove_stop(id, heir)
+    nearest = nearest_first.first_where(other => other != id) else fail Refusal.last_stop
+    nearest_linked = nearest_first.first_where(other => network.are_linked(id, other))
+    network.remove_stop(id, nearest_linked else nearest)
   } else if link_near(network, at, scissors_reach) is some(index) {
     network.cut(index)
   }
