@@ -62,7 +62,7 @@ Hills go by where the stops are, and not by the links. So one can lean across a 
 - The hint adds nothing to a color whose sinks can't be reached. The hills on the map show the piles alone, and the chart from the side adds the hint.
 - Cutting a link puts its parcel back where it came from.
 - Removing a stop cuts its links, and hands its piles to the nearest of the stops that it was linked to. That one takes them all, even if it brings a pile over 55.
-- A stop with no links hands its piles to the nearest stop. The last stop can't be removed.
+- A stop with no links hands its piles to the nearest stop, and if it held any parcels, the page says how many. The last stop can't be removed.
 - A source waits, and pouring stops, while that pile has 55 parcels or more, whatever the hint. So a very long detour may go unused.
 - A web can have 160 stops.
 - A drawn web lasts until the page is closed. If a web has been changed, choosing another offers Undo for 30 seconds, and the browser asks before a reload.

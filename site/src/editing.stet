@@ -127,8 +127,9 @@ pub fn slash(edit network: Network, from: Vec2, to: Vec2) {
   }
 }
 
-// Removes the stop at this place, or else cuts the link there.
-pub fn snip(edit network: Network, at: Vec2) {
+// Removes the stop at this place, or else cuts the link there. Returns how many parcels had to jump
+// to the nearest stop, because theirs had no links.
+pub fn snip(edit network: Network, at: Vec2) -> ignorable Size {
   spec before = old network
 
   // If a stop has a link, removing it never puts a parcel on a stop that it wasn't linked to.
@@ -148,8 +149,11 @@ pub fn snip(edit network: Network, at: Vec2) {
     nearest_first = stops_by_distance(network, network.stops[id].at)
     nearest = nearest_first.first_where(other => other != id) else fail Refusal.last_stop
     nearest_linked = nearest_first.first_where(other => network.are_linked(id, other))
+    jumped = if nearest_linked is none { network.stops[id].piles.sum() } else { 0 }
     network.remove_stop(id, nearest_linked else nearest)
-  } else if link_near(network, at, scissors_reach) is some(index) {
-    network.cut(index)
+    return jumped
   }
+
+  if link_near(network, at, scissors_reach) is some(index) { network.cut(index) }
+  0
 }

@@ -128,7 +128,7 @@ test "a removed stop's piles go along its link, and not to a nearer sink" {
   network.set_role(stop_c, :sink(:violet))
   heap(edit network, stop_b, :violet, 10)
   heap(edit network, stop_b, :gold, 3)
-  snip(edit network, vec2(0, 0))
+  expect snip(edit network, vec2(0, 0)) == 0
   expect network.stops[stop_a].piles == [0, 3, 0, 10]
   expect network.stops[stop_c].piles == [0, 0, 0, 0]
 }
@@ -171,6 +171,14 @@ test "one stop takes all of a removed stop's pile, even if its own is full" {
   expect network.stops[stop_a].pile(:violet) == 110 and network.count_out(:violet) == 110
 }
 
+test "a stop with no links hands its piles to the nearest stop, and they're counted" {
+  var network = b_linked_to([])
+  heap(edit network, stop_b, :coral, 4)
+  heap(edit network, stop_b, :gold, 3)
+  expect snip(edit network, vec2(0, 0)) == 7
+  expect network.stops[stop_c].piles == [4, 3, 0, 0]
+}
+
 test "as any web is taken apart, piles go to the nearest linked stop, or else to the nearest" (
   scene: Scene,
   seed: u32,
@@ -196,8 +204,9 @@ test "as any web is taken apart, piles go to the nearest linked stop, or else to
     heir = choices.min_by(other => (expected[other].at - at).length()) else panic("one is left")
     expected[heir].piles = colors.add(expected[heir].piles, gone.piles)
 
-    snip(edit network, at + vec2(F32(rng.between(-2, 2)), 0))
+    jumped = snip(edit network, at + vec2(F32(rng.between(-2, 2)), 0))
     expect network.stops == expected
+    expect jumped == if linked.is_empty() { gone.piles.sum() } else { 0 }
   }
 }
 

@@ -95,14 +95,17 @@ fn Hand.draw(edit self, edit network: Network, anchor: StopId, from: Vec2, to: V
   @grip = :drawing(reached)
 }
 
-pub fn Hand.release(edit self, edit network: Network) {
-  (some(grip), some(at)) = (@grip.take(), @at) else return
+// Returns how many parcels had to jump, as `editing.snip` does.
+pub fn Hand.release(edit self, edit network: Network) -> ignorable Size {
+  (some(grip), some(at)) = (@grip.take(), @at) else return 0
   match grip {
-    :about_to_cut(start) => editing.snip(edit network, start)
+    :about_to_cut(start) => return editing.snip(edit network, start)
     :about_to_draw(start) => _ = editing.settle(edit network, start)
     :drawing(anchor) => editing.finish_stroke(edit network, anchor, at)
     :slashing | :pouring(_) => {}
   }
+
+  0
 }
 
 // Called for each frame, since pouring goes on while the pointer is still.

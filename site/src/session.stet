@@ -139,7 +139,8 @@ fn move_to(who: Mover, at: Vec2) {
 
 pub fn release(who: Mover) {
   if is_held_by_another(who) { return }
-  @hand.release(edit @world.network) catch refusal { refuse(refusal) }
+  jumped = @hand.release(edit @world.network) catch refusal { return refuse(refusal) }
+  if jumped > 0 { explain_jump(jumped) }
 }
 
 pub fn withdraw(who: Mover) {
@@ -165,4 +166,9 @@ fn refuse(refusal: Refusal) {
     :too_many_stops => "A web can have {most_stops} stops at most."
     :last_stop => "The last stop has to stay, so that no parcel is lost."
   })
+}
+
+fn explain_jump(count: Size) {
+  parcels_were = count.with_noun("parcel was", "parcels were")
+  toasts.show("It had no links, so its {parcels_were} moved to the nearest stop.")
 }

@@ -1,5 +1,6 @@
 import shading { vec2 }
 import test_tabs { BrowserTab, css, open_blank_tab, wait }
+import ./colors { Color }
 import ./looking { drag, on_canvas, place_of, point_at }
 import ./reading { Figures, figures, open_plain }
 import ./scenes { Scene }
@@ -175,6 +176,43 @@ test "a removed stop's parcels don't jump a cut into a sink" {
   tab.click("Play")
   wait(1m)
   expect figures(tab, :violet) == Figures { made: 20, delivered: 0, out: 20 }
+}
+
+// Draws two linked stops on a blank web, pours these parcels on one, and removes it.
+fn remove_stop_holding(parcels: [Color], is_cut_off: Bool) -> BrowserTab {
+  tab = open_plain()
+  tab.click("Blank")
+  tab.click("Pause")
+  drag(tab, [vec2(0, 0), vec2(12, 0)])
+  tab.click("Pour")
+  for color in parcels {
+    tab.click("Add {color.name}")
+    drag(tab, [vec2(0, 0)])
+  }
+
+  tab.click("Cut")
+  if is_cut_off { drag(tab, [vec2(6, 0)]) }
+  drag(tab, [vec2(0, 0)])
+  tab
+}
+
+test "when a stop with no links is removed, the page says how many parcels were moved" {
+  set_time_limit(240s)
+
+  several =
+    remove_stop_holding([:coral, :coral, :coral, :coral, :gold, :gold, :gold], is_cut_off: true)
+  expect several.is_visible("It had no links, so its 7 parcels were moved to the nearest stop.")
+  expect figures(several, :coral) == Figures { made: 4, delivered: 0, out: 4 }
+
+  one = remove_stop_holding([:aqua], is_cut_off: true)
+  expect one.is_visible("It had no links, so its 1 parcel was moved to the nearest stop.")
+}
+
+test "a stop that's empty, or that has a link, is removed with no message" {
+  set_time_limit(240s)
+
+  expect not remove_stop_holding([], is_cut_off: true).screen().contains("It had no links")
+  expect not remove_stop_holding([:gold], is_cut_off: false).screen().contains("It had no links")
 }
 
 test "removing the last stop is refused, and the person is told why" {
