@@ -126,6 +126,29 @@ test "a parcel crosses in 24 ticks, or in 21 to 27 if it's being carried straigh
   expect times[0] == 24 and Set.of(times.sorted()) == Set.of([21, 22, 23, 24, 25, 26, 27])
 }
 
+test "in the Meadow's first minute, only a parcel that's carried straight back is off its 24 ticks" {
+  var network = Scene.meadow.build(false), rng = random.new(1), onward = 0, back = 0
+  for _ in 0..3600 {
+    var landings = Set<(StopId, StopId, Color)>()
+    for event in tick(edit network, 360, edit rng) {
+      if event is :landed(link, parcel) {
+        landings.add((link.origin(parcel), link.target(parcel), parcel.color))
+      }
+
+      :left(link, parcel) = event else continue
+      if landings.has((link.target(parcel), link.origin(parcel), parcel.color)) {
+        expect 21 <= parcel.ticks <= 27
+        back += 1
+      } else {
+        expect parcel.ticks == 24
+        onward += 1
+      }
+    }
+  }
+
+  expect onward > 1000 and back > 1000
+}
+
 // Runs with the sources off until these colors have no parcel out, and returns false if time is up.
 fn empties(edit network: Network, colors: [Color], minutes: Int, edit rng: Rng) -> Bool {
   for _ in 0..minutes * 60 {
