@@ -21,6 +21,7 @@ These are proved, in slope.stet, distance.stet, network.stet, traffic.stet, turn
 - **A link that's given its turn serves the color with the largest positive difference, counting the hint,** and takes one parcel from the higher end. A tick leaves a link empty only if there's no difference, or if no color with the largest one has a parcel at its higher end.
 - **The steepest link goes first,** of those that are free and have a parcel to carry, going by the piles as they are at each turn.
 - **A parcel moves on at every tick,** keeping its color and its way. After 21 to 27 ticks it lands on its color's pile at the other end, unless its link has been cut.
+- **A crossing takes exactly 24 ticks,** unless in the tick that it starts, that link has landed a parcel of the same color that came the other way.
 - **Tied colors have equal chances.** When several share the largest difference and each has a parcel to send, a throw of a twelve-sided die decides, and each of them wins on as many faces, whichever colors they are and whichever way they'd travel. Each turn has a throw of its own, and the link carries the color that won it.
 - **With no hint, a parcel only sets out toward a smaller pile** of its color.
 - **The hint goes by the fewest links to a sink of that color,** after any edits. It adds nothing where no such sink can be reached.
@@ -38,7 +39,7 @@ These are only tested:
 - which stop or link a tool acts on, and that a removed stop's piles go to the nearest of the stops that may take them
 - that no link lies over another stop, that every stop is in sight, that the keys do what the pointer does, and that Undo brings a web back
 - that every parcel which can reach a sink is delivered in the end, even once the sources stop
-- that a crossing takes 24 ticks unless the parcel is being carried straight back
+- that a parcel which is carried straight back does get each time from 21 to 27 ticks
 - that the five webs come to deliver about as much as they make, and that a hint cuts the wandering
 - that a tick's events tell what really happened, which the followed parcel, the currents and the ripples go by
 - the rules for the hills, below, most of them on generated webs and piles

@@ -3,7 +3,7 @@ import random { Rng }
 import ./colors { Color }
 import ./network { Network, same_stops }
 import ./parts { Link, Parcel, Role, StopId }
-import ./turns { is_resting, leaving, may_have_loaded, serve_links }
+import ./turns { goes_back, is_resting, leaving, may_have_loaded, no_new_landings, serve_links }
 
 pub const ticks_per_second = 60
 
@@ -25,6 +25,14 @@ pub fn tick(edit network: Network, supply: Supply, edit rng: Rng) -> List<Event>
 
   // Every parcel on a link moves on, and any other that's there has just set out.
   claim every k, link in old network.links { may_have_loaded(network.links[k], moved_on(link)) }
+
+  // A crossing takes exactly 24 ticks, unless that link has just landed a parcel of the same color
+  // that came the other way.
+  claim every k, link in old network.links {
+    if network.links[k].parcel is some(parcel) and parcel.progress == 0 {
+      parcel.ticks == 24 or goes_back(parcel, due_to_land(link))
+    }
+  }
 
   // A pile changes only by what lands on it, what sets out from it, and what its stop's role does.
   claim every id, stop in old network.stops {
@@ -62,6 +70,22 @@ spec fn landing(links: [Link], at: StopId, color: Color) -> Int {
   )
 }
 
+// The parcel that this link will set down in the next tick, if any.
+spec fn due_to_land(link: Link) -> Parcel? {
+  if link.parcel is some(parcel) and parcel.progress + 1 == parcel.ticks { parcel } else { none }
+}
+
+// Each landing that the events tell of was due on the link that they name.
+spec fn landings_were_due(events: [Event], links: [Link]) -> Bool {
+  every event in events {
+    every link in links {
+      if event is :landed(crossed, parcel) and crossed.joins(link.a, link.b) {
+        due_to_land(link) == parcel
+      }
+    }
+  }
+}
+
 // The link a tick later, if it doesn't pick up another parcel.
 spec fn moved_on(link: Link) -> Link {
   if link.parcel is some(parcel) and parcel.progress + 1 < parcel.ticks {
@@ -72,6 +96,8 @@ spec fn moved_on(link: Link) -> Link {
 }
 
 fn move_parcels(edit network: Network, edit events: List<Event>) {
+  proved require events.is_empty()
+  claim landings_were_due(events, old network.links)
   claim same_stops(network, old network)
   claim network.made == old network.made and network.delivered == old network.delivered
   claim network.links.size == (old network.links).size
@@ -83,6 +109,7 @@ fn move_parcels(edit network: Network, edit events: List<Event>) {
   }
 
   for index in 0..network.links.size {
+    invariant landings_were_due(events, old network.links)
     invariant same_stops(network, old network)
     invariant every k, link in old network.links {
       network.links[k] == if k < index { moved_on(link) } else { link }
@@ -109,6 +136,7 @@ spec fn is_tended(role: Role, color: Color, before: Int, after: Int) -> Bool {
 
 fn tend_stops(edit network: Network, supply: Supply, edit rng: Rng, edit events: List<Event>) {
   claim same_stops(network, old network) and network.links == old network.links
+  claim no_new_landings(events, old events)
   claim every id, stop in old network.stops {
     every color: Color {
       is_tended(stop.role, color, stop.pile(color), network.stops[id].pile(color))
@@ -118,6 +146,7 @@ fn tend_stops(edit network: Network, supply: Supply, edit rng: Rng, edit events:
   ids = network.stops.keys()
   for at, id in ids {
     invariant same_stops(network, old network) and network.links == old network.links
+    invariant no_new_landings(events, old events)
     invariant every other, stop in old network.stops {
       every color: Color {
         pile = network.stops[other].pile(color)

@@ -14,6 +14,7 @@ data Turn { index: Size, pull: Int }
 pub fn serve_links(edit network: Network, edit rng: Rng, edit events: List<Event>) {
   claim only_set_out(network, old network)
   claim every link in network.links { link.parcel is not none or is_resting(network, link) }
+  claim keeps_time(network.links, old network.links, old events)
 
   var turns = List<Turn>()
   for index, link in network.links {
@@ -29,6 +30,8 @@ pub fn serve_links(edit network: Network, edit rng: Rng, edit events: List<Event
   rng.shuffle(edit turns)
   while turns.find_max_by(turn => turn.pull) is some(first) and turns[first].pull > 0 {
     invariant only_set_out(network, old network)
+    invariant keeps_time(network.links, old network.links, old events)
+    invariant no_new_landings(events, old events)
     invariant every turn in turns { is_current(network, turn) }
     invariant are_distinct(turns) and are_complete(network, turns)
 
@@ -42,6 +45,12 @@ pub fn serve_links(edit network: Network, edit rng: Rng, edit events: List<Event
 
 // The parcel that this link has set down in this tick, if any.
 fn landed_from(link: Link, events: [Event]) -> Parcel? {
+  claim if result is some(parcel) {
+    any event in events {
+      event is :landed(crossed, landed) and crossed.joins(link.a, link.b) and landed == parcel
+    }
+  }
+
   for event in events {
     if event is :landed(crossed, parcel) and crossed.joins(link.a, link.b) { return parcel }
   }
@@ -62,8 +71,7 @@ fn take_turn(edit network: Network, index: Size, landed: Parcel?, edit rng: Rng)
 
   claim only_set_out(network, old network)
   claim network.links[index].parcel == result
-  claim result.ticks == 24
-    or (landed?.color == result.color and landed?.is_forward != result.is_forward)
+  claim result.ticks == 24 or goes_back(result, landed)
   claim every k, link in old network.links { k == index or network.links[k] == link }
   claim every link in old network.links {
     link.touches(network.links[index].origin(result))
@@ -154,6 +162,28 @@ pub spec fn only_set_out(now: Network, before: Network) -> Bool {
           == stop.pile(color) + leaving(before.links, id, color)
       }
     }
+}
+
+// The parcel is of the same color as the one that landed, and is going the other way.
+pub spec fn goes_back(parcel: Parcel, landed: Parcel?) -> Bool {
+  landed?.color == parcel.color and landed?.is_forward != parcel.is_forward
+}
+
+// Each parcel that has set out takes 24 ticks, unless it goes back on a landing of its own link's.
+spec fn keeps_time(now: [Link], before: [Link], events: [Event]) -> Bool {
+  now.size == before.size and every k, link in before {
+    if link.parcel is none and now[k].parcel is some(parcel) {
+      parcel.ticks == 24 or any event in events {
+        event is :landed(crossed, landed)
+          and crossed.joins(link.a, link.b)
+          and goes_back(parcel, landed)
+      }
+    }
+  }
+}
+
+pub spec fn no_new_landings(now: [Event], before: [Event]) -> Bool {
+  every event in now { event is not :landed(_, _) or before.has(event) }
 }
 
 // The turn is a free link's, and its pull is up to date.
