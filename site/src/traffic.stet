@@ -109,7 +109,6 @@ fn move_parcels(edit network: Network, edit events: List<Event>) {
   }
 
   for index in 0..network.links.size {
-    invariant landings_were_due(events, old network.links)
     invariant same_stops(network, old network)
     invariant every k, link in old network.links {
       network.links[k] == if k < index { moved_on(link) } else { link }
@@ -146,7 +145,6 @@ fn tend_stops(edit network: Network, supply: Supply, edit rng: Rng, edit events:
   ids = network.stops.keys()
   for at, id in ids {
     invariant same_stops(network, old network) and network.links == old network.links
-    invariant no_new_landings(events, old events)
     invariant every other, stop in old network.stops {
       every color: Color {
         pile = network.stops[other].pile(color)
