@@ -47,6 +47,24 @@ These are only tested:
 
 The tests' GPU is drawn in software, so the frame rate on a real one hasn't been measured.
 
+## Whether the web keeps up
+Times are the world's, at 60 ticks a second, whatever the speed.
+
+- **Turned away.** When a source is due to make a parcel and its pile has 55 or more, that parcel is turned away. It's never made, and the ledger doesn't count it. Those *asked for* are those made, poured ones included, plus those turned away. Pouring turns none away. A source is struck out on the map for 3 seconds after turning one away.
+- **A trip** runs from a parcel's making to its delivery, and has a time and a count of links crossed. Every pile is a queue, first in and first out. A parcel that a cut puts back joins the back of its pile, and that link isn't counted. A removed stop's parcels join the back of their new piles, in order. No edit restarts a trip.
+- **The last minute's figures** are how many were asked for, delivered and turned away, and the average trip of those delivered, in seconds and in links. They cover the last 60 whole seconds, or all so far if fewer. An average has one decimal, or is a dash if none was delivered. An edit counts in the second of the tick that follows it.
+- **The verdict** on that minute is the first of these that fits:
+  1. "Turning parcels away", if any was.
+  2. "Nothing is arriving", if none was delivered and some were out at its end.
+  3. "Nothing to carry", if none was delivered.
+  4. "Piles are growing", if fewer than nine tenths as many were delivered as asked for.
+  5. "Keeping up".
+- **The chart** shows the last five minutes in steps of 10 seconds. A step is marked if you changed the web, poured or moved a slider in it. Choosing a step, by pointer, touch or keys, gives its own figures and what you changed, with only a slider's last value.
+- While a color is pressed in the ledger, the figures, verdict and chart are that color's alone, for the past as well. Starting again or choosing a web begins a new history, and Undo brings the old one back with its web.
+- At 1100 by 700, the sliders, verdict, figures, chart and followed parcel's report all show at once, and the ledger and the hills from the side are each one press away. At 390 by 800, the verdict and the hint's slider show along with the whole map.
+
+**One minute can't tell hills that are still building from an overload.** Both read "Piles are growing". Give it a few minutes, and see on the chart whether the deliveries climb to meet those asked for.
+
 ## The hills
 A hill shows only where there are parcels of its color, or lately were. Call a place and a stop *near* if they're within one and a half of the links that Draw lays in open ground. Going by the piles' recent averages:
 - Where all the near stops are empty of a color, or no stop is near, no step of that color shows.
@@ -64,7 +82,7 @@ Hills go by where the stops are, and not by the links. So one can lean across a 
 - Cutting a link puts its parcel back where it came from.
 - Removing a stop cuts its links, and hands its piles to the nearest of the stops that it was linked to. That one takes them all, even if it brings a pile over 55.
 - A stop with no links hands its piles to the nearest stop, and if it held any parcels, the page says how many. The last stop can't be removed.
-- A source waits, and pouring stops, while that pile has 55 parcels or more, whatever the hint. So a very long detour may go unused.
+- A source turns parcels away, and pouring stops, while that pile has 55 parcels or more, whatever the hint. So a very long detour may go unused.
 - A web can have 160 stops.
 - A drawn web lasts until the page is closed. If a web has been changed, choosing another offers Undo for 30 seconds, and the browser asks before a reload.
 - No link lies over a stop that it doesn't join. A line that would is laid by way of that stop, and a tap on a link means the nearest stop.
