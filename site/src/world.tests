@@ -87,3 +87,32 @@ fn expect_really_there(world: World) {
     :delivered => expect world.network.delivered[Int(Color.violet)] > 0
   }
 }
+
+// A number that depends on where every parcel was, at each second of a run with edits in it.
+fn fingerprint(scene: Scene) -> Int {
+  var world = World(scene), digest = 0
+  for second in 0..90 {
+    link = world.network.links[second % world.network.links.size]
+    match second {
+      20 | 50 => world.network.cut(second % world.network.links.size)
+      30 => world.supply = 600
+      40 | 70 => world.network.remove_stop(link.a, link.b)
+      45 => for _ in 0..9 { world.network.make(link.a, :gold) }
+      60 => world.network.hint = 5
+      else => {}
+    }
+
+    world.run(1.0)
+    var seen = world.network.links.map(other => other.parcel?.progress else -1)
+    for _, stop in world.network.stops { seen += Color.all.map(color => Int(stop.pile(color))) }
+    for number in seen { digest = (digest * 31 + number + 1) % 1_000_000_007 }
+  }
+
+  digest
+}
+
+// These numbers were taken before any trip was measured.
+test "measuring doesn't change what any parcel does" {
+  expect [Scene.meadow, :roads, :bridges, :ring, :maze].map(fingerprint)
+    == [276131149, 74319075, 219424394, 664130463, 655353274]
+}
