@@ -1,12 +1,13 @@
-import ./parts { Parcel }
+import ./parts { Parcel, Trip }
 
 const link = Link { a: 4, b: 9 }
+const trip = Trip { number: 0, began: 0 }
 
 // The gold current after a minute of crossings, which take their directions from `ways` in turn.
 fn after_crossings(ways: [Bool]) -> Currents {
   var currents = Currents()
   for k in 0..150 {
-    currents.watch([:landed(link, Parcel { color: :gold, is_forward: ways[k % ways.size] })])
+    currents.watch([:landed(link, Parcel { color: :gold, is_forward: ways[k % ways.size], trip })])
     for _ in 1..crossing_ticks { currents.watch([]) }
   }
 

@@ -136,7 +136,7 @@ pub fn snip(edit network: Network, at: Vec2) -> ignorable Size {
   claim every gone, _ in before.stops {
     if not network.stops.has(gone) and before.links.any(link => link.touches(gone)) {
       every id, stop in network.stops {
-        before.are_linked(gone, id) or before.stops.get(id)?.piles == stop.piles
+        before.are_linked(gone, id) or before.stops.get(id)?.queues == stop.queues
       }
     }
   }
@@ -149,7 +149,7 @@ pub fn snip(edit network: Network, at: Vec2) -> ignorable Size {
     nearest_first = stops_by_distance(network, network.stops[id].at)
     nearest = nearest_first.first_where(other => other != id) else fail Refusal.last_stop
     nearest_linked = nearest_first.first_where(other => network.are_linked(id, other))
-    jumped = if nearest_linked is none { network.stops[id].piles.sum() } else { 0 }
+    jumped = if nearest_linked is none { network.stops[id].piles().sum() } else { 0 }
     network.remove_stop(id, nearest_linked else nearest)
     return jumped
   }

@@ -1,6 +1,5 @@
 import random
 import shading { vec2 }
-import ./colors
 import ./scenes { Scene }
 
 // Draws a line through the corners, with one move of the pen for each.
@@ -129,8 +128,8 @@ test "a removed stop's piles go along its link, and not to a nearer sink" {
   heap(edit network, stop_b, :violet, 10)
   heap(edit network, stop_b, :gold, 3)
   expect snip(edit network, vec2(0, 0)) == 0
-  expect network.stops[stop_a].piles == [0, 3, 0, 10]
-  expect network.stops[stop_c].piles == [0, 0, 0, 0]
+  expect network.stops[stop_a].piles() == [0, 3, 0, 10]
+  expect network.stops[stop_c].piles() == [0, 0, 0, 0]
 }
 
 test "a removed stop's piles go to the nearest of the stops that it's linked to" {
@@ -139,7 +138,7 @@ test "a removed stop's piles go to the nearest of the stops that it's linked to"
   network.connect(stop_d, stop_b)
   heap(edit network, stop_b, :coral, 5)
   snip(edit network, vec2(0, 0))
-  expect network.stops[stop_d].piles == [5, 0, 0, 0]
+  expect network.stops[stop_d].piles() == [5, 0, 0, 0]
 }
 
 test "parcels on a removed stop's links go back before its piles are handed on" {
@@ -160,8 +159,8 @@ test "parcels on a removed stop's links go back before its piles are handed on" 
   }
 
   snip(edit network, vec2(0, 0))
-  expect network.stops[stop_c].piles == [0, 0, 5, 0]
-  expect network.stops[stop_a].piles == [0, 1, 0, 0]
+  expect network.stops[stop_c].piles() == [0, 0, 5, 0]
+  expect network.stops[stop_a].piles() == [0, 1, 0, 0]
 }
 
 test "one stop takes all of a removed stop's pile, even if its own is full" {
@@ -176,7 +175,7 @@ test "a stop with no links hands its piles to the nearest stop, and they're coun
   heap(edit network, stop_b, :coral, 4)
   heap(edit network, stop_b, :gold, 3)
   expect snip(edit network, vec2(0, 0)) == 7
-  expect network.stops[stop_c].piles == [4, 3, 0, 0]
+  expect network.stops[stop_c].piles() == [4, 3, 0, 0]
 }
 
 test "as any web is taken apart, piles go to the nearest linked stop, or else to the nearest" (
@@ -194,7 +193,7 @@ test "as any web is taken apart, piles go to the nearest linked stop, or else to
     var expected = copy network.stops
     for link in network.links {
       if link.touches(id) and link.parcel is some(parcel) {
-        expected[link.origin(parcel)].piles[Int(parcel.color)] += 1
+        expected[link.origin(parcel)].queues[Int(parcel.color)].push(parcel.trip)
       }
     }
 
@@ -202,11 +201,11 @@ test "as any web is taken apart, piles go to the nearest linked stop, or else to
     linked = expected.keys().filter(other => network.links.any(link => link.joins(id, other)))
     choices = if linked.is_empty() { expected.keys() } else { linked }
     heir = choices.min_by(other => (expected[other].at - at).length()) else panic("one is left")
-    expected[heir].piles = colors.add(expected[heir].piles, gone.piles)
+    for color in Color.all { expected[heir].queues[Int(color)].extend(gone.queue(color)) }
 
     jumped = snip(edit network, at + vec2(F32(rng.between(-2, 2)), 0))
     expect network.stops == expected
-    expect jumped == if linked.is_empty() { gone.piles.sum() } else { 0 }
+    expect jumped == if linked.is_empty() { gone.piles().sum() } else { 0 }
   }
 }
 

@@ -34,7 +34,7 @@ test "pouring makes one parcel at once, and then 32 a second" {
   hand.pick_up(:pour)
   hand.press(edit network, network.stops[3].at)
   for _ in 0..4 { hand.hold(edit network, 0.25) }
-  expect network.stops[3].piles == [0, 0, 0, 33]
+  expect network.stops[3].piles() == [0, 0, 0, 33]
 }
 
 type Motion = pick_up(Tool) | press(i8, i8) | move(i8, i8) | release | withdraw

@@ -3,14 +3,19 @@
 import shading { Vec2 }
 import ./colors { Color, Counts, no_counts }
 import ./distance { Distances, is_within }
-import ./parts { CrossingTicks, Link, Parcel, Role, Stop, StopId, crossing_ticks }
+import ./parts { CrossingTicks, Link, Parcel, Role, Stop, StopId, Trip, crossing_ticks, no_queues }
 import ./slope { End, Hint, Luck, is_steepest }
 
+// `now` is how many ticks there have been. `trip_ticks` and `trip_links` add up the trips of all
+// the parcels that have been delivered.
 pub type Network {
   pub readonly stops: Map<StopId, Stop> = Map(),
   pub readonly links: List<Link> = [],
   pub readonly made: Counts = no_counts,
   pub readonly delivered: Counts = no_counts,
+  pub readonly trip_ticks: Counts = no_counts,
+  pub readonly trip_links: Counts = no_counts,
+  pub readonly now: Size = 0,
   pub hint: Hint = 0,
   distances: Distances = Map(),
   next_id: StopId = 0,
@@ -33,7 +38,7 @@ pub type Network {
   claim every method except [deliver] { @delivered == old @delivered }
   claim every method except [make, serve, advance, deliver, cut, remove_stop] {
     @links.starts_with(old @links)
-      and every id, stop in old @stops { @stops.has(id) and @stops[id].piles == stop.piles }
+      and every id, stop in old @stops { @stops.has(id) and @stops[id].queues == stop.queues }
   }
 
 spec fn still_out(stops: Map<StopId, Stop>, links: [Link], color: Color) -> Int {
@@ -78,7 +83,9 @@ pub fn Network.new() -> Network { Network {} }
 pub fn Network.count_out(self, color: Color) -> Int {
   claim @made[Int(color)] == @delivered[Int(color)] + result
 
-  @stops.values().sum(stop => stop.pile(color)) + @links.count(link => link.carries(color))
+  var count = @links.count(link => link.carries(color))
+  for _, stop in @stops { count += stop.pile(color) }
+  count
 }
 
 pub fn Network.are_linked(self, a: StopId, b: StopId) -> Bool {
@@ -100,12 +107,12 @@ pub fn Network.hops_to_sink(self, id: StopId, color: Color) -> Size? {
 // at the same distance, so the hint leaves them level.
 pub fn Network.end(self, id: StopId) -> End {
   require @stops.has(id)
-  claim result.piles == @stops[id].piles
+  claim result.piles == @stops[id].piles()
   claim every color: Color { result.hops[Int(color)] == (@hops_to_sink(id, color) else 0) }
 
   var hops = no_counts
   for color in Color.all { hops[Int(color)] = @hops_to_sink(id, color) else 0 }
-  End { piles: @stops[id].piles, hops }
+  End { piles: @stops[id].piles(), hops }
 }
 
 // Linked stops' distances differ by one at most, so `slope.hint_never_jams` holds of every link.
@@ -133,16 +140,18 @@ spec fn could_step(color: Color, from: End, to: End) -> Bool {
 
 // ## Parcels
 
+pub fn Network.begin_tick(edit self) { @now += 1 }
+
 pub fn Network.make(edit self, id: StopId, color: Color) {
   require @stops.has(id)
   claim one_pile_changed(self, old self, id, color, 1)
   claim same_stops(self, old self) and @links == old @links
 
-  @stops[id].piles[Int(color)] += 1
+  @stops[id].queues[Int(color)].push(Trip { number: @made[Int(color)], began: @now })
   @made[Int(color)] += 1
 }
 
-// A link that's free picks up a parcel of the steepest color, from the higher end.
+// A link that's free picks up the first parcel of the steepest color, from the higher end.
 pub fn Network.serve(edit self, index: Size, luck: Luck, ticks: CrossingTicks = crossing_ticks) {
   require index < @links.size and @links[index].parcel is none
   spec link = old @links[index]
@@ -152,7 +161,8 @@ pub fn Network.serve(edit self, index: Size, luck: Luck, ticks: CrossingTicks = 
   // It carries just what `steepest` chose for this throw, from the start of the link.
   spec choice = slope.steepest((old self).end(link.a), (old self).end(link.b), old @hint, luck)
   claim if choice is some(best) and best.has_parcel {
-    parcel = Parcel { color: best.color, is_forward: best.is_forward, ticks, progress: 0 }
+    trip = (old @stops)[if best.is_forward { link.a } else { link.b }].queue(best.color)[0]
+    parcel = Parcel { color: best.color, is_forward: best.is_forward, trip, ticks, progress: 0 }
     one_link_changed(self, old self, index, parcel)
   } else {
     identical(self, old self)
@@ -172,9 +182,9 @@ pub fn Network.serve(edit self, index: Size, luck: Luck, ticks: CrossingTicks = 
 
   chosen = slope.steepest(@end(@links[index].a), @end(@links[index].b), @hint, luck) else return
   if not chosen.has_parcel { return }
-  parcel = Parcel { color: chosen.color, is_forward: chosen.is_forward, ticks }
-  @stops[@links[index].origin(parcel)].piles[Int(parcel.color)] -= 1
-  @links[index].parcel = parcel
+  from = if chosen.is_forward { @links[index].a } else { @links[index].b }
+  trip = @stops[from].queues[Int(chosen.color)].remove(0)
+  @links[index].parcel = Parcel { color: chosen.color, is_forward: chosen.is_forward, trip, ticks }
 }
 
 // Moves a link's parcel on by a tick. If that brings it to the far pile, it's returned.
@@ -204,7 +214,8 @@ pub fn Network.advance(edit self, index: Size) -> Parcel? {
     return none
   }
 
-  @stops[@links[index].target(parcel)].piles[Int(parcel.color)] += 1
+  onward = Trip { ..parcel.trip, links: parcel.trip.links + 1 }
+  @stops[@links[index].target(parcel)].queues[Int(parcel.color)].push(onward)
   @links[index].parcel = none
   parcel
 }
@@ -227,10 +238,11 @@ pub fn Network.deliver(edit self, id: StopId) -> Size {
   }
 
   :sink(color) = @stops[id].role else return 0
-  count = @stops[id].pile(color)
-  @stops[id].piles[Int(color)] = 0
-  @delivered[Int(color)] += count
-  count
+  trips = replace(edit @stops[id].queues[Int(color)], [])
+  @delivered[Int(color)] += trips.size
+  @trip_ticks[Int(color)] += trips.sum(trip => @now - trip.began)
+  @trip_links[Int(color)] += trips.sum(trip => trip.links)
+  trips.size
 }
 
 // ## Building
@@ -238,7 +250,7 @@ pub fn Network.deliver(edit self, id: StopId) -> Size {
 pub fn Network.add_stop(edit self, at: Vec2) -> StopId {
   claim @stops.keys() == (old @stops).keys() + [result] and @links == old @links
   claim @stops.has(result)
-    and identical(@stops[result], Stop { at, role: :plain, piles: [0, 0, 0, 0] })
+    and identical(@stops[result], Stop { at, role: :plain, queues: [[], [], [], []] })
   claim every id, stop in old @stops { identical(@stops[id], stop) }
 
   @stops[@next_id] = Stop { at }
@@ -270,7 +282,7 @@ pub fn Network.connect(edit self, a: StopId, b: StopId) -> ignorable Bool {
   true
 }
 
-// A parcel that's on the link falls back on the pile that it came from.
+// A parcel that's on the link joins the back of the pile that it came from.
 pub fn Network.cut(edit self, index: Size) {
   require index < @links.size
   spec link = old @links[index]
@@ -282,7 +294,10 @@ pub fn Network.cut(edit self, index: Size) {
   }
 
   gone = @links.remove(index)
-  if gone.parcel is some(parcel) { @stops[gone.origin(parcel)].piles[Int(parcel.color)] += 1 }
+  if gone.parcel is some(parcel) {
+    @stops[gone.origin(parcel)].queues[Int(parcel.color)].push(parcel.trip)
+  }
+
   @distances = distance.measure(@stops, @links)
 }
 
@@ -298,7 +313,7 @@ spec fn pile_after_cuts(network: Network, gone: StopId, at: StopId, color: Color
   )
 }
 
-// Parcels can't vanish with their stop, so its piles are handed to `heir`.
+// Parcels can't vanish with their stop, so its piles join the back of `heir`'s.
 pub fn Network.remove_stop(edit self, id: StopId, heir: StopId) {
   require @stops.has(id) and @stops.has(heir) and id != heir
 
@@ -347,11 +362,11 @@ pub fn Network.remove_stop(edit self, id: StopId, heir: StopId) {
   }
 
   gone = @stops.swap_remove(id) else panic("the stop was there")
-  @stops[heir].piles = colors.add(@stops[heir].piles, gone.piles)
+  for color in Color.all { @stops[heir].queues[Int(color)].extend(gone.queue(color)) }
   @distances = distance.measure(@stops, @links)
 }
 
-// The same web before its first parcel was made, with a new ledger.
+// The same web before its first parcel was made, with a new ledger and a new clock.
 pub fn Network.emptied(self) -> Network {
   claim result.made == [0, 0, 0, 0] and result.delivered == [0, 0, 0, 0]
   claim same_stops(result, self)
@@ -365,13 +380,13 @@ pub fn Network.emptied(self) -> Network {
       if _rest.has(other) {
         not stops.has(other)
       } else {
-        stops.has(other) and identical(stops[other], Stop { ..done, piles: no_counts })
+        stops.has(other) and identical(stops[other], Stop { ..done, queues: no_queues })
       }
     }
 
-    stops[id] = Stop { ..stop, piles: no_counts }
+    stops[id] = Stop { ..stop, queues: no_queues }
   }
 
   links = @links.map(link => Link { ..link, parcel: none })
-  Network { ..copy self, stops, links, made: no_counts, delivered: no_counts }
+  Network { stops, links, hint: @hint, distances: copy @distances, next_id: @next_id }
 }

@@ -1,16 +1,29 @@
 // What a network is made of.
 import shading { Vec2 }
-import ./colors { Color, Counts, no_counts }
+import ./colors { Color, Counts, color_count }
 
 // A stop keeps its id for as long as it exists.
 pub type StopId = Int
 
 pub type Role = plain | source(Color) | sink(Color)
 
-// A place where links meet, and where parcels wait in a pile for each color.
-pub data Stop { at: Vec2, role: Role = :plain, piles: Counts = no_counts }
+// One parcel's way so far. `number` is how many of its color were made before it, `began` is the
+// clock's reading when it was made, and `links` is how many it has crossed.
+pub data Trip { number: Size, began: Size, links: Size = 0 }
 
-pub fn Stop.pile(self, color: Color) -> Size { @piles[Int(color)] }
+// A queue for each color, with the parcel that has waited longest first.
+pub type Queues = [List<Trip>; color_count]
+
+pub const no_queues: Queues = [[], [], [], []]
+
+// A place where links meet, and where parcels wait in a pile for each color.
+pub data Stop { at: Vec2, role: Role = :plain, queues: Queues = no_queues }
+
+pub fn Stop.queue(self, color: Color) -> [Trip] { @queues[Int(color)] }
+
+pub fn Stop.pile(self, color: Color) -> Size { @queues[Int(color)].size }
+
+pub fn Stop.piles(self) -> Counts { [@pile(:coral), @pile(:gold), @pile(:aqua), @pile(:violet)] }
 
 // A link takes this many ticks to cross, however long it's drawn.
 pub const crossing_ticks = 24
@@ -26,6 +39,7 @@ pub type CrossingTicks = Int where 21 <= it <= 27
 pub data Parcel {
   color: Color,
   is_forward: Bool,
+  trip: Trip,
   ticks: CrossingTicks = crossing_ticks,
   progress: Size = 0,
 } where progress < ticks

@@ -50,6 +50,7 @@ pub fn tick(edit network: Network, supply: Supply, edit rng: Rng) -> List<Event>
   claim every link in network.links { link.parcel is not none or is_resting(network, link) }
 
   var events = List<Event>()
+  network.begin_tick()
   move_parcels(edit network, edit events)
   tend_stops(edit network, supply, edit rng, edit events)
   prove every id, _ in old network.stops {

@@ -1,6 +1,6 @@
 import shading { vec2 }
 import ./colors { Counts, color_count, no_counts }
-import ./parts { Role }
+import ./parts { Role, Trip }
 import ./scenes { Scene }
 import ./slope { Hint }
 
@@ -370,18 +370,22 @@ test "a tick's events tell of every change to a pile or a link, in order" (
   for change in changes {
     apply(edit network, change)
     for _ in 0..13 {
-      var stops = copy network.stops
+      var stops = copy network.stops, made = copy network.made
       var riding = Map.of(network.links, link => ((link.a, link.b), link.parcel?.color))
       for event in tick(edit network, 600, edit rng) {
         match event {
-          :made(at, color) => stops[at].piles[Int(color)] += 1
-          :delivered(at, color, count) => stops[at].piles[Int(color)] -= count
+          :made(at, color) => {
+            stops[at].queues[Int(color)].push(Trip { number: made[Int(color)], began: network.now })
+            made[Int(color)] += 1
+          }
+          :delivered(at, color, count) => stops[at].queues[Int(color)].remove_range(0, count)
           :left(link, parcel) => {
-            stops[link.origin(parcel)].piles[Int(parcel.color)] -= 1
+            expect stops[link.origin(parcel)].queues[Int(parcel.color)].remove(0) == parcel.trip
             expect replace(edit riding[(link.a, link.b)], parcel.color) is none
           }
           :landed(link, parcel) => {
-            stops[link.target(parcel)].piles[Int(parcel.color)] += 1
+            onward = Trip { ..parcel.trip, links: parcel.trip.links + 1 }
+            stops[link.target(parcel)].queues[Int(parcel.color)].push(onward)
             expect riding[(link.a, link.b)].take() == parcel.color
           }
         }

@@ -39,7 +39,6 @@ pub type World {
   pub tracking: Tracking = :off,
   pub readonly traces: Traces = Traces(),
   pub readonly early: F64 = 0.0,
-  ticks: Int = 0,
   is_upright: Bool,
   as_built: Outline,
   rng: Rng,
@@ -64,7 +63,7 @@ pub fn World.camera(self, picture: Vec2) -> Camera2d { lens.frame(@network, @is_
 
 // The time, for shaders. It starts again every hour, since an F32 has few digits.
 pub fn World.seconds(self) -> F32 {
-  (F32(@ticks % (3600 * ticks_per_second)) + F32(@early)) / F32(ticks_per_second)
+  (F32(@network.now % (3600 * ticks_per_second)) + F32(@early)) / F32(ticks_per_second)
 }
 
 // `seconds` are real ones. The hills go on settling toward the piles even at a speed of zero.
@@ -84,7 +83,6 @@ pub fn World.run(edit self, seconds: F64, speed: F64 = 1.0) {
 }
 
 fn World.tick(edit self) {
-  @ticks += 1
   events = traffic.tick(edit @network, @supply, edit @rng)
   @currents.watch(events)
   @wandering.watch(events)
