@@ -2,6 +2,7 @@
 import icons { Icon }
 import ./journey { Journey }
 import ./session
+import ./wording { in_seconds }
 
 pub view Follower() {
   <section class="follower">
@@ -27,9 +28,10 @@ pub view Follower() {
 
 fn report(journey: Journey) -> Text {
   links = journey.crossings.with_noun("link", "links")
+  time = "{in_seconds(journey.ticks)} seconds"
   so_far = match journey.place {
-    :delivered => "Delivered after crossing {links}."
-    else => "This {journey.color.name} parcel has crossed {links}."
+    :delivered => "Delivered after crossing {links} in {time}."
+    else => "This {journey.color.name} parcel has crossed {links} in {time}."
   }
 
   match journey.shortest {

@@ -17,7 +17,7 @@ fn row() -> Network {
 // Makes this many gold parcels at the first stop, and follows the last of them.
 fn last_of(edit network: Network, count: Int) -> Journey {
   for _ in 0..count { network.make(0, :gold) }
-  Journey.begin(network, [:made(0, :gold)], none) else panic("a parcel was made")
+  Journey.begin(network, [:made(0, :gold, count - 1)], none) else panic("a parcel was made")
 }
 
 fn run(edit network: Network, edit journey: Journey, ticks: Int) {
@@ -31,7 +31,7 @@ fn run(edit network: Network, edit journey: Journey, ticks: Int) {
 test "a parcel waits its turn, and is the last of three to be delivered" {
   var network = row()
   var journey = last_of(edit network, 3)
-  expect journey.place == :waiting(0, 2) and journey.shortest == 2
+  expect journey.place == :waiting(0) and journey.shortest == 2
 
   // It sets out at tick 49, after two crossings of 24 ticks.
   run(edit network, edit journey, 61)
@@ -42,25 +42,33 @@ test "a parcel waits its turn, and is the last of three to be delivered" {
   run(edit network, edit journey, 1)
   expect journey.place == :delivered and journey.crossings == 2
   expect journey.path == [vec2(0, 0), vec2(10, 0), vec2(20, 0)]
+
+  // Its time stops when it's delivered.
+  run(edit network, edit journey, 10)
+  expect journey.ticks == 97
 }
 
 test "only a parcel of the wanted color is picked" {
   var network = row()
   network.make(0, :gold)
   network.make(1, :aqua)
-  events = [Event.made(0, :gold), :made(1, :aqua)]
-  expect Journey.begin(network, events, :aqua)?.place == :waiting(1, 0)
+  events = [Event.made(0, :gold, 0), :made(1, :aqua, 0)]
+  expect Journey.begin(network, events, :aqua)?.place == :waiting(1)
   expect Journey.begin(network, events, :coral) is none
 }
 
-test "a parcel falls back when its link is cut, and is lost sight of if its stop goes" {
+test "a parcel is still followed when its link is cut, and when its stop goes" {
   var network = row()
   var journey = last_of(edit network, 1)
   run(edit network, edit journey, 5)
   network.cut(0)
-  journey = journey.after_edits(network) else panic("its stop is still there")
-  expect journey.place == :waiting(0, 0)
+  journey.catch_up_with_edits(network)
+  expect journey.place == :waiting(0) and journey.path == [vec2(0, 0)]
 
   network.remove_stop(0, 1)
-  expect journey.after_edits(network) is none
+  journey.catch_up_with_edits(network)
+  expect journey.place == :waiting(1) and journey.position(network, 0) == vec2(10, 0)
+
+  run(edit network, edit journey, 25)
+  expect journey.place == :delivered and (journey.crossings, journey.ticks) == (1, 30)
 }

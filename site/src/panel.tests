@@ -69,7 +69,7 @@ test "a parcel that's followed takes the short road when the hint is strong" {
   tab.click("Play")
   wait(6s)
   expect tab.texts(css(".follower p"))
-    == ["Delivered after crossing 5 links. The shortest way was 5."]
+    == ["Delivered after crossing 5 links in 2.0 seconds. The shortest way was 5."]
   tab.click("Stop following")
   expect tab.texts(css(".follower p")) == ["See how far one wanders on its way."]
 }

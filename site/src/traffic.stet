@@ -15,7 +15,7 @@ pub type Supply = Int where 0 <= it <= 600
 
 // What happened in a tick, in order, for whatever watches the network.
 pub type Event =
-  | made(at: StopId, color: Color)
+  | made(at: StopId, color: Color, number: Size)
   | left(link: Link, parcel: Parcel)
   | landed(link: Link, parcel: Parcel)
   | delivered(at: StopId, color: Color, count: Size)
@@ -177,8 +177,8 @@ fn tend_stop(
     :source(color) => {
       is_due = rng.below(60 * ticks_per_second) < supply
       if not is_due or network.stops[id].pile(color) >= full_pile { return }
+      events.push(:made(id, color, network.made[Int(color)]))
       network.make(id, color)
-      events.push(:made(id, color))
     }
   }
 }

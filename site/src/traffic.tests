@@ -370,13 +370,12 @@ test "a tick's events tell of every change to a pile or a link, in order" (
   for change in changes {
     apply(edit network, change)
     for _ in 0..13 {
-      var stops = copy network.stops, made = copy network.made
+      var stops = copy network.stops
       var riding = Map.of(network.links, link => ((link.a, link.b), link.parcel?.color))
       for event in tick(edit network, 600, edit rng) {
         match event {
-          :made(at, color) => {
-            stops[at].queues[Int(color)].push(Trip { number: made[Int(color)], began: network.now })
-            made[Int(color)] += 1
+          :made(at, color, number) => {
+            stops[at].queues[Int(color)].push(Trip { number, began: network.now })
           }
           :delivered(at, color, count) => stops[at].queues[Int(color)].remove_range(0, count)
           :left(link, parcel) => {
@@ -413,7 +412,7 @@ test "links that are equally steep get a parcel equally often, whichever was dra
 // Whether anything but the link itself changed a pile at one of its ends.
 fn disturbs(event: Event, link: Link) -> Bool {
   match event {
-    :made(at, _) | :delivered(at, _, _) => link.touches(at)
+    :made(at, _, _) | :delivered(at, _, _) => link.touches(at)
     :landed(other, parcel) => link.touches(other.target(parcel))
     :left(other, parcel) => not link.joins(other.a, other.b) and link.touches(other.origin(parcel))
   }

@@ -68,9 +68,7 @@ pub fn World.seconds(self) -> F32 {
 
 // `seconds` are real ones. The hills go on settling toward the piles even at a speed of zero.
 pub fn World.run(edit self, seconds: F64, speed: F64 = 1.0) {
-  if @tracking is :following(journey) {
-    @tracking = if journey.after_edits(@network) is some(moved) { :following(moved) } else { :off }
-  }
+  if edit @tracking is :following(journey) { journey.catch_up_with_edits(@network) }
 
   @early += seconds * speed * F64(ticks_per_second)
   while @early >= 1.0 {

@@ -1,5 +1,6 @@
 import shading { vec2 }
 import ./hand { Hand, Tool }
+import ./parts { Trip }
 
 // Returns how many parcels were made and how many were delivered.
 fn run_minutes(edit world: World, minutes: Int) -> (Int, Int) {
@@ -77,10 +78,17 @@ test "a parcel that's followed is always really there, whatever the tools do" (g
 
 fn expect_really_there(world: World) {
   :following(journey) = world.tracking else return
+  ours = Trip {
+    number: journey.number,
+    began: world.network.now - journey.ticks,
+    links: journey.crossings,
+  }
+
   match journey.place {
-    :waiting(at, ahead) => expect world.network.stops[at].pile(:violet) > ahead
+    :waiting(at) => expect world.network.stops[at].queue(:violet).has(ours)
     :crossing(from, to) => expect world.network.links.any(
       link => link.parcel is some(parcel)
+        and parcel.trip == ours
         and link.origin(parcel) == from
         and link.target(parcel) == to
     )
