@@ -268,6 +268,27 @@ test "a source that's placed at the edge of the picture is seen whole" {
   expect column[0] < 40 and column.any(seen => seen > 220)
 }
 
+// The bar's dark casing lies across the sun's face.
+fn is_struck_out(tab: BrowserTab) -> Bool { brightness(color_at(tab, vec2(0.42, -0.42))) < 90 }
+
+test "a source is struck out while it turns parcels away, and looks as usual 4 seconds later" {
+  set_time_limit(480s)
+
+  tab = open_with_gpu()
+  tab.click("Blank")
+  place(tab, :violet, "Source", vec2(0, 0))
+  tab.click("Look")
+  tab.type("Each source makes", "600")
+  run_for(tab, 2s)
+  expect not is_struck_out(tab)
+
+  run_for(tab, 8s)
+  expect is_struck_out(tab)
+  tab.type("Each source makes", "0")
+  run_for(tab, 3500ms)
+  expect not is_struck_out(tab)
+}
+
 test "a blank world is bare ground" {
   set_time_limit(480s)
 

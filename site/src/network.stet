@@ -13,6 +13,7 @@ pub type Network {
   pub readonly links: List<Link> = [],
   pub readonly made: Counts = no_counts,
   pub readonly delivered: Counts = no_counts,
+  pub readonly turned_away: Counts = no_counts,
   pub readonly trip_ticks: Counts = no_counts,
   pub readonly trip_links: Counts = no_counts,
   pub readonly now: Size = 0,
@@ -150,6 +151,9 @@ pub fn Network.make(edit self, id: StopId, color: Color) {
   @stops[id].queues[Int(color)].push(Trip { number: @made[Int(color)], began: @now })
   @made[Int(color)] += 1
 }
+
+// Counts a parcel that a source had no room to make.
+pub fn Network.turn_away(edit self, color: Color) { @turned_away[Int(color)] += 1 }
 
 // A link that's free picks up the first parcel of the steepest color, from the higher end.
 pub fn Network.serve(edit self, index: Size, luck: Luck, ticks: CrossingTicks = crossing_ticks) {

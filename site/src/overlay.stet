@@ -41,6 +41,21 @@ fn of_scar(scar: Scar, network: Network) -> List<Mark> {
   ]
 }
 
+// A source that's turning parcels away is struck out, like a road sign, in white on a dark casing.
+pub fn of_bars(traces: Traces, network: Network, lens: Lens) -> List<Mark> {
+  traces.bars.keys().flat_map(((id, color)) => {
+    (at, arm) = (network.stops[id].at, vec2(1.9, 1.9))
+    (casing, paint) =
+      (black.opaque(), (if lens.shows(color) { white } else { white * 0.1 }).opaque())
+    [
+      ring(at, 2.7, 1.1, casing),
+      line(at - arm, at + arm, 1.7, casing),
+      ring(at, 2.7, 0.55, paint),
+      line(at - arm, at + arm, 0.7, paint),
+    ]
+  })
+}
+
 // The path is drawn faintly enough that a link looks brighter each time it's crossed again.
 pub fn of_journey(journey: Journey, network: Network, early: F32) -> List<Mark> {
   now = journey.position(network, early)

@@ -42,6 +42,7 @@ fn show_frame(edit world: World, edit hand: Hand) {
   world.run(0.25)
   seen = Lens { camera: world.camera(vec2(800, 600)), pixel: 0.2, time: 0, focus: none }
   var all = of_traces(world.traces, world.network, seen) + of_hand(hand, world.network, seen)
+  all += of_bars(world.traces, world.network, seen)
   if world.tracking is :following(journey) { all += of_journey(journey, world.network, 0.5) }
   expect all.all(mark => mark.from.length() < 200 and mark.to.length() < 200)
 

@@ -31,6 +31,7 @@ pub fn draw(world: World, hand: Hand, cursor: Vec2?, focus: Color?, canvas: HTML
     draw_stops.piles(edit pass, world.network, seen)
     draw_links.parcels(edit pass, world.network, F32(world.early), seen)
     draw_stops.stops(edit pass, world.network, seen)
+    marks.draw(edit pass, overlay.of_bars(world.traces, world.network, seen), seen)
     marks.draw(edit pass, overlay.of_hand(hand, world.network, seen), seen)
     if cursor is some(at) { marks.draw(edit pass, overlay.of_cursor(at), seen) }
   })

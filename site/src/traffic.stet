@@ -7,7 +7,7 @@ import ./turns { goes_back, is_resting, leaving, may_have_loaded, no_new_landing
 
 pub const ticks_per_second = 60
 
-// A source waits while its own pile is this tall, so one that's cut off doesn't grow forever.
+// A source turns parcels away while its own pile is this tall, so it doesn't grow forever.
 pub const full_pile = 55
 
 // How many parcels each source makes in a minute, on average. A link can carry 150.
@@ -16,6 +16,7 @@ pub type Supply = Int where 0 <= it <= 600
 // What happened in a tick, in order, for whatever watches the network.
 pub type Event =
   | made(at: StopId, color: Color, number: Size)
+  | turned_away(at: StopId, color: Color)
   | left(link: Link, parcel: Parcel)
   | landed(link: Link, parcel: Parcel)
   | delivered(at: StopId, color: Color, count: Size)
@@ -176,9 +177,14 @@ fn tend_stop(
     }
     :source(color) => {
       is_due = rng.below(60 * ticks_per_second) < supply
-      if not is_due or network.stops[id].pile(color) >= full_pile { return }
-      events.push(:made(id, color, network.made[Int(color)]))
-      network.make(id, color)
+      if not is_due { return }
+      if network.stops[id].pile(color) >= full_pile {
+        events.push(:turned_away(id, color))
+        network.turn_away(color)
+      } else {
+        events.push(:made(id, color, network.made[Int(color)]))
+        network.make(id, color)
+      }
     }
   }
 }

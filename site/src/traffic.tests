@@ -69,11 +69,12 @@ test "a source makes its supply each minute, on average" {
   expect supply * 95 <= made <= supply * 105
 }
 
-test "a source that's cut off fills up and waits" {
+test "a source that's cut off fills up, and turns the rest away" {
   var network = grid(2)
   while not network.links.is_empty() { network.cut(0) }
   _ = run(edit network, 30)
   expect network.made[0] == 55 and network.stops[0].pile(:coral) == 55
+  expect 40 < network.turned_away[0] < 90 and network.turned_away[1..] == [0, 0, 0]
 }
 
 test "when two links want one parcel, the steeper gets it" (seed: u8) {
@@ -377,6 +378,7 @@ test "a tick's events tell of every change to a pile or a link, in order" (
           :made(at, color, number) => {
             stops[at].queues[Int(color)].push(Trip { number, began: network.now })
           }
+          :turned_away(_, _) => {}
           :delivered(at, color, count) => stops[at].queues[Int(color)].remove_range(0, count)
           :left(link, parcel) => {
             expect stops[link.origin(parcel)].queues[Int(parcel.color)].remove(0) == parcel.trip
@@ -413,6 +415,7 @@ test "links that are equally steep get a parcel equally often, whichever was dra
 fn disturbs(event: Event, link: Link) -> Bool {
   match event {
     :made(at, _, _) | :delivered(at, _, _) => link.touches(at)
+    :turned_away(_, _) => false
     :landed(other, parcel) => link.touches(other.target(parcel))
     :left(other, parcel) => not link.joins(other.a, other.b) and link.touches(other.origin(parcel))
   }

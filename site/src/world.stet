@@ -97,4 +97,5 @@ fn World.tick(edit self) {
 pub fn World.empty_piles(edit self) {
   (@network, @currents, @wandering) = (@network.emptied(), Currents(), Wandering())
   @tracking = :off
+  @traces.lift_bars()
 }

@@ -124,3 +124,12 @@ test "measuring doesn't change what any parcel does" {
   expect [Scene.meadow, :roads, :bridges, :ring, :maze].map(fingerprint)
     == [276131149, 74319075, 219424394, 664130463, 655353274]
 }
+
+test "starting again lifts the bar from a source that was turning parcels away" {
+  var world = World(:maze)
+  world.supply = 600
+  world.run(30.0)
+  expect world.traces.bars.size == 1
+  world.empty_piles()
+  expect world.traces.bars.is_empty() and world.network.turned_away.sum() == 0
+}
