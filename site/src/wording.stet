@@ -1,4 +1,5 @@
 // How averages and times are written.
+import ./tally { Tally }
 import ./traffic { ticks_per_second }
 
 // A quotient to one decimal, with a half rounded up.
@@ -10,6 +11,15 @@ pub fn one_decimal(total: Int, count: Int) -> Text {
 }
 
 pub fn in_seconds(ticks: Size) -> Text { one_decimal(ticks, ticks_per_second) }
+
+// The average trip's seconds and links, which are dashes if none was delivered.
+pub fn average_trip(tally: Tally) -> (Text, Text) {
+  if tally.delivered == 0 { return ("–", "–") }
+  (
+    one_decimal(tally.trip_ticks, tally.delivered * ticks_per_second),
+    one_decimal(tally.trip_links, tally.delivered),
+  )
+}
 
 expect one_decimal(1, 4) == "0.3" and one_decimal(249, 1000) == "0.2"
 expect one_decimal(199, 200) == "1.0" and one_decimal(0, 3) == "0.0"

@@ -4,6 +4,7 @@ import random { Rng }
 import shading { Camera2d, Vec2 }
 import ./colors { Color }
 import ./currents { Currents }
+import ./history { History }
 import ./journey { Journey }
 import ./lens
 import ./network { Network }
@@ -36,6 +37,7 @@ pub type World {
   pub readonly terrain: Terrain = Terrain(),
   pub readonly currents: Currents = Currents(),
   pub readonly wandering: Wandering = Wandering(),
+  pub readonly history: History = History(),
   pub tracking: Tracking = :off,
   pub readonly traces: Traces = Traces(),
   pub readonly early: F64 = 0.0,
@@ -84,6 +86,7 @@ fn World.tick(edit self) {
   events = traffic.tick(edit @network, @supply, edit @rng)
   @currents.watch(events)
   @wandering.watch(events)
+  @history.watch(@network)
   @traces.watch(@network, events)
   if edit @tracking is :following(journey) {
     journey.watch(@network, events)
@@ -96,6 +99,6 @@ fn World.tick(edit self) {
 // The hills are left to sink by themselves.
 pub fn World.empty_piles(edit self) {
   (@network, @currents, @wandering) = (@network.emptied(), Currents(), Wandering())
-  @tracking = :off
+  (@history, @tracking) = (History(), :off)
   @traces.lift_bars()
 }

@@ -1,0 +1,160 @@
+import shading { vec2 }
+import ./editing
+import ./parts { StopId }
+import ./wording { average_trip }
+import ./world { World }
+
+// Asked for, delivered, turned away, seconds and links.
+fn figures(world: World, focus: Color? = none) -> Text {
+  minute = world.history.last_minute(focus)
+  (seconds, links) = average_trip(minute)
+  "{minute.asked} {minute.delivered} {minute.turned_away} {seconds} {links}"
+}
+
+fn verdict(world: World, focus: Color? = none) -> Str {
+  world.history.last_minute(focus).verdict().label
+}
+
+const stop_c = 0
+const stop_a = 1
+const stop_b = 2
+
+// C, A and B are in a row with no links, and B is a violet sink.
+fn row() -> World {
+  var world = World(:blank)
+  for x in [0, 15, 30] { _ = world.network.add_stop(vec2(F32(x), 0)) }
+  world.network.set_role(stop_b, :sink(:violet))
+  world
+}
+
+fn pour(edit world: World, id: StopId, count: Int) {
+  for _ in 0..count { world.network.make(id, :violet) }
+}
+
+fn run_to(edit world: World, second: Int, speed: F64 = 1.0) {
+  while world.network.now < second * 60 { world.run(1.0 / 64.0, speed) }
+}
+
+test "three parcels count until their seconds are a minute old, at any speed" {
+  var world = row()
+  speed = each(0.2, 1.0, 5.0)
+  world.network.connect(stop_a, stop_b)
+  pour(edit world, stop_a, 3)
+  expect figures(world) == "0 0 0 – –"
+  for (second, expected, judged) in [
+    (1, "3 2 0 0.6 1.0", "Piles are growing"),
+    (2, "3 3 0 0.8 1.0", "Keeping up"),
+    (60, "3 3 0 0.8 1.0", "Keeping up"),
+    (61, "0 1 0 1.2 1.0", "Keeping up"),
+    (62, "0 0 0 – –", "Nothing to carry"),
+  ] {
+    run_to(edit world, second, speed)
+    expect figures(world) == expected and verdict(world) == judged
+  }
+
+  expect world.network.trip_ticks.sum() == 25 + 49 + 73
+}
+
+test "a trip goes on through a removal and a cut, and each parcel keeps its place" {
+  var world = row()
+  pour(edit world, stop_c, 1)
+  world.run(20.0)
+  pour(edit world, stop_a, 1)
+  world.run(9.75)
+  expect verdict(world) == "Nothing is arriving"
+
+  world.run(0.25)
+  world.network.remove_stop(stop_c, stop_a)
+  world.network.connect(stop_a, stop_b)
+  world.run(0.5)
+  world.network.cut(0)
+  world.run(0.5)
+  expect figures(world) == "2 1 0 10.4 1.0"
+
+  world.run(9.0)
+  world.network.connect(stop_a, stop_b)
+  world.run(1.0)
+  expect figures(world) == "2 2 0 25.4 1.0"
+}
+
+test "a pour counts in the second of the tick that follows it" {
+  var world = row()
+  world.run(1.0)
+  pour(edit world, stop_b, 1)
+  world.run(0.75)
+  expect figures(world) == "0 0 0 – –"
+  world.run(0.25)
+  expect figures(world) == "1 1 0 0.0 0.0"
+}
+
+test "a source with no links turns away all but 55, and pouring on it turns none away" {
+  var world = row()
+  world.network.set_role(stop_a, :source(:violet))
+  world.supply = 600
+  world.run(30.0)
+  minute = world.history.last_minute(none)
+  expect (world.network.made.sum(), world.network.count_out(:violet)) == (55, 55)
+  expect 205 <= minute.turned_away <= 285 and minute.asked == minute.turned_away + 55
+  expect verdict(world) == "Turning parcels away" and world.traces.bars.size == 1
+
+  world.supply = 0
+  editing.pour(edit world.network, vec2(15, 0), :violet)
+  world.run(4.0)
+  expect world.traces.bars.is_empty()
+  world.run(56.0)
+  expect figures(world) == "0 0 0 – –" and verdict(world) == "Nothing is arriving"
+}
+
+test "the Meadow's first minute is as it was before anything was measured" {
+  var world = World(:meadow)
+  world.run(60.0)
+  expect world.network.made == [363, 362, 359, 0] and world.network.delivered == [127, 128, 146, 0]
+  expect Color.all.map(color => world.network.count_out(color)) == [236, 234, 213, 0]
+  expect figures(world).starts_with("1084 401 0 ") and verdict(world) == "Piles are growing"
+  expect figures(world, :gold).starts_with("362 128 0 ")
+}
+
+fn trip_seconds(minute: Tally) -> F64 { F64(minute.trip_ticks) / F64(minute.delivered * 60) }
+
+test "a hint of 0.5 nearly halves a trip on the Meadow" {
+  set_time_limit(120s)
+
+  var world = World(:meadow)
+  world.run(300.0)
+  expect 45.0 <= trip_seconds(world.history.last_minute(none)) <= 55.0
+
+  world.network.hint = 5
+  world.empty_piles()
+  expect figures(world) == "0 0 0 – –"
+  world.run(300.0)
+  all = world.history.last_minute(none)
+  expect 24.0 <= trip_seconds(all) <= 32.0
+
+  each_color = [Color.coral, :gold, :aqua].map(color => world.history.last_minute(color))
+  expect each_color.sum(one => one.asked) == all.asked
+  expect each_color.sum(one => one.delivered) == all.delivered
+  expect verdict(world, :violet) == "Nothing to carry"
+}
+
+test "an overloaded Maze turns away three parcels in four" {
+  var world = World(:maze)
+  (world.supply, world.network.hint) = (600, 10)
+  world.run(180.0)
+  minute = world.history.last_minute(none)
+  expect 540 <= minute.asked <= 660 and minute.delivered == 150 and 390 <= minute.turned_away <= 510
+  expect 27.0 <= trip_seconds(minute) <= 29.0 and average_trip(minute).1 == "16.0"
+}
+
+test "at any hint and any moment, the Maze's average trip is never under 16 links" {
+  set_time_limit(120s)
+
+  var world = World(:maze)
+  (world.supply, world.network.hint) = (each(120, 600), each(0..=20))
+  for _ in 0..180 {
+    world.run(1.0)
+    minute = world.history.last_minute(none)
+    expect minute.trip_links >= 16 * minute.delivered
+  }
+
+  expect world.history.last_minute(none).delivered > 0
+}
