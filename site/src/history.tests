@@ -1,6 +1,8 @@
+import random { Rng }
 import shading { vec2 }
 import ./editing
-import ./parts { StopId }
+import ./parts { Link, StopId }
+import ./traffic { Event }
 import ./wording { average_trip }
 import ./world { World }
 
@@ -157,4 +159,133 @@ test "at any hint and any moment, the Maze's average trip is never under 16 link
   }
 
   expect world.history.last_minute(none).delivered > 0
+}
+
+// ## A slow model, from the ticket's words
+
+// A link is named by the stop that its parcel left, and then the one that it's heading for.
+type Spot = pile(StopId) | link(StopId, StopId) | delivered(tick: Int)
+
+// `second` is the one that a parcel was asked for in.
+data Tracked { color: Color, made_at: Int, second: Int, links: Int = 0, spot: Spot }
+
+// Whatever moves goes to the end of `parcels`, so the first on a pile has waited there longest.
+data Model { tick: Int = 0, parcels: List<Tracked> = [], refused: List<(Int, Color)> = [] }
+
+// Returns false if there was no parcel to move.
+fn Model.move(edit self, color: Color, from: Spot, to: Spot, links: Int = 0) -> ignorable Bool {
+  found = @parcels.find_where(one => one.color == color and one.spot == from) else return false
+  moved = @parcels.remove(found)
+  @parcels.push(Tracked { ..moved, spot: to, links: moved.links + links })
+  true
+}
+
+// It only goes by where each event happened, and never looks at a parcel's trip.
+fn Model.watch(edit self, events: [Event]) {
+  second = @tick / 60
+  @tick += 1
+  for event in events {
+    match event {
+      :made(at, color, _) =>
+        @parcels.push(Tracked { color, made_at: @tick, second, spot: :pile(at) })
+      :turned_away(_, color) => @refused.push((second, color))
+      :left(link, parcel) => {
+        (from, to) = (link.origin(parcel), link.target(parcel))
+        expect @move(parcel.color, :pile(from), :link(from, to))
+      }
+      :landed(link, parcel) => {
+        (from, to) = (link.origin(parcel), link.target(parcel))
+        expect @move(parcel.color, :link(from, to), :pile(to), links: 1)
+      }
+      :delivered(at, color, _) => while @move(color, :pile(at), :delivered(@tick)) {}
+    }
+  }
+}
+
+fn Model.cut(edit self, link: Link) {
+  for color in Color.all {
+    @move(color, :link(link.a, link.b), :pile(link.a))
+    @move(color, :link(link.b, link.a), :pile(link.b))
+  }
+}
+
+fn Model.expect_tally(self, tally: Tally, from: Int, to: Int, focus: Color?) {
+  ours = @parcels.filter(one => focus is none or one.color == focus)
+  refused = @refused.count(((second, color)) => from <= second < to and (focus else color) == color)
+  expect tally.turned_away == refused
+  expect tally.asked == refused + ours.count(one => from <= one.second < to)
+  expect tally.out_at_start == ours.count(one => is_out(one, from))
+  expect tally.out_at_end == ours.count(one => is_out(one, to))
+
+  var delivered = 0, ticks = 0, links = 0
+  for one in ours {
+    :delivered(tick) = one.spot else continue
+    if tick <= from * 60 or tick > to * 60 { continue }
+    expect tick - one.made_at >= 21 * one.links
+    (delivered, ticks, links) = (delivered + 1, ticks + tick - one.made_at, links + one.links)
+  }
+
+  expect (delivered, ticks, links) == (tally.delivered, tally.trip_ticks, tally.trip_links)
+}
+
+fn is_out(one: Tracked, second: Int) -> Bool {
+  one.second < second and not (one.spot is :delivered(tick) and tick <= second * 60)
+}
+
+fn edit_at_random(edit network: Network, edit model: Model, edit rng: Rng) {
+  ids = network.stops.keys()
+  (id, other) = (ids[rng.below(ids.size)], ids[rng.below(ids.size)])
+  color = Color.all[rng.below(2)]
+  match rng.below(8) {
+    0 => network.connect(id, network.add_stop(vec2(0, 0)))
+    1 => network.connect(id, other)
+    2 => network.set_role(id, :source(color))
+    3 => network.set_role(id, :sink(color))
+    4 => network.hint = rng.below(21)
+    5 => for _ in 0..5 {
+      network.make(id, color)
+      model.parcels.push(Tracked {
+        color,
+        made_at: model.tick,
+        second: model.tick / 60,
+        spot: :pile(id),
+      })
+    }
+    6 => if network.links.find_where(link => link.touches(id)) is some(index) {
+      model.cut(network.links[index])
+      network.cut(index)
+    }
+    else => if id != other {
+      for link in network.links.filter(link => link.touches(id)) { model.cut(link) }
+      for each_color in Color.all {
+        while model.move(each_color, :pile(id), :pile(other)) {}
+      }
+
+      network.remove_stop(id, other)
+    }
+  }
+}
+
+test "whatever is edited, the figures are those of a model that follows every parcel" {
+  set_time_limit(120s)
+
+  var rng = random.new(each(1..=20)), network = copy row().network
+  var history = History(), model = Model {}
+  for tick in 1..=90 * 60 {
+    while rng.chance(if tick % 60 == 1 { 0.3 } else { 0.02 }) {
+      edit_at_random(edit network, edit model, edit rng)
+    }
+
+    model.watch(traffic.tick(edit network, 600, edit rng))
+    history.watch(network)
+    if tick % 45 != 0 { continue }
+
+    now = tick / 60
+    for focus in [none, some(Color.coral), some(Color.gold)] {
+      model.expect_tally(history.last_minute(focus), max(now - 60, 0), now, focus)
+      if now > 0 {
+        model.expect_tally(history.tally(now - 1, now, focus), now - 1, now, focus)
+      }
+    }
+  }
 }
