@@ -63,6 +63,14 @@ aside section { margin-top: 0.9rem; padding-top: 0.9rem; border-top: 1px solid v
 .slider span { color: var(--muted-foreground); font-variant-numeric: tabular-nums; }
 .slider input { grid-column: span 2; width: 100%; margin: 0; }
 
+.verdict { display: flex; gap: 0.5rem; align-items: baseline; justify-content: space-between; white-space: nowrap; }
+.verdict strong { font-size: 1rem; font-weight: 600; }
+.verdict > span { font-size: 0.75rem; color: var(--muted-foreground); }
+.figures { display: grid; grid-template-columns: repeat(5, minmax(min-content, 1fr)); gap: 0.4rem; margin: 0.3rem 0 0; }
+.figures div { display: flex; flex-direction: column-reverse; justify-content: flex-end; margin: 0; }
+.figures dt { width: min-content; min-width: 2.6em; margin: 0; font-size: 0.75rem; font-weight: 400; line-height: 1.15; color: var(--muted-foreground); }
+.figures dd { margin: 0; font-size: 1rem; font-weight: 600; font-variant-numeric: tabular-nums; color: var(--foreground); }
+
 .side-view h2 { margin: 0 0 0.3rem; font: inherit; }
 .side-view svg { display: block; width: 100%; overflow: visible; border-bottom: 1px solid var(--line); }
 .side-view polygon { fill: var(--ink); opacity: 0.07; }
@@ -78,8 +86,6 @@ aside section { margin-top: 0.9rem; padding-top: 0.9rem; border-top: 1px solid v
 .ledger tr { --row-background: transparent; background: none; box-shadow: none; }
 .focus { margin-left: -0.5rem; }
 .focus[aria-pressed="true"] { background: color-mix(in srgb, var(--ink) 25%, transparent); }
-aside .wandering { margin-top: 0.5rem; }
-.wandering strong { color: var(--foreground); font-variant-numeric: tabular-nums; }
 
 .follower p { min-height: 3em; margin-top: 0.4rem; }
 

@@ -34,4 +34,7 @@ view Explanation() {
   <p>
     "The hint raises each pile a little for every link between it and its nearest sink. That's a slope for free, so fewer parcels have to lie around to make one, and they wander less."
   </p>
+  <p>
+    "A source whose pile has 55 turns new parcels away, and is struck out on the map. The verdict goes by the last minute, and one minute can't tell hills that are still building from an overload. So give it a few minutes, and see whether the deliveries catch up."
+  </p>
 }

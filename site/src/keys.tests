@@ -22,6 +22,7 @@ test "the explanation opens and closes" {
   tab = open_plain()
   tab.click("How it works")
   expect tab.has_text(role(:dialog), "If nothing differs, it rests.")
+  expect tab.has_text(role(:dialog), "can't tell hills that are still building from an overload")
   tab.click("Close")
   expect tab.count(role(:dialog)) == 0
 }

@@ -1,6 +1,7 @@
 // The panel beside the picture, which has the sliders and the figures.
 import ./follower { Follower }
 import ./ledger { Ledger }
+import ./minute { LastMinute, Verdict }
 import ./session
 import ./side_view { SideView }
 import ./slope { parcel_height }
@@ -14,11 +15,10 @@ pub view Panel() {
       </p>
     </header>
     <Sliders/>
+    <Verdict/>
+    <LastMinute/>
     <SideView/>
-    <section>
-      <Ledger/>
-      <Wandering/>
-    </section>
+    <section><Ledger/></section>
     <Follower/>
   </aside>
 }
@@ -56,17 +56,4 @@ view Sliders() {
       />
     </div>
   </section>
-}
-
-view Wandering() {
-  live crossings = session.world.wandering.crossings_per_delivery()
-
-  <p class="wandering">
-    if @crossings is some(crossings) {
-      <strong>"{crossings.to_fixed(0)}"</strong>
-      " links crossed for each delivery, lately"
-    } else {
-      "Hardly any deliveries lately"
-    }
-  </p>
 }

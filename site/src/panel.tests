@@ -1,6 +1,6 @@
-import test_tabs { css, wait }
+import test_tabs { BrowserTab, css, wait }
 import ./colors { Color }
-import ./reading { Figures, figures, number, open_plain }
+import ./reading { Figures, figures, last_minute, open_plain, verdict }
 
 with test_tabs
 
@@ -16,15 +16,23 @@ test "the ledger balances for every color, and violet has no source" {
 }
 
 test "the hint's slider cuts the wandering" {
+  set_time_limit(120s)
+
   tab = open_plain()
   expect tab.texts(css("#hint-value")) == ["none"]
   wait(25s)
-  blind = number(tab.texts(css(".wandering strong"))[0])
+  blind = links_a_trip(tab)
 
   tab.type("Hint of distance", "15")
   expect tab.texts(css("#hint-value")) == ["1.5 a link"]
-  wait(20s)
-  expect 6 <= number(tab.texts(css(".wandering strong"))[0]) <= 12 and blind > 20
+
+  // The parcels that had been wandering have to arrive, and then drop out of the last minute.
+  wait(3m)
+  expect 6.0 <= links_a_trip(tab) <= 12.0 and blind > 20.0
+}
+
+fn links_a_trip(tab: BrowserTab) -> F64 {
+  last_minute(tab)[4].to_float() else panic("not a number")
 }
 
 test "sources make what their slider says, at each speed" {
@@ -52,7 +60,7 @@ test "pausing stops the count, and starting again clears it" {
 
   tab.click("Start again")
   expect figures(tab, :gold) == Figures { made: 0, delivered: 0, out: 0 }
-  expect tab.is_visible("Hardly any deliveries lately")
+  expect last_minute(tab) == ["0", "0", "0", "–", "–"] and verdict(tab) == "Nothing to carry"
   tab.click("Play")
   wait(5s)
   expect figures(tab, :gold).made > 0

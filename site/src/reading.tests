@@ -17,4 +17,9 @@ pub fn figures(tab: BrowserTab, color: Color) -> Figures {
   Figures { made: number(words[1]), delivered: number(words[2]), out: number(words[3]) }
 }
 
+// Asked for, delivered, turned away, seconds and links.
+pub fn last_minute(tab: BrowserTab) -> List<Text> { tab.texts(css(".figures dd")) }
+
+pub fn verdict(tab: BrowserTab) -> Text { tab.texts(css(".verdict strong"))[0] }
+
 pub fn number(text: Str) -> Int { text.replace(",", "").to_int() else panic("not a number") }

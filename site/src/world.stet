@@ -13,7 +13,6 @@ import ./scenes { Scene }
 import ./terrain { Terrain }
 import ./traces { Traces }
 import ./traffic { Supply, ticks_per_second }
-import ./wandering { Wandering }
 
 // Whether one parcel is being followed. `awaited` is for the next one to be made, of any color if
 // it names none.
@@ -36,7 +35,6 @@ pub type World {
   pub supply: Supply,
   pub readonly terrain: Terrain = Terrain(),
   pub readonly currents: Currents = Currents(),
-  pub readonly wandering: Wandering = Wandering(),
   pub readonly history: History = History(),
   pub tracking: Tracking = :off,
   pub readonly traces: Traces = Traces(),
@@ -85,7 +83,6 @@ pub fn World.run(edit self, seconds: F64, speed: F64 = 1.0) {
 fn World.tick(edit self) {
   events = traffic.tick(edit @network, @supply, edit @rng)
   @currents.watch(events)
-  @wandering.watch(events)
   @history.watch(@network)
   @traces.watch(@network, events)
   if edit @tracking is :following(journey) {
@@ -98,7 +95,7 @@ fn World.tick(edit self) {
 
 // The hills are left to sink by themselves.
 pub fn World.empty_piles(edit self) {
-  (@network, @currents, @wandering) = (@network.emptied(), Currents(), Wandering())
-  (@history, @tracking) = (History(), :off)
+  (@network, @currents, @history) = (@network.emptied(), Currents(), History())
+  @tracking = :off
   @traces.lift_bars()
 }
