@@ -53,13 +53,14 @@ canvas:focus-visible + #key-advice { display: block; }
 .gauge span { display: block; height: 0.5rem; border-radius: 0.25rem; background: var(--ink); }
 
 /* The panel */
-aside { overflow-y: auto; padding: 1.1rem 1.25rem; background: #101729; border-left: 1px solid var(--line); }
-aside h1 { margin: 0 0 0.4rem; font: 600 1.5rem/1.15 Georgia, "Iowan Old Style", serif; }
+aside { overflow-y: auto; padding: 0.7rem 1.25rem 0.5rem; background: #101729; border-left: 1px solid var(--line); }
+aside h1 { margin: 0 0 0.2rem; font: 600 1.35rem/1.15 Georgia, "Iowan Old Style", serif; }
 aside p { margin: 0; color: var(--muted-foreground); }
-aside section { margin-top: 0.9rem; padding-top: 0.9rem; border-top: 1px solid var(--line); }
+aside header p { font-size: 0.8rem; line-height: 1.3; }
+aside section { margin-top: 0.5rem; padding-top: 0.5rem; border-top: 1px solid var(--line); }
 
-.slider { display: grid; grid-template-columns: 1fr auto; gap: 0.2rem; }
-.slider + .slider { margin-top: 0.6rem; }
+.slider { display: grid; grid-template-columns: 1fr auto; }
+.slider + .slider { margin-top: 0.15rem; }
 .slider span { color: var(--muted-foreground); font-variant-numeric: tabular-nums; }
 .slider input { grid-column: span 2; width: 100%; margin: 0; }
 
@@ -70,6 +71,9 @@ aside section { margin-top: 0.9rem; padding-top: 0.9rem; border-top: 1px solid v
 .figures div { display: flex; flex-direction: column-reverse; justify-content: flex-end; margin: 0; }
 .figures dt { width: min-content; min-width: 2.6em; margin: 0; font-size: 0.75rem; font-weight: 400; line-height: 1.15; color: var(--muted-foreground); }
 .figures dd { margin: 0; font-size: 1rem; font-weight: 600; font-variant-numeric: tabular-nums; color: var(--foreground); }
+
+.details { margin-top: 0.3rem; }
+.details [role="tabpanel"] { min-height: 16rem; margin: 0; padding: 0.4rem 0 0; }
 
 .side-view h2 { margin: 0 0 0.3rem; font: inherit; }
 .side-view svg { display: block; width: 100%; overflow: visible; border-bottom: 1px solid var(--line); }
@@ -87,17 +91,23 @@ aside section { margin-top: 0.9rem; padding-top: 0.9rem; border-top: 1px solid v
 .focus { margin-left: -0.5rem; }
 .focus[aria-pressed="true"] { background: color-mix(in srgb, var(--ink) 25%, transparent); }
 
-.follower p { min-height: 3em; margin-top: 0.4rem; }
+.follower p { min-height: 2.6em; margin-top: 0.3rem; line-height: 1.3; }
 
 .help { width: 34rem; }
 .help p { color: var(--foreground); }
 
 @media (max-width: 760px), (max-height: 520px) {
   main { display: block; height: auto; }
-  .stage { min-height: 94dvh; grid-template-rows: auto minmax(16rem, 1fr) auto; }
+  /* The stage leaves room below it for the verdict and the hint's slider. */
+  .stage { min-height: calc(100dvh - 5rem); grid-template-rows: auto minmax(16rem, 1fr) auto; }
   .stage > .bar { justify-content: center; gap: 0.35rem; padding: 0.4rem 0.5rem 0; }
   .scenes button { padding-inline: 0.45rem; font-size: 0.85rem; }
   .suggestion, .advice { min-height: 2.6em; font-size: 0.85rem; line-height: 1.3; text-align: center; }
   .tools button { flex-direction: column; gap: 0; height: auto; padding: 0.3rem 0.6rem; font-size: 0.8rem; }
-  aside { border-left: 0; }
+  aside { display: flex; flex-direction: column; padding-top: 0.3rem; border-left: 0; }
+  aside .verdict { order: -2; margin: 0; padding: 0; border: 0; }
+  aside .sliders { order: -1; margin: 0 0 0.3rem; padding: 0; border: 0; }
+  .slider + .slider { margin-top: 0.6rem; }
+  .details [role="tabpanel"] { min-height: 0; }
+  aside header { order: 1; margin-block: 0.9rem; }
 }

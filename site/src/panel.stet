@@ -1,10 +1,17 @@
 // The panel beside the picture, which has the sliders and the figures.
+import widgets/tabs
 import ./follower { Follower }
 import ./ledger { Ledger }
 import ./minute { LastMinute, Verdict }
 import ./session
 import ./side_view { SideView }
 import ./slope { parcel_height }
+
+// There's only room for one of these at a time.
+table Detail | label: Str {
+  ledger     | "Ledger"
+  hills      | "Hills"
+}
 
 pub view Panel() {
   <aside>
@@ -17,17 +24,38 @@ pub view Panel() {
     <Sliders/>
     <Verdict/>
     <LastMinute/>
-    <SideView/>
-    <section><Ledger/></section>
+    <Details/>
     <Follower/>
   </aside>
+}
+
+view Details() {
+  var shown = Detail.ledger
+
+  <div class="details">
+    <tabs.Tabs
+      id="details"
+      aria-label="Details"
+      items={Detail.all}
+      selected={@shown}
+      on.select={@shown = value}
+    >
+      view label(detail) { {detail.label} }
+    </tabs.Tabs>
+    <tabs.Panel id="details">
+      match @shown {
+        :ledger => <Ledger/>
+        :hills => <SideView/>
+      }
+    </tabs.Panel>
+  </div>
 }
 
 view Sliders() {
   live hint = session.world.network.hint
   live supply = session.world.supply
 
-  <section>
+  <section class="sliders">
     <div class="slider">
       <label for="hint">"Hint of distance"</label>
       <span id="hint-value">

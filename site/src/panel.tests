@@ -1,4 +1,4 @@
-import test_tabs { BrowserTab, css, wait }
+import test_tabs { BrowserTab, css, open_blank_tab, wait }
 import ./colors { Color }
 import ./reading { Figures, figures, last_minute, open_plain, verdict }
 
@@ -91,8 +91,9 @@ test "the follower says which color it's waiting for, even once all the colors s
 
 test "the side view has a hill for each color that has a sink, standing on the hint" {
   tab = open_plain()
+  tab.click("Hills")
   expect tab.count(css(".side-view g")) == 3
-  tab.click("Gold")
+  for button in ["Ledger", "Gold", "Hills"] { tab.click(button) }
   expect tab.count(css(".side-view g")) == 1 and tab.count(css(".side-view .ink-gold")) == 1
 
   // The farthest stop is 11 links from the sink, where a hint of 1 is 11 parcels out of 15.
@@ -107,4 +108,48 @@ test "the side view has a hill for each color that has a sink, standing on the h
 
   tab.click("Blank")
   expect tab.is_visible("Link a sink to some stops, and its slope will show here.")
+}
+
+fn open_sized(width: Int, height: Int) -> BrowserTab {
+  tab = open_blank_tab()
+  tab.resize(width, height)
+  tab.set_frame_rate(4)
+  tab.visit("/")
+  tab
+}
+
+fn is_in_view(tab: BrowserTab, selector: Str, width: F64, height: F64) -> Bool {
+  box = tab.bounding_box(css(selector))
+  0.0 <= box.x < box.x + box.width <= width and 0.0 <= box.y < box.y + box.height <= height
+}
+
+test "at 1100 by 700, a delivered parcel's report is in view with the sliders and the figures" {
+  set_time_limit(240s)
+
+  tab = open_sized(1100, 700)
+  tab.click("Maze")
+  tab.type("Hint of distance", "20")
+  tab.click("Follow a parcel")
+  wait(10s)
+  expect tab.texts(css(".follower p"))
+    == ["Delivered after crossing 16 links in 6.4 seconds. The shortest way was 16."]
+  for detail in ["Ledger", "Hills"] {
+    tab.click(detail)
+    for part in ["h1", "#hint", "#supply", ".verdict", ".figures", ".details", ".follower p"] {
+      expect is_in_view(tab, part, 1100.0, 700.0)
+    }
+  }
+}
+
+test "at 390 by 800, the verdict and the hint's slider are in view with the whole map" {
+  set_time_limit(240s)
+
+  tab = open_sized(390, 800)
+  for (scene, tool) in [("Two roads", "Look"), ("Maze", "Cut"), ("Bridges", "Pour")] {
+    tab.click(scene)
+    tab.click(tool)
+    for part in ["canvas", ".verdict", "#hint", "#hint-value"] {
+      expect is_in_view(tab, part, 390.0, 800.0)
+    }
+  }
 }

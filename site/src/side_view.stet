@@ -14,7 +14,7 @@ pub view SideView() {
   live farthest = @profiles.map(found => found.steps.size - 1).max() else 1
   live ceiling = profile.ceiling(@profiles)
 
-  <section class="side-view">
+  <div class="side-view">
     <h2>"The hills from the side"</h2>
     if @profiles.is_empty() {
       <p>"Link a sink to some stops, and its slope will show here."</p>
@@ -35,7 +35,7 @@ pub view SideView() {
         <span>"sink"</span>
       </p>
     }
-  </section>
+  </div>
 }
 
 // `across` is the room for one link, and `up` is the room for one parcel.

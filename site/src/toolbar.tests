@@ -233,6 +233,7 @@ fn open_own_web() -> BrowserTab {
   drag(tab, [vec2(0, 0), vec2(44, 0)])
   tab.click("Sink")
   drag(tab, [vec2(0, 0)])
+  tab.click("Hills")
   tab
 }
 
@@ -284,6 +285,19 @@ test "whatever control is pressed, a web that was drawn stays, or Undo brings it
   }
 
   expect replaced == 6 and tab.is_focused("Follow a parcel")
+
+  // That left out the controls that the hills were hiding.
+  for detail in ["Ledger"] {
+    tab.click(detail)
+    for _ in 0..10 {
+      if tab.is_focused("Follow a parcel") { break }
+      for key in ["enter", "enter", "escape", "tab"] { tab.press(key) }
+    }
+
+    expect tab.is_focused("Follow a parcel")
+    tab.click("Hills")
+    expect shows_own_web(tab)
+  }
 }
 
 test "Undo offers back the web that it replaces, and a web that wasn't changed goes quietly" {
