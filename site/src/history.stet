@@ -1,16 +1,25 @@
-// The last few minutes of a network, as a reading at the end of each whole second. It only ever
-// reads the network.
+// The last few minutes of a network, as a reading at the end of each whole second, and what a
+// person changed in them. It only ever reads the network.
+import ./changes { Changes }
 import ./colors { Color, color_count }
 import ./network { Network }
 import ./tally { Reading, Tally }
 import ./traffic { ticks_per_second }
 
-const kept_seconds = 60
+pub const step_seconds = 10
+
+// Five minutes of whole steps are kept, besides the one that's under way.
+pub const whole_steps = 30
+
+// Steps are numbered from the history's start. The one that's under way has only its whole seconds.
+pub data Step { key number: Size, seconds: Size, tally: Tally, changes: Changes }
 
 // `seconds` is how many whole ones have passed, and the last of `readings` was taken then.
+// `changes` goes by a step's number.
 pub type History {
   pub readonly seconds: Size = 0,
   readings: List<[Reading; color_count]> = [[Reading(); color_count]],
+  changes: Map<Size, Changes> = Map(),
 }
 
 pub fn History.new() -> History { History {} }
@@ -25,7 +34,18 @@ pub fn History.watch(edit self, network: Network) {
     Reading.of(network, :aqua),
     Reading.of(network, :violet),
   ])
-  if @readings.size > kept_seconds + 1 { _ = @readings.remove(0) }
+  if @readings.size > (whole_steps + 1) * step_seconds { _ = @readings.remove(0) }
+  oldest = @oldest_step()
+  @changes.retain((number, _) => number >= oldest)
+}
+
+// The number of the step that the next tick is in.
+pub fn History.latest_step(self) -> Size { @seconds / step_seconds }
+
+fn History.oldest_step(self) -> Size { max(@latest_step() - whole_steps, 0) }
+
+pub fn History.latest_changes(edit self) -> edit Changes {
+  @changes.get_or_insert(@latest_step(), Changes {})
 }
 
 // It's for all the colors if `focus` is none.
@@ -42,4 +62,17 @@ fn History.tally(self, from: Size, to: Size, focus: Color?) -> Tally {
 // The last 60 whole seconds, or all so far if there are fewer.
 pub fn History.last_minute(self, focus: Color?) -> Tally {
   @tally(max(@seconds - 60, 0), @seconds, focus)
+}
+
+// The oldest is first. The one that's under way is left out until it has something to tell.
+pub fn History.steps(self, focus: Color?) -> List<Step> {
+  var found = List<Step>()
+  for number in @oldest_step()..=@latest_step() {
+    (from, to) = (number * step_seconds, min((number + 1) * step_seconds, @seconds))
+    changes = @changes.get(number) else Changes {}
+    if from == to and changes.is_empty() { continue }
+    found.push(Step { number, seconds: to - from, tally: @tally(from, to, focus), changes })
+  }
+
+  found
 }

@@ -161,6 +161,63 @@ test "at any hint and any moment, the Maze's average trip is never under 16 link
   expect world.history.last_minute(none).delivered > 0
 }
 
+fn marks(world: World) -> List<(Size, List<Text>)> {
+  marked = world.history.steps(none).filter(step => not step.changes.is_empty())
+  marked.map(step => (step.number, step.changes.phrases()))
+}
+
+test "the steps cover the last five minutes, and a change marks the step of the next tick" {
+  var world = row()
+  world.run(9.75)
+  world.set_hint(3)
+  world.run(0.25)
+  expect world.history.steps(none).map(step => (step.number, step.seconds)) == [(0, 10)]
+
+  world.set_hint(20)
+  world.set_hint(5)
+  expect marks(world) == [(0, ["Hint 0.3"]), (1, ["Hint 0.5"])]
+
+  world.run(299.0)
+  steps = world.history.steps(none)
+  expect steps.map(step => step.seconds) == List.filled(30, 10) + [9] and marks(world).size == 2
+  world.run(1.0)
+  expect world.history.steps(none).map(step => step.number) == List.filled_by(30, k => k + 1)
+  expect marks(world) == [(1, ["Hint 0.5"])]
+
+  world.set_supply(0)
+  world.empty_piles()
+  expect world.history.steps(none).is_empty()
+}
+
+// In how many of the next seconds this is the verdict.
+fn seconds_judged(edit world: World, seconds: Int, label: Str) -> Int {
+  var count = 0
+  for _ in 0..seconds {
+    world.run(1.0)
+    count += Int(verdict(world) == label)
+  }
+
+  count
+}
+
+test "three bridges are enough, and two aren't" {
+  var world = World(:bridges)
+  world.run(180.0)
+  expect seconds_judged(edit world, 60, "Keeping up") > 30
+  before = world.history.last_minute(none)
+  expect 320 <= before.asked <= 400 and 320 <= before.delivered <= 400
+  expect 50.0 <= trip_seconds(before) <= 60.0
+
+  world.use_tool((edit network) => editing.slash(edit network, vec2(4, -60), vec2(4, -25)))
+  expect seconds_judged(edit world, 120, "Piles are growing") > 60
+  after = world.history.last_minute(none)
+  expect 320 <= after.asked <= 400 and 270 <= after.delivered <= 310 and after.turned_away == 0
+  expect trip_seconds(after) > 60.0 and marks(world) == [(24, ["Cut 1 link"])]
+
+  since = world.history.steps(none).filter(step => step.number >= 24)
+  expect since.count(step => step.tally.delivered < step.tally.asked) >= 10
+}
+
 // ## A slow model, from the ticket's words
 
 // A link is named by the stop that its parcel left, and then the one that it's heading for.
@@ -283,6 +340,10 @@ test "whatever is edited, the figures are those of a model that follows every pa
     now = tick / 60
     for focus in [none, some(Color.coral), some(Color.gold)] {
       model.expect_tally(history.last_minute(focus), max(now - 60, 0), now, focus)
+      for step in history.steps(focus) {
+        model.expect_tally(step.tally, step.number * 10, min(step.number * 10 + 10, now), focus)
+      }
+
       if now > 0 {
         model.expect_tally(history.tally(now - 1, now, focus), now - 1, now, focus)
       }

@@ -72,7 +72,10 @@ task guard_edits {
 
 // Called for each frame, with the real time that has passed.
 pub fn advance(seconds: F64) {
-  @hand.hold(edit @world.network, seconds)
+  if @hand.grip is not none {
+    @world.use_tool((edit network) => @hand.hold(edit network, seconds))
+  }
+
   @world.run(seconds, speed: if @is_paused { 0.0 } else { @speed.factor })
 }
 
@@ -80,9 +83,9 @@ pub fn set_speed(chosen: Speed) { (@speed, @is_paused) = (chosen, false) }
 
 pub fn toggle_pause() { @is_paused = not @is_paused }
 
-pub fn set_hint(hint: Hint) { @world.network.hint = hint }
+pub fn set_hint(hint: Hint) { @world.set_hint(hint) }
 
-pub fn set_supply(supply: Supply) { @world.supply = supply }
+pub fn set_supply(supply: Supply) { @world.set_supply(supply) }
 
 pub fn toggle_focus(color: Color) {
   @focus = if @focus == color { none } else { color }
@@ -128,18 +131,22 @@ fn press_at(who: Mover, at: Vec2) {
 
   // What's being added shouldn't be hidden.
   if @hand.tool.is_colored and @focus != @hand.color { @focus = none }
-  @hand.press(edit @world.network, at) catch refusal { refuse(refusal) }
+  @world.use_tool((edit network) => @hand.press(edit network, at)) catch refusal { refuse(refusal) }
 }
 
 fn move_to(who: Mover, at: Vec2) {
   if is_held_by_another(who) { return }
   @mover = who
-  @hand.move(edit @world.network, at) catch refusal { refuse(refusal) }
+  @world.use_tool((edit network) => @hand.move(edit network, at)) catch refusal { refuse(refusal) }
 }
 
 pub fn release(who: Mover) {
   if is_held_by_another(who) { return }
-  jumped = @hand.release(edit @world.network) catch refusal { return refuse(refusal) }
+  var jumped: Size = 0
+  @world.use_tool((edit network) => jumped = @hand.release(edit network)) catch refusal {
+    refuse(refusal)
+  }
+
   if jumped > 0 { explain_jump(jumped) }
 }
 

@@ -2,14 +2,15 @@
 // carries on if the browser takes that away.
 import random { Rng }
 import shading { Camera2d, Vec2 }
-import ./colors { Color }
+import ./changes { Outline }
+import ./colors { Color, Counts }
 import ./currents { Currents }
 import ./history { History }
 import ./journey { Journey }
 import ./lens
 import ./network { Network }
-import ./parts { Role, StopId }
 import ./scenes { Scene }
+import ./slope { Hint }
 import ./terrain { Terrain }
 import ./traces { Traces }
 import ./traffic { Supply, ticks_per_second }
@@ -17,16 +18,6 @@ import ./traffic { Supply, ticks_per_second }
 // Whether one parcel is being followed. `awaited` is for the next one to be made, of any color if
 // it names none.
 pub type Tracking = off | awaited(Color?) | following(Journey)
-
-// A web without its parcels. A stop never moves, so its id stands for its place.
-data Outline { roles: List<(StopId, Role)>, links: List<(StopId, StopId)> }
-
-fn Outline.of(network: Network) -> Outline {
-  Outline {
-    roles: network.stops.map((id, stop) => (id, stop.role)),
-    links: network.links.map(link => (link.a, link.b)),
-  }
-}
 
 // `early` is the part of a tick that has passed since the last whole one.
 pub type World {
@@ -58,6 +49,34 @@ pub fn World.new(scene: Scene, is_upright: Bool = false) -> World {
 
 // Whether a person has changed the scene's stops, links, sources or sinks.
 pub fn World.is_edited(self) -> Bool { Outline.of(@network) != @as_built }
+
+// A tool gets at the network through here, so that the history hears what it did. That goes for
+// one that's refused partway, too.
+pub fn World.use_tool<E>(edit self, work: fn(edit Network) fails E) fails E {
+  (outline, made) = (Outline.of(@network), @network.made)
+  work(edit @network) catch refusal {
+    @note_edit(outline, made)
+    fail refusal
+  }
+
+  @note_edit(outline, made)
+}
+
+fn World.note_edit(edit self, outline: Outline, made: Counts) {
+  edit changes = @history.latest_changes()
+  changes.add_edit(outline, Outline.of(@network))
+  for k, count in made { changes.poured[k] += @network.made[k] - count }
+}
+
+pub fn World.set_hint(edit self, hint: Hint) {
+  if hint != @network.hint { @history.latest_changes().hint = hint }
+  @network.hint = hint
+}
+
+pub fn World.set_supply(edit self, supply: Supply) {
+  if supply != @supply { @history.latest_changes().supply = supply }
+  @supply = supply
+}
 
 pub fn World.camera(self, picture: Vec2) -> Camera2d { lens.frame(@network, @is_upright, picture) }
 
