@@ -75,6 +75,27 @@ aside section { margin-top: 0.5rem; padding-top: 0.5rem; border-top: 1px solid v
 .details { margin-top: 0.3rem; }
 .details [role="tabpanel"] { min-height: 16rem; margin: 0; padding: 0.4rem 0 0; }
 
+.chart { font-size: 0.75rem; line-height: 1.3; font-variant-numeric: tabular-nums; }
+.chart svg { display: block; width: 100%; margin-bottom: 2px; outline-offset: 0; touch-action: pan-y; cursor: pointer; user-select: none; }
+.chart .asked, .chart .trip { --paint: var(--foreground); }
+.chart .delivered { --paint: #6c82cf; }
+.chart .turned-away { --paint: #f08a3c; }
+.chart .mark { --paint: #f3a6d8; }
+.column > * { fill: var(--paint, transparent); }
+.column.chosen .backing { fill: #ffffff30; }
+.column.under-way > :not(.backing, .mark) { opacity: 0.5; }
+.scale text { fill: var(--muted-foreground); font-size: 11px; }
+.scale path { stroke: var(--line); }
+.legend { display: flex; justify-content: space-between; margin: 0 0 0.2rem; padding: 0; list-style: none; color: var(--muted-foreground); }
+.legend li { display: flex; gap: 0.25rem; align-items: center; margin: 0; }
+.legend li::before { content: ""; width: 8px; height: 8px; background: var(--paint); }
+.legend .asked::before { height: 2px; }
+.legend .mark::before { clip-path: polygon(50% 0, 100% 100%, 0 100%); }
+.chart .axis { font-size: 11px; }
+.chart .step { max-height: 7.8em; margin-top: 0.2rem; overflow-y: auto; }
+.step strong { color: var(--foreground); }
+.step .changed { display: block; color: #f3a6d8; }
+
 .side-view h2 { margin: 0 0 0.3rem; font: inherit; }
 .side-view svg { display: block; width: 100%; overflow: visible; border-bottom: 1px solid var(--line); }
 .side-view polygon { fill: var(--ink); opacity: 0.07; }
@@ -91,7 +112,7 @@ aside section { margin-top: 0.5rem; padding-top: 0.5rem; border-top: 1px solid v
 .focus { margin-left: -0.5rem; }
 .focus[aria-pressed="true"] { background: color-mix(in srgb, var(--ink) 25%, transparent); }
 
-.follower p { min-height: 2.6em; margin-top: 0.3rem; line-height: 1.3; }
+.follower p { min-height: 2.6em; margin-top: 0.3rem; font-size: 0.8rem; line-height: 1.25; }
 
 .help { width: 34rem; }
 .help p { color: var(--foreground); }

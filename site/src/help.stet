@@ -17,7 +17,7 @@ pub view Help() {
       <details>
         <summary>"Keys"</summary>
         <shortcuts.Sheet commands={keys.commands}/>
-        <p>"To use a tool, Tab to the picture. The arrows move, and Space taps or drags."</p>
+        <p>"To use a tool, Tab to the picture. The arrows move, and Space taps or drags. On the chart, the arrows choose a step."</p>
       </details>
       <footer><button class="primary" on.click={@is_open = false}>"Close"</button></footer>
     </dialog.Dialog>
@@ -35,6 +35,6 @@ view Explanation() {
     "The hint raises each pile a little for every link between it and its nearest sink. That's a slope for free, so fewer parcels have to lie around to make one, and they wander less."
   </p>
   <p>
-    "A source whose pile has 55 turns new parcels away, and is struck out on the map. The verdict goes by the last minute, and one minute can't tell hills that are still building from an overload. So give it a few minutes, and see whether the deliveries catch up."
+    "A source whose pile has 55 turns new parcels away, and is struck out on the map. The verdict goes by the last minute, and one minute can't tell hills that are still building from an overload. So give it a few minutes, and see on the chart whether the deliveries catch up."
   </p>
 }

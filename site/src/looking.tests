@@ -12,6 +12,7 @@ pub fn open_with_gpu() -> BrowserTab {
   tab.set_frame_rate(4)
   tab.set_gpu_drawing(false)
   tab.visit("/")
+  tab.click("Ledger")
   tab
 }
 

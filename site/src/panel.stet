@@ -1,5 +1,6 @@
 // The panel beside the picture, which has the sliders and the figures.
 import widgets/tabs
+import ./chart { Chart }
 import ./follower { Follower }
 import ./ledger { Ledger }
 import ./minute { LastMinute, Verdict }
@@ -9,6 +10,7 @@ import ./slope { parcel_height }
 
 // There's only room for one of these at a time.
 table Detail | label: Str {
+  chart      | "Chart"
   ledger     | "Ledger"
   hills      | "Hills"
 }
@@ -30,7 +32,7 @@ pub view Panel() {
 }
 
 view Details() {
-  var shown = Detail.ledger
+  var shown = Detail.chart
 
   <div class="details">
     <tabs.Tabs
@@ -44,6 +46,7 @@ view Details() {
     </tabs.Tabs>
     <tabs.Panel id="details">
       match @shown {
+        :chart => <Chart/>
         :ledger => <Ledger/>
         :hills => <SideView/>
       }

@@ -1,5 +1,7 @@
+import shading { vec2 }
 import test_tabs { BrowserTab, css, open_blank_tab, wait }
 import ./colors { Color }
+import ./looking { drag }
 import ./reading { Figures, figures, last_minute, open_plain, verdict }
 
 with test_tabs
@@ -133,11 +135,43 @@ test "at 1100 by 700, a delivered parcel's report is in view with the sliders an
   wait(10s)
   expect tab.texts(css(".follower p"))
     == ["Delivered after crossing 16 links in 6.4 seconds. The shortest way was 16."]
-  for detail in ["Ledger", "Hills"] {
+  expect is_in_view(tab, ".chart svg", 1100.0, 700.0)
+  for detail in ["Ledger", "Hills", "Chart"] {
     tab.click(detail)
     for part in ["h1", "#hint", "#supply", ".verdict", ".figures", ".details", ".follower p"] {
       expect is_in_view(tab, part, 1100.0, 700.0)
     }
+  }
+}
+
+test "at 1100 by 700, a step with every kind of change leaves room for a long report" {
+  set_time_limit(240s)
+
+  tab = open_sized(1100, 700)
+  tab.click("Blank")
+  drag(tab, [vec2(0, 0), vec2(44, 0)])
+  for (tool, x) in [("Cut", 7), ("Cut", 15), ("Sink", 44), ("Sink", 44), ("Source", 0)] {
+    tab.click(tool)
+    drag(tab, [vec2(F32(x), 0)])
+  }
+
+  tab.click("Pour")
+  for color in Color.all {
+    tab.click("Add {color.name}")
+    drag(tab, [vec2(30, 0)])
+  }
+
+  tab.type("Hint of distance", "15")
+  tab.type("Each source makes", "600")
+  tab.click("Follow a parcel")
+  wait(3s)
+  tab.press_in(css(".chart svg"), "home")
+  expect tab.texts(css(".step .changed")) == [
+    "Added 4 stops · Removed 1 stop · Drew 3 links · Cut 1 link · Placed 1 source · Placed 1 sink · Made 1 stop plain · Poured 1 coral, 1 gold, 1 aqua, 1 violet · Hint 1.5 · Sources 10.0 a second",
+  ]
+  expect tab.has_text(css(".follower p"), "It set out with no way to a sink.")
+  for part in ["h1", ".step .changed", ".follower p"] {
+    expect is_in_view(tab, part, 1100.0, 700.0)
   }
 }
 

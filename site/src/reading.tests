@@ -3,9 +3,10 @@ import test_tabs { BrowserTab, css, open_tab }
 import ./colors { Color }
 
 // A tab with no GPU, which is quick. The world runs in it all the same.
-pub fn open_plain() -> BrowserTab {
+pub fn open_plain(showing: Str = "Ledger") -> BrowserTab {
   tab = open_tab("/")
   tab.set_frame_rate(4)
+  tab.click(showing)
   tab
 }
 

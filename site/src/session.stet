@@ -25,6 +25,9 @@ pub var is_paused = false
 // The one color that's being looked at, if any. The others fade, but go on as before.
 pub var focus: Color? = none
 
+// The number of the chart's step that's being looked at, if any.
+pub var chosen_step: Size? = none
+
 // The hand can be moved by the keys, or by any of several pointers.
 pub type Mover = keys | pointer(id: Int)
 
@@ -59,7 +62,7 @@ pub action open(scene: Scene) {
 
 // Returns the world that was showing.
 fn switch_to(take next: World) -> World {
-  (@focus, @is_paused) = (none, false)
+  (@focus, @chosen_step, @is_paused) = (none, none, false)
   @hand.pick_up(if next.scene == :blank { :draw } else { @hand.tool })
   replace(edit @world, next)
 }
@@ -95,7 +98,12 @@ pub fn follow_a_parcel() { @world.tracking = :awaited(@focus) }
 
 pub fn stop_following() { @world.tracking = :off }
 
-pub fn empty_piles() { @world.empty_piles() }
+pub fn choose_step(number: Size) { @chosen_step = number }
+
+pub fn empty_piles() {
+  @world.empty_piles()
+  @chosen_step = none
+}
 
 // ## The hand
 

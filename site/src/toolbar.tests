@@ -287,7 +287,7 @@ test "whatever control is pressed, a web that was drawn stays, or Undo brings it
   expect replaced == 6 and tab.is_focused("Follow a parcel")
 
   // That left out the controls that the hills were hiding.
-  for detail in ["Ledger"] {
+  for detail in ["Chart", "Ledger"] {
     tab.click(detail)
     for _ in 0..10 {
       if tab.is_focused("Follow a parcel") { break }
