@@ -20,6 +20,8 @@ import ./world { World }
 
 // Whatever is added to the page, only the clock and these tools can make, move or take a parcel.
 claim never uses Network.make except [traffic.tick, editing.pour]
+claim never uses Network.turn_away except [traffic.tick]
+claim never uses Network.begin_tick except [traffic.tick]
 claim never uses Network.advance except [traffic.tick]
 claim never uses Network.deliver except [traffic.tick]
 claim never uses Network.serve except [turns.take_turn]

@@ -17,7 +17,9 @@ pub view Help() {
       <details>
         <summary>"Keys"</summary>
         <shortcuts.Sheet commands={keys.commands}/>
-        <p>"To use a tool, Tab to the picture. The arrows move, and Space taps or drags. On the chart, the arrows choose a step."</p>
+        <p>
+          "To use a tool, Tab to the picture. The arrows move, and Space taps or drags. On the chart, the arrows choose a step."
+        </p>
       </details>
       <footer><button class="primary" on.click={@is_open = false}>"Close"</button></footer>
     </dialog.Dialog>

@@ -34,9 +34,22 @@ pub type Network {
   }
   // No edit leaves the hint going by an old web.
   claim distance.are_true(@distances, @stops, @links)
+  // Every parcel has been out for at least 21 ticks for each link that it has crossed.
+  claim every _, stop in @stops {
+    every color: Color {
+      every trip in stop.queue(color) { trip.began + 21 * trip.links <= @now }
+    }
+  }
+  claim every link in @links { is_on_time(link, @now) }
   // Only the methods that are named can make, deliver or move a parcel, whatever is added later.
   claim every method except [make] { @made == old @made }
-  claim every method except [deliver] { @delivered == old @delivered }
+  claim every method except [deliver] {
+    @delivered == old @delivered
+      and @trip_ticks == old @trip_ticks
+      and @trip_links == old @trip_links
+  }
+  claim every method except [turn_away] { @turned_away == old @turned_away }
+  claim every method except [begin_tick] { @now == old @now }
   claim every method except [make, serve, advance, deliver, cut, remove_stop] {
     @links.starts_with(old @links)
       and every id, stop in old @stops { @stops.has(id) and @stops[id].queues == stop.queues }
@@ -44,6 +57,35 @@ pub type Network {
 
 spec fn still_out(stops: Map<StopId, Stop>, links: [Link], color: Color) -> Int {
   stops.values().sum(stop => stop.pile(color)) + links.count(link => link.carries(color))
+}
+
+// The link's parcel has got no further than it could have by this tick.
+pub spec fn is_on_time(link: Link, tick: Int) -> Bool {
+  if link.parcel is some(parcel) {
+    parcel.trip.began + 21 * parcel.trip.links + parcel.progress <= tick
+  }
+}
+
+// The queue of this color at this stop is now `queue`, and every other is as it was.
+spec fn one_queue_is(
+  now: Network,
+  before: Network,
+  at: StopId,
+  color: Color,
+  queue: [Trip],
+) -> Bool {
+  every id, stop in before.stops {
+    now.stops.has(id) and every other: Color {
+      now.stops[id].queue(other)
+        == if id == at and other == color { queue } else { stop.queue(other) }
+    }
+  }
+}
+
+// This parcel has joined the back of its queue at this stop, and every other queue is as it was.
+spec fn has_joined(now: Network, before: Network, at: StopId, color: Color, trip: Trip) -> Bool {
+  before.stops.has(at)
+    and one_queue_is(now, before, at, color, before.stops[at].queue(color) + [trip])
 }
 
 // The pile of this color at this stop has grown by `change`, and no other pile has changed.
@@ -84,9 +126,7 @@ pub fn Network.new() -> Network { Network {} }
 pub fn Network.count_out(self, color: Color) -> Int {
   claim @made[Int(color)] == @delivered[Int(color)] + result
 
-  var count = @links.count(link => link.carries(color))
-  for _, stop in @stops { count += stop.pile(color) }
-  count
+  @stops.map((_, stop) => stop.pile(color)).sum() + @links.count(link => link.carries(color))
 }
 
 pub fn Network.are_linked(self, a: StopId, b: StopId) -> Bool {
@@ -141,11 +181,21 @@ spec fn could_step(color: Color, from: End, to: End) -> Bool {
 
 // ## Parcels
 
-pub fn Network.begin_tick(edit self) { @now += 1 }
+pub fn Network.begin_tick(edit self) {
+  claim identical(self, Network { ..old self, now: old @now + 1 })
+
+  @now += 1
+}
 
 pub fn Network.make(edit self, id: StopId, color: Color) {
   require @stops.has(id)
   claim one_pile_changed(self, old self, id, color, 1)
+  claim has_joined(self, old self, id, color, Trip {
+    number: (old @made)[Int(color)],
+    began: @now,
+    links: 0,
+  })
+
   claim same_stops(self, old self) and @links == old @links
 
   @stops[id].queues[Int(color)].push(Trip { number: @made[Int(color)], began: @now })
@@ -172,6 +222,13 @@ pub fn Network.serve(edit self, index: Size, luck: Luck, ticks: CrossingTicks = 
     identical(self, old self)
   }
 
+  // First in, first out.
+  claim if @links[index].parcel is some(parcel) {
+    queue = (old @stops)[link.origin(parcel)].queue(parcel.color)
+    queue.first() == parcel.trip
+      and one_queue_is(self, old self, link.origin(parcel), parcel.color, queue[1..])
+  }
+
   claim if @links[index].parcel is some(parcel) {
     (high, low) = (link.origin(parcel), link.target(parcel))
     is_steepest(parcel.color, (old self).end(high), (old self).end(low), @hint)
@@ -194,6 +251,10 @@ pub fn Network.serve(edit self, index: Size, luck: Luck, ticks: CrossingTicks = 
 // Moves a link's parcel on by a tick. If that brings it to the far pile, it's returned.
 pub fn Network.advance(edit self, index: Size) -> Parcel? {
   require index < @links.size
+
+  // A parcel can't get ahead of the clock.
+  proved require is_on_time(@links[index], @now - 1)
+
   spec link = old @links[index]
   claim same_stops(self, old self)
 
@@ -210,6 +271,11 @@ pub fn Network.advance(edit self, index: Size) -> Parcel? {
     link.parcel == parcel and one_pile_changed(self, old self, link.target(parcel), parcel.color, 1)
   } else {
     identical(@stops, old @stops)
+  }
+
+  claim if result is some(parcel) {
+    counted = Trip { ..parcel.trip, links: parcel.trip.links + 1 }
+    has_joined(self, old self, link.target(parcel), parcel.color, counted)
   }
 
   parcel = try @links[index].parcel
@@ -240,6 +306,16 @@ pub fn Network.deliver(edit self, id: StopId) -> Size {
   } else {
     result == 0 and identical(self, old self)
   }
+
+  // Each parcel that's taken counts in one trip, of at least 21 ticks a link, and no other does.
+  claim every color: Color {
+    taken = if stop.role == :sink(color) { stop.queue(color) } else { [] }
+    @trip_ticks[Int(color)] == (old @trip_ticks)[Int(color)] + taken.sum(trip => @now - trip.began)
+      and @trip_links[Int(color)] == (old @trip_links)[Int(color)] + taken.sum(trip => trip.links)
+      and every trip in taken { @now - trip.began >= 21 * trip.links }
+  }
+
+  claim if stop.role is :sink(color) { one_queue_is(self, old self, id, color, []) }
 
   :sink(color) = @stops[id].role else return 0
   trips = replace(edit @stops[id].queues[Int(color)], [])
@@ -293,6 +369,7 @@ pub fn Network.cut(edit self, index: Size) {
   claim same_stops(self, old self) and @links == (old @links).without(index)
   claim if link.parcel is some(parcel) {
     one_pile_changed(self, old self, link.origin(parcel), parcel.color, 1)
+      and has_joined(self, old self, link.origin(parcel), parcel.color, parcel.trip)
   } else {
     identical(@stops, old @stops)
   }
@@ -315,6 +392,42 @@ spec fn pile_after_cuts(network: Network, gone: StopId, at: StopId, color: Color
       and parcel.color == color
       and link.origin(parcel) == at
   )
+}
+
+// Its queue then, with those that fall back in the order of their links.
+spec fn queue_after_cuts(network: Network, gone: StopId, at: StopId, color: Color) -> [Trip] {
+  require network.stops.has(at)
+
+  network.stops[at].queue(color) + fall_back(network.links, gone, at, color)
+}
+
+spec fn fall_back(links: [Link], gone: StopId, at: StopId, color: Color) -> [Trip] {
+  claim if every link in links { not link.touches(gone) } { result.is_empty() }
+
+  first = links.first() else return []
+  falls_back(first, gone, at, color) + fall_back(links[1..], gone, at, color)
+}
+
+spec fn falls_back(link: Link, gone: StopId, at: StopId, color: Color) -> [Trip] {
+  parcel = link.parcel else return []
+  if link.touches(gone) and parcel.color == color and link.origin(parcel) == at {
+    [parcel.trip]
+  } else {
+    []
+  }
+}
+
+proof fn first_cut_falls_first(links: [Link], index: Size, gone: StopId, at: StopId, color: Color) {
+  require index < links.size and every k in 0..index { not links[k].touches(gone) }
+  claim fall_back(links, gone, at, color)
+    == falls_back(links[index], gone, at, color) + fall_back(links.without(index), gone, at, color)
+
+  if index > 0 {
+    first_cut_falls_first(links[1..], index - 1, gone, at, color)
+    prove links.without(index)[1..] == links[1..].without(index - 1)
+  } else {
+    prove links.without(0) == links[1..]
+  }
 }
 
 // Parcels can't vanish with their stop, so its piles join the back of `heir`'s.
@@ -340,6 +453,14 @@ pub fn Network.remove_stop(edit self, id: StopId, heir: StopId) {
     }
   }
 
+  // Every parcel keeps its trip and its order.
+  claim every other, stop in @stops {
+    (old @stops).has(other) and every color: Color {
+      handed_on = if other == heir { queue_after_cuts(old self, id, id, color) } else { [] }
+      stop.queue(color) == queue_after_cuts(old self, id, other, color) + handed_on
+    }
+  }
+
   while @links.find_where(link => link.touches(id)) is some(index) {
     invariant @made == old @made and @delivered == old @delivered and same_stops(self, old self)
     invariant @links.filter(link => not link.touches(id))
@@ -350,7 +471,30 @@ pub fn Network.remove_stop(edit self, id: StopId, heir: StopId) {
       }
     }
 
+    invariant every other, _ in old @stops {
+      every color: Color {
+        queue_after_cuts(self, id, other, color) == queue_after_cuts(old self, id, other, color)
+      }
+    }
+
+    spec links = @links
+    prove every other, _ in old @stops {
+      every color: Color {
+        fall_back(links, id, other, color)
+          == falls_back(links[index], id, other, color)
+            + fall_back(links.without(index), id, other, color)
+      }
+    } by {
+      first_cut_falls_first(links, index, id, other, color)
+    }
+
     @cut(index)
+  }
+
+  prove every other, stop in @stops {
+    (old @stops).has(other) and every color: Color {
+      stop.queue(color) == queue_after_cuts(old self, id, other, color)
+    }
   }
 
   prove every other, stop in @stops {
@@ -366,13 +510,15 @@ pub fn Network.remove_stop(edit self, id: StopId, heir: StopId) {
   }
 
   gone = @stops.swap_remove(id) else panic("the stop was there")
-  for color in Color.all { @stops[heir].queues[Int(color)].extend(gone.queue(color)) }
+  @stops[heir].queues = parts.one_behind_other(@stops[heir].queues, gone.queues)
   @distances = distance.measure(@stops, @links)
 }
 
 // The same web before its first parcel was made, with a new ledger and a new clock.
 pub fn Network.emptied(self) -> Network {
   claim result.made == [0, 0, 0, 0] and result.delivered == [0, 0, 0, 0]
+  claim result.turned_away == [0, 0, 0, 0] and result.now == 0
+  claim result.trip_ticks == [0, 0, 0, 0] and result.trip_links == [0, 0, 0, 0]
   claim same_stops(result, self)
     and result.links == @links.map(link => Link { ..link, parcel: none })
 

@@ -11,10 +11,15 @@ test "a parcel is still out while it crosses, and lands after 24 ticks" {
   var network = pair()
   network.make(1, :gold)
   network.serve(0, 0)
-  for _ in 0..23 { expect network.advance(0) is none }
+  for _ in 0..23 {
+    network.begin_tick()
+    expect network.advance(0) is none
+  }
+
   expect network.stops.values().map(stop => stop.pile(:gold)) == [0, 0]
   expect network.count_out(:gold) == 1
 
+  network.begin_tick()
   expect network.advance(0)?.color == :gold
   expect network.stops.values().map(stop => stop.pile(:gold)) == [1, 0]
 }

@@ -16,6 +16,10 @@ pub type Queues = [List<Trip>; color_count]
 
 pub const no_queues: Queues = [[], [], [], []]
 
+pub fn one_behind_other(front: Queues, back: Queues) -> Queues {
+  [front[0] + back[0], front[1] + back[1], front[2] + back[2], front[3] + back[3]]
+}
+
 // A place where links meet, and where parcels wait in a pile for each color.
 pub data Stop { at: Vec2, role: Role = :plain, queues: Queues = no_queues }
 

@@ -1,7 +1,7 @@
 // One tick of the clock: parcels land, sinks take theirs, sources make more, and free links choose.
 import random { Rng }
 import ./colors { Color }
-import ./network { Network, same_stops }
+import ./network { Network, is_on_time, same_stops }
 import ./parts { Link, Parcel, Role, StopId }
 import ./turns { goes_back, is_resting, leaving, may_have_loaded, no_new_landings, serve_links }
 
@@ -99,6 +99,7 @@ spec fn moved_on(link: Link) -> Link {
 
 fn move_parcels(edit network: Network, edit events: List<Event>) {
   proved require events.is_empty()
+  proved require every link in network.links { is_on_time(link, network.now - 1) }
   claim landings_were_due(events, old network.links)
   claim same_stops(network, old network)
   claim network.made == old network.made and network.delivered == old network.delivered
@@ -111,7 +112,7 @@ fn move_parcels(edit network: Network, edit events: List<Event>) {
   }
 
   for index in 0..network.links.size {
-    invariant same_stops(network, old network)
+    invariant same_stops(network, old network) and network.now == old network.now
     invariant every k, link in old network.links {
       network.links[k] == if k < index { moved_on(link) } else { link }
     }
