@@ -48,6 +48,11 @@ claim before Network.make(network, id, color) {
   network.stops.get(id) is some(stop) and stop.pile(color) < 55
 }
 
+// A parcel is only turned away where a source of its color is full.
+claim before Network.turn_away(network, color) {
+  any _, stop in network.stops { stop.role == :source(color) and stop.pile(color) >= 55 }
+}
+
 claim never uses Network.add_stop except [editing.add_stop, Scene.build]
 
 var screen: HTMLCanvasElement? = none

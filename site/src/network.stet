@@ -189,6 +189,10 @@ pub fn Network.begin_tick(edit self) {
 
 pub fn Network.make(edit self, id: StopId, color: Color) {
   require @stops.has(id)
+  claim every other: Color {
+    @made[Int(other)] == (old @made)[Int(other)] + Int(other == color)
+  }
+
   claim one_pile_changed(self, old self, id, color, 1)
   claim has_joined(self, old self, id, color, Trip {
     number: (old @made)[Int(color)],
@@ -203,7 +207,14 @@ pub fn Network.make(edit self, id: StopId, color: Color) {
 }
 
 // Counts a parcel that a source had no room to make.
-pub fn Network.turn_away(edit self, color: Color) { @turned_away[Int(color)] += 1 }
+pub fn Network.turn_away(edit self, color: Color) {
+  claim identical(self, Network { ..old self, turned_away: @turned_away })
+  claim every other: Color {
+    @turned_away[Int(other)] == (old @turned_away)[Int(other)] + Int(other == color)
+  }
+
+  @turned_away[Int(color)] += 1
+}
 
 // A link that's free picks up the first parcel of the steepest color, from the higher end.
 pub fn Network.serve(edit self, index: Size, luck: Luck, ticks: CrossingTicks = crossing_ticks) {

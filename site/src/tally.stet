@@ -16,6 +16,10 @@ pub type Reading {
 pub fn Reading.new() -> Reading { Reading {} }
 
 pub fn Reading.of(network: Network, color: Color) -> Reading {
+  claim result.delivered == network.delivered[Int(color)]
+  claim result.turned_away == network.turned_away[Int(color)]
+  claim result.asked - result.turned_away == network.made[Int(color)]
+
   Reading {
     asked: network.made[Int(color)] + network.turned_away[Int(color)],
     delivered: network.delivered[Int(color)],

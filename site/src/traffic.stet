@@ -23,6 +23,7 @@ pub type Event =
 
 pub fn tick(edit network: Network, supply: Supply, edit rng: Rng) -> List<Event> {
   claim same_stops(network, old network) and network.links.size == (old network.links).size
+  claim network.now == old network.now + 1
 
   // Every parcel on a link moves on, and any other that's there has just set out.
   claim every k, link in old network.links { may_have_loaded(network.links[k], moved_on(link)) }
@@ -170,6 +171,20 @@ fn tend_stop(
   edit rng: Rng,
   edit events: List<Event>,
 ) {
+  require network.stops.has(id)
+  spec stop = (old network).stops[id]
+
+  // A parcel that's due is made, or else turned away if the pile is full. No other is either.
+  claim every color: Color {
+    made = network.made[Int(color)] - (old network.made)[Int(color)]
+    turned_away = network.turned_away[Int(color)] - (old network.turned_away)[Int(color)]
+    if stop.role == :source(color) and last Rng.below returned throw and throw < supply {
+      (made, turned_away) == if stop.pile(color) >= 55 { (0, 1) } else { (1, 0) }
+    } else {
+      (made, turned_away) == (0, 0)
+    }
+  }
+
   match network.stops[id].role {
     :plain => {}
     :sink(color) => {
