@@ -13,5 +13,3 @@ pub const color_count = 4
 pub type Counts = [Size; color_count]
 
 pub const no_counts: Counts = [0; color_count]
-
-pub fn add(a: Counts, b: Counts) -> Counts { [a[0] + b[0], a[1] + b[1], a[2] + b[2], a[3] + b[3]] }

@@ -37,7 +37,7 @@ view FocusButton(color: Color) {
   <button
     class="focus ghost small ink-{color.name}"
     aria-pressed={session.focus == color}
-    data-tip="Look at this color's hill alone"
+    data-tip="Look at this color's hill and figures alone"
     on.click={session.toggle_focus(color)}
   >
     <span class="swatch"></span>

@@ -280,7 +280,7 @@ test "coral and aqua deliver about as much as each other over crowded bridges" {
   for seed in 1..=5 {
     var network = Scene.bridges.build(false), rng = random.new(seed)
     for _ in 0..20 * 60 * ticks_per_second { _ = tick(edit network, 600, edit rng) }
-    delivered = colors.add(delivered, network.delivered)
+    for k, count in network.delivered { delivered[k] += count }
   }
 
   (coral, aqua) = (delivered[Int(Color.coral)], delivered[Int(Color.aqua)])
