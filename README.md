@@ -9,13 +9,14 @@ Parcels find their sinks with no routes at all. Every stop keeps a pile for each
 ## What you can do
 - Start from one of five webs or a blank one. **Draw** links, **cut** them, place **sources** (suns) and **sinks** (wells), or **pour** a heap of parcels anywhere.
 - Slide the **hint of distance** up, and watch the hills shrink and the wandering drop. Change how fast the sources work, to overload a web.
-- **Look** at a link to see how it chooses, **follow a parcel** as it wanders, or press a color in the ledger to see its hill alone.
+- Read the **verdict** and the figures for the last minute, and see on the **chart** what each change did.
+- **Look** at a link to see how it chooses, **follow a parcel** as it wanders, or press a color in the ledger to see its hill and its figures alone.
 - Use any tool from the keyboard: Tab to the picture, move with the arrows, and press Space to tap, or hold it to drag.
 
 Each bead is one parcel. A hill shows its piles' average over the last few seconds, with a step for each parcel of height. The wide bands show what a link has lately carried one way, less what it carried back.
 
 ## The rules
-These are proved, in slope.stet, distance.stet, network.stet, traffic.stet, turns.stet and editing.stet, and for the whole page in app.stet.
+These are proved, in slope.stet, distance.stet, network.stet, traffic.stet, turns.stet, editing.stet and tally.stet, and for the whole page in app.stet.
 - **For every color, those made equal those delivered plus those still out,** on piles or on links. That holds through every edit too. "Start again" and choosing a web begin a new ledger.
 - **Parcels leave only at a sink of their own color.** At every tick, each sink takes that whole pile and no other.
 - **A link that's given its turn serves the color with the largest positive difference, counting the hint,** and takes one parcel from the higher end. A tick leaves a link empty only if there's no difference, or if no color with the largest one has a parcel at its higher end.
@@ -30,8 +31,13 @@ These are proved, in slope.stet, distance.stet, network.stet, traffic.stet, turn
 - **If a stop has a link, removing it never puts a parcel on a stop that it wasn't linked to.** Removing any stop leaves every figure in the ledger as it was.
 - **A tick only makes a parcel at a source of its color.**
 - **No parcel is made on a pile of 55 or more, and no tool adds a stop to a web that has 160.**
+- **A parcel that's due at a source is turned away if that pile has 55 or more,** and is made if it hasn't. Nothing else turns one away, and doing so changes no pile and nothing in the ledger.
+- **Every pile is a queue.** A link takes the first parcel, and one that's made, lands, is put back or is handed on joins the back. It keeps the time that it was made, and only a landing adds a link to its count.
+- **Each delivered parcel counts in exactly one trip,** which takes at least 21 ticks for each link that it crossed. A sink adds the time and links of each parcel that it takes to the totals, and nothing else adds to them.
+- **Those asked for equal those turned away, plus those delivered, plus the change in those out,** between any two readings of the totals, for one color or for all. Every figure comes from two such readings. That the right two are used is only tested.
+- **The verdict is the first that fits** its figures. It never says that piles are growing unless more parcels are out than before.
 
-A method that's added to the network later has to keep the ledger and the distances true, and can't move a parcel. Only the clock and the tools may call the ones that can. Once the page has opened, only starting again and choosing a web may call the functions that make a network. The proofs don't stop code from adding another such function, or from putting back an earlier network, as Undo does. They're about calls that finish, and say nothing of speed. That a tool's edit names a stop or a link that exists is checked at run time, on every call.
+A method that's added to the network later has to keep the ledger and the distances true, and can't move a parcel. Only the clock and the tools may call the ones that can. Once the page has opened, only starting again and choosing a web may call the functions that make a network. The proofs don't stop code from adding another such function, or from putting back an earlier network, as Undo does. They're about calls that finish, and say nothing of speed. That a tool's edit names a stop or a link that exists is checked at run time, on every call, and so is that no count in the figures is below zero.
 
 These are only tested:
 - that the die is fair, and that equally steep links are equally likely to go first
@@ -42,6 +48,9 @@ These are only tested:
 - that a parcel which is carried straight back does get each time from 21 to 27 ticks
 - that the five webs come to deliver about as much as they make, and that a hint cuts the wandering
 - that a tick's events tell what really happened, which the followed parcel, the currents and the ripples go by
+- that the last minute and each step cover the right seconds and the right color, against a slow model that follows every parcel through random edits, and how averages are rounded
+- that measuring never changes what any parcel does. The history can only read the network, and a link is proved to choose by its piles' sizes and the hint alone. That the dice fall as they did is tested against five runs that were recorded before anything was measured
+- what a step says was changed, how long a source is struck out, and what fits in the window
 - the rules for the hills, below, most of them on generated webs and piles
 - what the page says and draws, which includes a hill's step for each parcel, and the clean edge of a step on a tall, level hill
 
@@ -83,6 +92,11 @@ Hills go by where the stops are, and not by the links. So one can lean across a 
 - Removing a stop cuts its links, and hands its piles to the nearest of the stops that it was linked to. That one takes them all, even if it brings a pile over 55.
 - A stop with no links hands its piles to the nearest stop, and if it held any parcels, the page says how many. The last stop can't be removed.
 - A source turns parcels away, and pouring stops, while that pile has 55 parcels or more, whatever the hint. So a very long detour may go unused.
+- A parcel that's being followed is still followed if its stop is removed.
+- A poured parcel's trip begins at the last tick before the pour. An average's half is rounded up.
+- The chart's steps count from the start of the history. After its 30 whole steps comes the one that's under way, drawn faintly, with its whole seconds so far. A change marks it at once, even while paused.
+- A step's mark and its changes show whichever color is pressed, since colors share the links. The links that go with a removed stop don't count as cut, and a pour that adds nothing marks nothing.
+- The first screen has had a head start of 20 seconds, which is in its history.
 - A web can have 160 stops.
 - A drawn web lasts until the page is closed. If a web has been changed, choosing another offers Undo for 30 seconds, and the browser asks before a reload.
 - No link lies over a stop that it doesn't join. A line that would is laid by way of that stop, and a tap on a link means the nearest stop.
@@ -94,9 +108,10 @@ It's all in site/src.
 | Part | Files |
 |-|-|
 | The rules | colors, parts, slope, network, distance, traffic, turns |
-| The world, and what watches it | world, scenes, terrain, currents, wandering, journey, traces, profile, comparison |
+| The world, and what watches it | world, scenes, terrain, currents, journey, traces, profile, comparison |
+| Measuring | tally, history, changes, wording |
 | Editing | hand, editing, geometry |
 | Drawing | picture, lens, draw_hills, draw_links, draw_currents, draw_stops, overlay, marks |
-| The page | app, session, toolbar, panel, ledger, side_view, follower, link_card, help, keys |
+| The page | app, session, toolbar, panel, minute, chart, ledger, side_view, follower, link_card, help, keys |
 
-The page uses Stet's look, icons, data table, dialog, toasts, tooltips and shortcuts. The card for a link is a plain list and not a data table, since it's a diagram of arrows and bars that the pointer passes through. extra/gestures isn't used, since the whole web is always in view and every drag belongs to a tool.
+The page uses Stet's look, icons, data table, dialog, tabs, toasts, tooltips, shortcuts and list keys. Stet has no part for charts, so those are SVG. The last minute is five labeled numbers and not a data table, since it has no rows. The card for a link is a plain list and not a data table, since it's a diagram of arrows and bars that the pointer passes through. extra/gestures isn't used, since the whole web is always in view and every drag belongs to a tool.
