@@ -435,9 +435,6 @@ proof fn first_cut_falls_first(links: [Link], index: Size, gone: StopId, at: Sto
 
   if index > 0 {
     first_cut_falls_first(links[1..], index - 1, gone, at, color)
-    prove links.without(index)[1..] == links[1..].without(index - 1)
-  } else {
-    prove links.without(0) == links[1..]
   }
 }
 
