@@ -27,7 +27,11 @@ pub fn Stop.queue(self, color: Color) -> [Trip] { @queues[Int(color)] }
 
 pub fn Stop.pile(self, color: Color) -> Size { @queues[Int(color)].size }
 
-pub fn Stop.piles(self) -> Counts { [@pile(:coral), @pile(:gold), @pile(:aqua), @pile(:violet)] }
+pub fn Stop.piles(self) -> Counts {
+  claim every color: Color { result[Int(color)] == @pile(color) }
+
+  [@pile(:coral), @pile(:gold), @pile(:aqua), @pile(:violet)]
+}
 
 // A link takes this many ticks to cross, however long it's drawn.
 pub const crossing_ticks = 24
