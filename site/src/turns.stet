@@ -36,6 +36,12 @@ pub fn serve_links(edit network: Network, edit rng: Rng, edit events: List<Event
     invariant are_distinct(turns) and are_complete(network, turns)
 
     index = turns.remove(first).index
+
+    // Without this step, the proof takes a long search.
+    prove every k, link in network.links {
+      k == index or link.parcel is not none or any turn in turns { turn.index == k }
+    }
+
     parcel = take_turn(edit network, index, landed_from(network.links[index], events), edit rng)
     link = network.links[index]
     events.push(:left(link, parcel))
