@@ -8,6 +8,7 @@ Parcels find their sinks with no routes at all. Every stop keeps a pile for each
 
 ## What you can do
 - Start from one of five webs or a blank one. **Draw** links, **cut** them, place **sources** (suns) and **sinks** (wells), or **pour** a heap of parcels anywhere.
+- **Take back** your last change to the web, with the button, Ctrl+Z or Cmd+Z.
 - Slide the **hint of distance** up, and watch the hills shrink and the wandering drop. Change how fast the sources work, to overload a web.
 - Read the **verdict** and the figures for the last minute, and see on the **chart** what each change did.
 - **Look** at a link to see how it chooses, **follow a parcel** as it wanders, or press a color in the ledger to see its hill and its figures alone.
@@ -68,11 +69,25 @@ Times are the world's, at 60 ticks a second, whatever the speed.
   3. "Nothing to carry", if none was delivered.
   4. "Piles are growing", if fewer than nine tenths as many were delivered as asked for.
   5. "Keeping up".
-- **The chart** shows the last five minutes in steps of 10 seconds. A step is marked if you changed the web, poured or moved a slider in it. Choosing a step, by pointer, touch or keys, gives its own figures and what you changed, with only a slider's last value.
+- **The chart** shows the last five minutes in steps of 10 seconds. A step is marked if you changed the web, took a change back, poured or moved a slider in it. Choosing a step, by pointer, touch or keys, gives its own figures and what you changed, with only a slider's last value.
 - While a color is pressed in the ledger, the figures, verdict and chart are that color's alone, for the past as well. Starting again or choosing a web begins a new history, and Undo brings the old one back with its web.
 - At 1100 by 700, the sliders, verdict, figures, chart and followed parcel's report all show at once, and the ledger and the hills from the side are each one press away. At 390 by 800, the verdict and the hint's slider show along with the whole map.
 
 **One minute can't tell hills that are still building from an overload.** Both read "Piles are growing". Give it a few minutes, and see on the chart whether the deliveries climb to meet those asked for.
+
+## Taking back
+- A *change* is one tap or one whole drag with Cut, Draw, Source or Sink that altered the web. Pouring and the sliders aren't changes here.
+- Each press takes back the latest change that's left, for up to the last 50, paused or playing. There's no redo.
+- **A change is taken back whole or not at all.** Afterward the stops, their places, the links, the sources and the sinks are just as they were before it. A stop or a link comes back empty.
+- **Taking back never alters the figures of a second that's over.** The clock, the sliders and the chart's past aren't wound back. The step is marked "Took back 1 change", which doesn't also count as drawing, cutting or placing.
+- With nothing to take back, or during a drag, the button is disabled and the keys do nothing.
+- Starting again keeps the changes that can be taken back. Choosing a web begins with none, and the Undo that brings a web back brings them too.
+- The button is in view at 1100 by 700 and at 390 by 800.
+
+The ticket didn't say what becomes of the parcels on what goes, so the older rules decide.
+- **Taking back is refused if it would leave parcels with no stop,** since none may be lost. That's the first change on a blank web, while any parcel is out. The page says so, and the change can still be taken back after starting again.
+- A link that goes puts its parcel back where it came from. Stops go one at a time, as Cut removes them, beginning with those that are the most links from a stop that stays. So their parcels are handed along the links that were drawn, and don't jump a gap.
+- If what goes has no link to the rest, its parcels gather at its stop that's nearest the rest. That one hands them to the nearest stop, and the page says how many.
 
 ## The hills
 A hill shows only where there are parcels of its color, or lately were. Call a place and a stop *near* if they're within one and a half of the links that Draw lays in open ground. Going by the piles' recent averages:
