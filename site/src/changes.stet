@@ -1,20 +1,9 @@
 // What a person has changed, which is found by comparing the web before and after.
 import ./colors { Color, Counts, no_counts }
-import ./network { Network }
-import ./parts { Role, StopId }
+import ./outline { Outline }
 import ./slope { Hint, parcel_height }
 import ./traffic { Supply }
 import ./wording { one_decimal }
-
-// A web without its parcels. A stop never moves, so its id stands for its place.
-pub type Outline { roles: Map<StopId, Role>, links: List<(StopId, StopId)> }
-
-pub fn Outline.of(network: Network) -> Outline {
-  Outline {
-    roles: Map.of_pairs(network.stops.map((id, stop) => (id, stop.role))),
-    links: network.links.map(link => (link.a, link.b)),
-  }
-}
 
 // A slider has only its last value.
 pub data Changes {
@@ -35,18 +24,17 @@ pub fn Changes.is_empty(self) -> Bool { self == Changes {} }
 // The links that go with a removed stop don't count as cut.
 pub fn Changes.add_edit(edit self, before: Outline, after: Outline) {
   if before == after { return }
-  @stops_added += after.roles.count((id, _) => not before.roles.has(id))
-  @stops_removed += before.roles.count((id, _) => not after.roles.has(id))
+  @stops_added += after.stops.count((id, _) => not before.stops.has(id))
+  @stops_removed += before.stops.count((id, _) => not after.stops.has(id))
 
-  (had, has) = (Set.of(before.links), Set.of(after.links))
-  @links_drawn += after.links.count(link => not had.has(link))
+  @links_drawn += after.links.count(link => not before.links.has(link))
   @links_cut += before.links.count(
-    ((a, b)) => not has.has((a, b)) and after.roles.has(a) and after.roles.has(b)
+    ((a, b)) => not after.links.has((a, b)) and after.stops.has(a) and after.stops.has(b)
   )
 
-  for id, role in after.roles {
-    if role == (before.roles.get(id) else :plain) { continue }
-    match role {
+  for id, site in after.stops {
+    if site.role == (before.stops.get(id)?.role else :plain) { continue }
+    match site.role {
       :source(_) => @sources_placed += 1
       :sink(_) => @sinks_placed += 1
       :plain => @made_plain += 1

@@ -146,14 +146,23 @@ pub fn snip(edit network: Network, at: Vec2) -> ignorable Size {
   claim every color: Color { network.count_out(color) == before.count_out(color) }
 
   if stop_near(network, at, scissors_reach) is some(id) {
-    nearest_first = stops_by_distance(network, network.stops[id].at)
-    nearest = nearest_first.first_where(other => other != id) else fail Refusal.last_stop
-    nearest_linked = nearest_first.first_where(other => network.are_linked(id, other))
-    jumped = if nearest_linked is none { network.stops[id].piles().sum() } else { 0 }
-    network.remove_stop(id, nearest_linked else nearest)
-    return jumped
+    if network.stops.size == 1 { fail Refusal.last_stop }
+    return remove_stop(edit network, id)
   }
 
   if link_near(network, at, scissors_reach) is some(index) { network.cut(index) }
   0
+}
+
+// Its piles go to the nearest stop that it's linked to. Returns how many parcels had to jump, as
+// `snip` does.
+pub fn remove_stop(edit network: Network, id: StopId) -> Size {
+  require network.stops.has(id) and network.stops.size > 1
+
+  nearest_first = stops_by_distance(network, network.stops[id].at)
+  nearest = nearest_first.first_where(other => other != id) else panic("there's another stop")
+  nearest_linked = nearest_first.first_where(other => network.are_linked(id, other))
+  jumped = if nearest_linked is none { network.stops[id].piles().sum() } else { 0 }
+  network.remove_stop(id, nearest_linked else nearest)
+  jumped
 }

@@ -349,6 +349,13 @@ pub fn Network.add_stop(edit self, at: Vec2) -> StopId {
   @next_id - 1
 }
 
+// A stop that was removed comes back with its old id, and is plain and empty.
+pub fn Network.put_back_stop(edit self, id: StopId, at: Vec2) {
+  require not @stops.has(id) and id < @next_id
+
+  @stops[id] = Stop { at }
+}
+
 pub fn Network.set_role(edit self, id: StopId, role: Role) {
   require @stops.has(id)
   claim @stops.keys() == (old @stops).keys() and @links == old @links
@@ -520,6 +527,13 @@ pub fn Network.remove_stop(edit self, id: StopId, heir: StopId) {
   gone = @stops.swap_remove(id) else panic("the stop was there")
   @stops[heir].queues = parts.one_behind_other(@stops[heir].queues, gone.queues)
   @distances = distance.measure(@stops, @links)
+}
+
+// Removes every stop and link. The ledger and the clock go on, so no parcel may be out.
+pub fn Network.clear(edit self) {
+  proved require every color: Color { @made[Int(color)] == @delivered[Int(color)] }
+
+  (@stops, @links, @distances) = (Map(), [], Map())
 }
 
 // The same web before its first parcel was made, with a new ledger and a new clock.

@@ -2,13 +2,13 @@
 // carries on if the browser takes that away.
 import random { Rng }
 import shading { Camera2d, Vec2 }
-import ./changes { Outline }
 import ./colors { Color, Counts }
 import ./currents { Currents }
 import ./history { History }
 import ./journey { Journey }
 import ./lens
 import ./network { Network }
+import ./outline { Outline }
 import ./scenes { Scene }
 import ./slope { Hint }
 import ./terrain { Terrain }
