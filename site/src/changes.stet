@@ -14,6 +14,7 @@ pub data Changes {
   sources_placed: Size = 0,
   sinks_placed: Size = 0,
   made_plain: Size = 0,
+  taken_back: Size = 0,
   poured: Counts = no_counts,
   hint: Hint? = none,
   supply: Supply? = none,
@@ -52,6 +53,7 @@ pub fn Changes.phrases(self) -> List<Text> {
     (@sources_placed, "Placed {@sources_placed.with_noun("source", "sources")}"),
     (@sinks_placed, "Placed {@sinks_placed.with_noun("sink", "sinks")}"),
     (@made_plain, "Made {@made_plain.with_noun("stop", "stops")} plain"),
+    (@taken_back, "Took back {@taken_back.with_noun("change", "changes")}"),
   ]
   var found = counted.filter(((count, _)) => count > 0).map(((_, phrase)) => phrase)
 

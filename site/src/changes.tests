@@ -7,6 +7,7 @@ fn drag(edit world: World, tool: Tool, path: [Vec2], color: Color = :violet) {
   var hand = Hand()
   hand.pick_up(tool)
   hand.color = color
+  world.begin_gesture()
   world.use_tool((edit network) => hand.press(edit network, path[0]))
   for at in path[1..] {
     world.use_tool((edit network) => hand.move(edit network, at))
@@ -76,4 +77,37 @@ test "a stroke that runs out of stops is told as far as it got" {
   for k in 0..158 { _ = world.network.add_stop(vec2(F32(k) * 30, 100)) }
   expect drag(edit world, :draw, [vec2(0, 0), vec2(60, 0)]) fails Refusal.too_many_stops
   expect said(world) == ["Added 2 stops", "Drew 1 link"]
+
+  world.take_back()
+  expect world.network.stops.size == 158 and world.network.links.is_empty()
+}
+
+test "taking back is told, and doesn't also count as drawing, cutting or placing" {
+  var world = line()
+  drag(edit world, :cut, [vec2(15, 0)])
+  drag(edit world, :sink, [vec2(37, 10)])
+  world.run(10.0)
+  world.take_back()
+  expect said(world) == ["Took back 1 change"]
+
+  // The last press has nothing to take back.
+  for _ in 0..3 { world.take_back() }
+  expect said(world) == ["Took back 3 changes"]
+}
+
+test "a drawn link that's taken back leaves no scar, and a cut one loses its scar" {
+  var world = line()
+  drag(edit world, :draw, [vec2(7, 26)])
+  drag(edit world, :cut, [vec2(7, 0)])
+  drag(edit world, :draw, [vec2(7, 26), vec2(7, 24), vec2(15, 4)])
+  drag(edit world, :draw, [vec2(0, 0), vec2(6, 11)])
+  expect said(world) == ["Added 2 stops", "Drew 3 links", "Cut 1 link"]
+  for _ in 0..3 {
+    world.run(1.0)
+    expect world.traces.scars.size == 1
+    world.take_back()
+  }
+
+  world.run(1.0)
+  expect world.network.links.size == 3 and world.traces.scars.is_empty()
 }

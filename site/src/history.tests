@@ -218,6 +218,25 @@ test "three bridges are enough, and two aren't" {
   expect since.count(step => step.tally.delivered < step.tally.asked) >= 10
 }
 
+test "the web recovers once a cut bridge is taken back" {
+  var world = World(:bridges)
+  world.run(240.0)
+  links = world.network.links.map(link => (link.a, link.b))
+  world.use_tool((edit network) => editing.slash(edit network, vec2(4, -60), vec2(4, -25)))
+  bridge = links.first_where(((a, b)) => not world.network.are_linked(a, b)) else panic("it's cut")
+  world.run(120.0)
+  before = world.history.last_minute(none)
+  expect before.delivered < 320
+
+  world.take_back()
+  expect world.network.links.has(Link { a: bridge.0, b: bridge.1, parcel: none })
+  expect world.history.last_minute(none) == before
+
+  world.run(120.0)
+  expect world.history.last_minute(none).delivered > 350 and verdict(world) == "Keeping up"
+  expect marks(world) == [(24, ["Cut 1 link"]), (36, ["Took back 1 change"])]
+}
+
 // ## A slow model, from the ticket's words
 
 // A link is named by the stop that its parcel left, and then the one that it's heading for.

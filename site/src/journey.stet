@@ -74,18 +74,22 @@ fn Journey.arrive(edit self, network: Network, at: StopId) {
   if @path.size > longest_path { _ = @path.remove(0) }
 }
 
-// Finds the parcel again, if a cut has put it back or its stop has been removed.
+// Finds the parcel again, if a cut has put it back or its stop has been removed. That stop may be
+// back by now, without it.
 pub fn Journey.catch_up_with_edits(edit self, network: Network) {
   was_moved = match @place {
-    :waiting(at) => not network.stops.has(at)
+    :waiting(at) => not @is_waiting_at(network, at)
     :crossing(_, _) => @riding(network) is none
     :delivered => false
   }
 
   if not was_moved { return }
-  holder = network.stops.keys()
-    .first_where(id => network.stops[id].queue(@color).any(trip => trip.number == @number))
+  holder = network.stops.keys().first_where(id => @is_waiting_at(network, id))
   @arrive(network, holder else panic("an edit loses no parcel"))
+}
+
+fn Journey.is_waiting_at(self, network: Network, id: StopId) -> Bool {
+  network.stops.get(id) is some(stop) and stop.queue(@color).any(trip => trip.number == @number)
 }
 
 fn Journey.riding(self, network: Network) -> Parcel? {

@@ -72,3 +72,12 @@ test "a parcel is still followed when its link is cut, and when its stop goes" {
   run(edit network, edit journey, 25)
   expect journey.place == :delivered and (journey.crossings, journey.ticks) == (1, 30)
 }
+
+test "a parcel is still followed when its stop goes and comes back between two frames" {
+  var network = row()
+  var journey = last_of(edit network, 1)
+  network.remove_stop(0, 1)
+  network.put_back_stop(0, vec2(0, 0))
+  journey.catch_up_with_edits(network)
+  expect journey.place == :waiting(1)
+}

@@ -61,6 +61,11 @@ pub fn Traces.follow(edit self, network: Network, seconds: F32) {
   @links = links
 }
 
+// The links that have just gone weren't cut.
+pub fn Traces.leave_no_scars(edit self, network: Network) {
+  @links = Set.of(network.links.map(ends))
+}
+
 pub fn Traces.lift_bars(edit self) { @bars.clear() }
 
 fn ends(link: Link) -> (StopId, StopId) { (min(link.a, link.b), max(link.a, link.b)) }

@@ -19,7 +19,12 @@ import ./traffic { Supply, ticks_per_second }
 // it names none.
 pub type Tracking = off | awaited(Color?) | following(Journey)
 
-// `early` is the part of a tick that has passed since the last whole one.
+// How many changes can be taken back.
+const most_kept = 50
+
+// `early` is the part of a tick that has passed since the last whole one. `earlier` has the web as
+// it was before each change that can be taken back, with the latest last, and `is_gesture_kept`
+// says whether the tap or drag that's under way has its entry there yet.
 pub type World {
   pub readonly scene: Scene,
   pub network: Network,
@@ -32,6 +37,8 @@ pub type World {
   pub readonly early: F64 = 0.0,
   is_upright: Bool,
   as_built: Outline,
+  earlier: List<Outline> = [],
+  is_gesture_kept: Bool = false,
   rng: Rng,
 }
 
@@ -47,8 +54,14 @@ pub fn World.new(scene: Scene, is_upright: Bool = false) -> World {
   }
 }
 
-// Whether a person has changed the scene's stops, links, sources or sinks.
-pub fn World.is_edited(self) -> Bool { Outline.of(@network) != @as_built }
+// Whether a person has changed the scene's stops, links, sources or sinks, and not taken that back.
+pub fn World.is_edited(self) -> Bool { @has_changes() or Outline.of(@network) != @as_built }
+
+// Whether there's a change to take back.
+pub fn World.has_changes(self) -> Bool { not @earlier.is_empty() }
+
+// All that the tools do from here to the next call is one change.
+pub fn World.begin_gesture(edit self) { @is_gesture_kept = false }
 
 // A tool gets at the network through here, so that the history hears what it did. That goes for
 // one that's refused partway, too.
@@ -63,9 +76,26 @@ pub fn World.use_tool<E>(edit self, work: fn(edit Network) fails E) fails E {
 }
 
 fn World.note_edit(edit self, outline: Outline, made: Counts) {
+  after = Outline.of(@network)
   edit changes = @history.latest_changes()
-  changes.add_edit(outline, Outline.of(@network))
+  changes.add_edit(outline, after)
   for k, count in made { changes.poured[k] += @network.made[k] - count }
+
+  if @is_gesture_kept or after == outline { return }
+  @is_gesture_kept = true
+  if @earlier.size == most_kept { _ = @earlier.remove(0) }
+  @earlier.push(outline)
+}
+
+// Takes back the latest change that's left, if any. Returns how many parcels had to jump, as
+// `Outline.restore` does.
+pub fn World.take_back(edit self) -> ignorable Size {
+  outline = @earlier.last() else return 0
+  jumped = outline.restore(edit @network)
+  _ = @earlier.pop()
+  @history.latest_changes().taken_back += 1
+  @traces.leave_no_scars(@network)
+  jumped
 }
 
 pub fn World.set_hint(edit self, hint: Hint) {

@@ -1,6 +1,8 @@
+import random
 import shading { vec2 }
 import ./hand { Hand, Tool }
-import ./parts { Trip }
+import ./outline { NoStopLeft }
+import ./parts { StopId, Trip }
 
 // Returns how many parcels were made and how many were delivered.
 fn run_minutes(edit world: World, minutes: Int) -> (Int, Int) {
@@ -132,4 +134,139 @@ test "starting again lifts the bar from a source that was turning parcels away" 
   expect world.traces.bars.size == 1
   world.empty_piles()
   expect world.traces.bars.is_empty() and world.network.turned_away.sum() == 0
+}
+
+// ## Taking back
+
+// A gesture that's refused partway ends there, as it does on the page.
+fn gesture(edit world: World, tool: Tool, path: [Vec2]) {
+  var hand = Hand()
+  hand.pick_up(tool)
+  world.begin_gesture()
+  {
+    world.use_tool((edit network) => hand.press(edit network, path[0]))
+    for at in path[1..] {
+      world.run(0.1)
+      world.use_tool((edit network) => hand.move(edit network, at))
+    }
+
+    world.use_tool((edit network) => hand.release(edit network))
+  } catch _ {}
+}
+
+// The web in words, without the help of an Outline.
+fn described(network: Network) -> List<Text> {
+  stops = network.stops.map((id, stop) => {
+    role = match stop.role {
+      :plain => "plain"
+      :source(color) => "{color.name} source"
+      :sink(color) => "{color.name} sink"
+    }
+
+    "{id} at {stop.at.x}, {stop.at.y} is {role}"
+  })
+
+  (stops + network.links.map(link => "{link.a} to {link.b}")).sorted()
+}
+
+fn parcels_out(network: Network) -> List<Trip> {
+  waiting =
+    network.stops.values().flat_map(stop => Color.all.flat_map(color => stop.queue(color).list()))
+  (waiting + network.links.filter_map(link => link.parcel?.trip)).sorted_by(
+    trip => (trip.number, trip.began, trip.links)
+  )
+}
+
+// The parcels that no links would take to any of these stops, once those on links are put back.
+fn stranded(network: Network, staying: [StopId]) -> Int {
+  var reached = Set.of(staying)
+  while network.links.first_where(link => reached.has(link.a) != reached.has(link.b))
+      is some(link) {
+    for id in [link.a, link.b] { reached.add(id) }
+  }
+
+  network.stops.filter((id, _) => not reached.has(id)).values().sum(stop => stop.piles().sum())
+    + network.links.count(link => link.parcel is not none and not reached.has(link.a))
+}
+
+// `webs` is a slow model, which has the whole network as it was before each change that's left.
+fn expect_taken_back(edit world: World, edit webs: List<Network>) {
+  before = copy world
+  wanted = webs.last() else {
+    expect not world.has_changes() and world.take_back() == 0 and world.network == before.network
+    return
+  }
+
+  if wanted.stops.is_empty() and not parcels_out(world.network).is_empty() {
+    expect world.take_back() fails NoStopLeft {}
+    expect world.network == before.network and world.history == before.history
+    return
+  }
+
+  staying = wanted.stops.keys().filter(id => before.network.stops.has(id))
+  expect world.take_back() == stranded(before.network, staying)
+  expect described(world.network) == described(wanted)
+  expect parcels_out(world.network) == parcels_out(before.network)
+  expect (world.network.now, world.network.hint) == (before.network.now, before.network.hint)
+  for id, stop in world.network.stops { expect staying.has(id) or stop.piles().sum() == 0 }
+  for link in world.network.links {
+    expect link.parcel
+      == before.network.links.first_where(other => other.joins(link.a, link.b))?.parcel
+  }
+
+  expect world.history.last_minute(none) == before.history.last_minute(none)
+  for k, step in before.history.steps(none) {
+    expect world.history.steps(none)[k].tally == step.tally
+  }
+
+  _ = webs.pop()
+}
+
+test "whatever the tools do as a web runs, taking back agrees with a model that copies it" {
+  set_time_limit(120s)
+
+  var world = World(each(Scene.blank, :roads, :maze)), rng = random.new(each(1..=6))
+  var webs = List<Network>()
+  for turn in 0..300 {
+    // The first half piles up changes, and the second mostly takes them back.
+    if rng.chance(if turn < 150 { 0.15 } else { 0.7 }) {
+      expect_taken_back(edit world, edit webs)
+    } else if rng.chance(0.03) {
+      world.empty_piles()
+      world.set_hint(rng.below(21))
+    } else {
+      var path = List<Vec2>()
+      for _ in 0..=rng.below(2) * rng.below(4) {
+        path.push(vec2(F32(rng.between(-80, 80)), F32(rng.between(-60, 60))))
+      }
+
+      stops = world.network.stops.values()
+      if not stops.is_empty() and rng.chance(0.5) { path[0] = stops[rng.below(stops.size)].at }
+      before = copy world.network
+      gesture(edit world, Tool.all[rng.below(Tool.all.size)], path)
+      if described(world.network) != described(before) { webs.push(before) }
+      if webs.size > 50 { _ = webs.remove(0) }
+    }
+
+    expect world.has_changes() == not webs.is_empty()
+    if world.tracking is :off { world.tracking = :awaited(:violet) }
+    if rng.chance(0.5) {
+      world.run(0.4)
+      expect_really_there(world)
+    }
+  }
+}
+
+test "a web counts as edited until its changes are all taken back" {
+  var world = World(:roads)
+  (a, b) = (world.network.stops[0].at, world.network.stops[1].at)
+  gesture(edit world, :cut, [a.mix(b, 0.5)])
+  gesture(edit world, :draw, [a, b])
+  expect described(world.network) == described(World(:roads).network)
+  for _ in 0..2 {
+    expect world.is_edited()
+    world.take_back()
+  }
+
+  expect not world.is_edited()
 }
