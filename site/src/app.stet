@@ -9,6 +9,7 @@ import ./hand { Hand }
 import ./keys
 import ./link_card { LinkCard }
 import ./network { Network }
+import ./outline { Outline }
 import ./panel { Panel }
 import ./picture
 import ./scenes { Scene, suggestion }
@@ -18,7 +19,8 @@ import ./traffic
 import ./turns
 import ./world { World }
 
-// Whatever is added to the page, only the clock and these tools can make, move or take a parcel.
+// Whatever is added to the page, only the clock, these tools and taking back can make, move or take
+// a parcel.
 claim never uses Network.make except [traffic.tick, editing.pour]
 claim never uses Network.turn_away except [traffic.tick]
 claim never uses Network.begin_tick except [traffic.tick]
@@ -26,8 +28,9 @@ claim never uses Network.advance except [traffic.tick]
 claim never uses Network.deliver except [traffic.tick]
 claim never uses Network.serve except [turns.take_turn]
 claim never uses turns.take_turn except [traffic.tick]
-claim never uses Network.cut except [editing.slash, editing.snip, Scene.build]
-claim never uses Network.remove_stop except [editing.snip]
+claim never uses Network.cut except [editing.slash, editing.snip, Outline.restore, Scene.build]
+claim never uses Network.remove_stop except [editing.snip, Outline.restore]
+claim never uses Network.clear except [Outline.restore]
 
 // Nor can it get round those lines by running the clock or a tool from somewhere else.
 claim never uses traffic.tick except [World.run]
@@ -35,6 +38,8 @@ claim never uses World.run except [session.advance, session.first_world]
 claim never uses editing.pour except [Hand.press, Hand.hold]
 claim never uses editing.slash except [Hand.move]
 claim never uses editing.snip except [Hand.release]
+claim never uses Outline.restore except [World.take_back]
+claim never uses World.take_back except [session.take_back]
 
 // A new ledger only comes from starting again, or from choosing a web.
 claim never uses Network.emptied except [World.empty_piles]
@@ -54,6 +59,7 @@ claim before Network.turn_away(network, color) {
 }
 
 claim never uses Network.add_stop except [editing.add_stop, Scene.build]
+claim never uses Network.put_back_stop except [Outline.restore]
 
 var screen: HTMLCanvasElement? = none
 var has_gpu: Bool? = none

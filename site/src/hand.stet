@@ -28,24 +28,26 @@ pub type Grip =
   | drawing(anchor: StopId)
   | pouring(until_next: F64)
 
-// `at` is none while the pointer is off the picture.
+// `at` is none while the pointer is off the picture. A tool that acts at once has no grip, even
+// while it `is_down`.
 pub type Hand {
   pub readonly tool: Tool = :cut,
   pub color: Color = :violet,
   pub readonly at: Vec2? = none,
   pub readonly grip: Grip? = none,
+  pub readonly is_down: Bool = false,
   watched: (StopId, StopId)? = none,
 }
 
 pub fn Hand.new() -> Hand { Hand {} }
 
-pub fn Hand.pick_up(edit self, tool: Tool) { (@tool, @grip, @watched) = (tool, none, none) }
+pub fn Hand.pick_up(edit self, tool: Tool) { (@tool, @grip, @is_down, @watched) = (tool, none, false, none) }
 
 // Ends any gesture without finishing it.
-pub fn Hand.withdraw(edit self) { (@at, @grip) = (none, none) }
+pub fn Hand.withdraw(edit self) { (@at, @grip, @is_down) = (none, none, false) }
 
 pub fn Hand.press(edit self, edit network: Network, at: Vec2) {
-  @at = at
+  (@at, @is_down) = (at, true)
   match @tool {
     :look => @watch(network, at)
     :cut => @grip = :about_to_cut(at)
@@ -97,6 +99,7 @@ fn Hand.draw(edit self, edit network: Network, anchor: StopId, from: Vec2, to: V
 
 // Returns how many parcels had to jump, as `editing.snip` does.
 pub fn Hand.release(edit self, edit network: Network) -> ignorable Size {
+  @is_down = false
   (some(grip), some(at)) = (@grip.take(), @at) else return 0
   match grip {
     :about_to_cut(start) => return editing.snip(edit network, start)

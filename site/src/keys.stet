@@ -6,7 +6,7 @@ import ./hand { Tool }
 import ./scenes { spacing }
 import ./session
 
-pub type Action = pick_up(Tool) | pause | start_again | follow
+pub type Action = pick_up(Tool) | take_back | pause | start_again | follow
 
 pub const commands: List<Command<Action>> = Tool.all.map(tool => Command {
   id: Action.pick_up(tool),
@@ -14,6 +14,7 @@ pub const commands: List<Command<Action>> = Tool.all.map(tool => Command {
   keys: "{Int(tool) + 1}",
 })
   + [
+    Command { id: Action.take_back, label: "Take back", keys: "mod+z" },
     Command { id: Action.pause, label: "Pause or play", keys: "p" },
     Command { id: Action.follow, label: "Follow a parcel", keys: "f" },
     Command { id: Action.start_again, label: "Start again", keys: "r" },
@@ -24,6 +25,7 @@ var listener = Listener()
 pub fn press(event: KeyEvent) {
   match @listener.press(event, commands) else return {
     :pick_up(tool) => session.pick_up(tool)
+    :take_back => session.take_back()
     :pause => session.toggle_pause()
     :start_again => session.empty_piles()
     :follow => session.follow_a_parcel()

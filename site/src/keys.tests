@@ -23,6 +23,8 @@ test "the explanation opens and closes" {
   tab.click("How it works")
   expect tab.has_text(role(:dialog), "If nothing differs, it rests.")
   expect tab.has_text(role(:dialog), "can't tell hills that are still building from an overload")
+  tab.click("Keys")
+  expect tab.has_text(css(".help dl"), "Take back") and tab.texts(css(".help kbd")).has("Z")
   tab.click("Close")
   expect tab.count(role(:dialog)) == 0
 }

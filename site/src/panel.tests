@@ -125,6 +125,8 @@ fn is_in_view(tab: BrowserTab, selector: Str, width: F64, height: F64) -> Bool {
   0.0 <= box.x < box.x + box.width <= width and 0.0 <= box.y < box.y + box.height <= height
 }
 
+const take_back = ".toolbox .row > button"
+
 test "at 1100 by 700, a delivered parcel's report is in view with the sliders and the figures" {
   set_time_limit(240s)
 
@@ -135,7 +137,7 @@ test "at 1100 by 700, a delivered parcel's report is in view with the sliders an
   wait(10s)
   expect tab.texts(css(".follower p"))
     == ["Delivered after crossing 16 links in 6.4 seconds. The shortest way was 16."]
-  expect is_in_view(tab, ".chart svg", 1100.0, 700.0)
+  for part in [".chart svg", take_back] { expect is_in_view(tab, part, 1100.0, 700.0) }
   for detail in ["Ledger", "Hills", "Chart"] {
     tab.click(detail)
     for part in ["h1", "#hint", "#supply", ".verdict", ".figures", ".details", ".follower p"] {
@@ -155,6 +157,8 @@ test "at 1100 by 700, a step with every kind of change leaves room for a long re
     drag(tab, [vec2(F32(x), 0)])
   }
 
+  drag(tab, [vec2(0, 40)])
+  tab.click("Take back")
   tab.click("Pour")
   for color in Color.all {
     tab.click("Add {color.name}")
@@ -167,7 +171,7 @@ test "at 1100 by 700, a step with every kind of change leaves room for a long re
   wait(3s)
   tab.press_in(css(".chart svg"), "home")
   expect tab.texts(css(".step .changed")) == [
-    "Added 4 stops · Removed 1 stop · Drew 3 links · Cut 1 link · Placed 1 source · Placed 1 sink · Made 1 stop plain · Poured 1 coral, 1 gold, 1 aqua, 1 violet · Hint 1.5 · Sources 10.0 a second",
+    "Added 5 stops · Removed 1 stop · Drew 3 links · Cut 1 link · Placed 2 sources · Placed 1 sink · Made 1 stop plain · Took back 1 change · Poured 1 coral, 1 gold, 1 aqua, 1 violet · Hint 1.5 · Sources 10.0 a second",
   ]
   expect tab.has_text(css(".follower p"), "It set out with no way to a sink.")
   for part in ["h1", ".step .changed", ".follower p"] {
@@ -182,7 +186,7 @@ test "at 390 by 800, the verdict and the hint's slider are in view with the whol
   for (scene, tool) in [("Two roads", "Look"), ("Maze", "Cut"), ("Bridges", "Pour")] {
     tab.click(scene)
     tab.click(tool)
-    for part in ["canvas", ".verdict", "#hint", "#hint-value"] {
+    for part in ["canvas", take_back, ".verdict", "#hint", "#hint-value"] {
       expect is_in_view(tab, part, 390.0, 800.0)
     }
   }

@@ -6,6 +6,7 @@ import ./colors { Color }
 import ./editing { Refusal, most_stops }
 import ./hand { Hand, Tool }
 import ./lens
+import ./outline { NoStopLeft }
 import ./scenes { Scene }
 import ./slope { Hint }
 import ./traffic { Supply }
@@ -105,6 +106,20 @@ pub fn empty_piles() {
   @chosen_step = none
 }
 
+pub live can_take_back = @world.has_changes() and not @hand.is_down
+
+pub fn take_back() {
+  if not @can_take_back { return }
+  jumped = @world.take_back() catch NoStopLeft(_) {
+    toasts.show(
+      "That would leave no stop for the parcels. Pause and start again, then take it back."
+    )
+    return
+  }
+
+  if jumped > 0 { explain_jump("It had no links to the rest", jumped) }
+}
+
 // ## The hand
 
 pub fn pick_up(tool: Tool) { @hand.pick_up(tool) }
@@ -139,6 +154,7 @@ fn press_at(who: Mover, at: Vec2) {
 
   // What's being added shouldn't be hidden.
   if @hand.tool.is_colored and @focus != @hand.color { @focus = none }
+  @world.begin_gesture()
   @world.use_tool((edit network) => @hand.press(edit network, at)) catch refusal { refuse(refusal) }
 }
 
@@ -155,7 +171,7 @@ pub fn release(who: Mover) {
     refuse(refusal)
   }
 
-  if jumped > 0 { explain_jump(jumped) }
+  if jumped > 0 { explain_jump("It had no links", jumped) }
 }
 
 pub fn withdraw(who: Mover) {
@@ -183,7 +199,7 @@ fn refuse(refusal: Refusal) {
   })
 }
 
-fn explain_jump(count: Size) {
+fn explain_jump(cause: Str, count: Size) {
   parcels_were = count.with_noun("parcel was", "parcels were")
-  toasts.show("It had no links, so its {parcels_were} moved to the nearest stop.")
+  toasts.show("{cause}, so its {parcels_were} moved to the nearest stop.")
 }

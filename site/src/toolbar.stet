@@ -73,6 +73,10 @@ pub view Toolbox() {
         </button>
       }
     </div>
+    <button disabled={not session.can_take_back} on.click={session.take_back()}>
+      <Icon name={icons.undo_2}/>
+      "Take back"
+    </button>
   </div>
   <p class="advice">{@tool.advice}</p>
 }

@@ -269,8 +269,9 @@ test "whatever control is pressed, a web that was drawn stays, or Undo brings it
   tab.focus("Meadow")
   var replaced = 0
   for _ in 0..40 {
-    // The second press turns a switch back, and Escape closes a dialog.
-    if not tab.is_focused(css("canvas")) {
+    // The second press turns a switch back, and Escape closes a dialog. The picture and Take back
+    // are there to change the web.
+    if not tab.is_focused(css("canvas")) and not tab.is_focused("Take back") {
       for key in ["enter", "enter", "escape"] { tab.press(key) }
     }
 

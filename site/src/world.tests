@@ -2,7 +2,7 @@ import random
 import shading { vec2 }
 import ./hand { Hand, Tool }
 import ./outline { NoStopLeft }
-import ./parts { StopId, Trip }
+import ./parts { Role, StopId, Trip }
 
 // Returns how many parcels were made and how many were delivered.
 fn run_minutes(edit world: World, minutes: Int) -> (Int, Int) {
@@ -139,9 +139,10 @@ test "starting again lifts the bar from a source that was turning parcels away" 
 // ## Taking back
 
 // A gesture that's refused partway ends there, as it does on the page.
-fn gesture(edit world: World, tool: Tool, path: [Vec2]) {
+fn gesture(edit world: World, tool: Tool, path: [Vec2], color: Color = :violet) {
   var hand = Hand()
   hand.pick_up(tool)
+  hand.color = color
   world.begin_gesture()
   {
     world.use_tool((edit network) => hand.press(edit network, path[0]))
@@ -269,4 +270,57 @@ test "a web counts as edited until its changes are all taken back" {
   }
 
   expect not world.is_edited()
+}
+
+test "one press brings back a tapped link, and the next all those of a drag" {
+  var world = World(:meadow)
+  whole = described(world.network)
+  gesture(edit world, :cut, [vec2(-25, 45), vec2(-25, 30), vec2(-25, 15)])
+  slashed = described(world.network)
+  gesture(edit world, :cut, [world.network.stops[0].at.mix(world.network.stops[1].at, 0.5)])
+  expect slashed.size == whole.size - 3 and described(world.network).size == whole.size - 4
+  for wanted in [slashed, whole] {
+    world.take_back()
+    expect described(world.network) == wanted
+  }
+}
+
+test "a source that was made a sink and then plain is a sink again, and then a source" {
+  var world = World(:meadow)
+  id = world.network.stops.keys().first_where(id => world.network.stops[id].role == :source(:coral))
+    else panic("the Meadow has one")
+  for _ in 0..2 { gesture(edit world, :sink, [world.network.stops[id].at]) }
+  for role in [Role.plain, :sink(:violet), :source(:coral)] {
+    expect world.network.stops[id].role == role
+    world.take_back()
+  }
+}
+
+test "a line loses its sink, then its source, and then leaves the page blank" {
+  var world = World(:blank)
+  gesture(edit world, :draw, [vec2(-15, 0), vec2(10, 0), vec2(29, 0)])
+  gesture(edit world, :source, [vec2(-15, 0)])
+  gesture(edit world, :sink, [vec2(29, 0)])
+  for (first, last) in [
+    (Role.source(:violet), Role.sink(:violet)),
+    (:source(:violet), :plain),
+    (:plain, :plain),
+  ] {
+    expect world.network.stops.values().map(stop => stop.role) == [first, :plain, :plain, last]
+    world.take_back()
+  }
+
+  expect described(world.network).is_empty() and not world.has_changes()
+}
+
+test "of 51 changes, the last 50 can be taken back" {
+  var world = World(:ring)
+  for _ in 0..51 {
+    gesture(edit world, :source, [world.network.stops[0].at], color: :gold)
+  }
+
+  for _ in 0..49 { world.take_back() }
+  expect world.network.stops[0].role == :plain and world.has_changes()
+  world.take_back()
+  expect world.network.stops[0].role == :source(:gold) and not world.has_changes()
 }
