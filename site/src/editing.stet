@@ -2,7 +2,7 @@
 import shading { Vec2 }
 import ./colors { Color }
 import ./geometry { crosses, distance_to_segment, link_near, stop_near, stops_by_distance }
-import ./network { Network }
+import ./network { Network, is_part_of }
 import ./parts { Role, StopId }
 import ./scenes { spacing }
 import ./traffic { full_pile }
@@ -158,11 +158,26 @@ pub fn snip(edit network: Network, at: Vec2) -> ignorable Size {
 // `snip` does.
 pub fn remove_stop(edit network: Network, id: StopId) -> Size {
   require network.stops.has(id) and network.stops.size > 1
+  spec before = old network
+  claim is_part_of(network, before) and not network.stops.has(id)
+
+  // If it has a link, its parcels don't jump.
+  claim if before.links.any(link => link.touches(id)) {
+    result == 0 and every other, stop in network.stops {
+      before.are_linked(id, other) or before.stops.get(other)?.queues == stop.queues
+    }
+  }
 
   nearest_first = stops_by_distance(network, network.stops[id].at)
   nearest = nearest_first.first_where(other => other != id) else panic("there's another stop")
   nearest_linked = nearest_first.first_where(other => network.are_linked(id, other))
   jumped = if nearest_linked is none { network.stops[id].piles().sum() } else { 0 }
   network.remove_stop(id, nearest_linked else nearest)
+  prove every other, stop in network.stops {
+    nearest_linked is none
+      or before.are_linked(id, other)
+      or every color: Color { stop.queue(color) == before.stops[other].queue(color) }
+  }
+
   jumped
 }

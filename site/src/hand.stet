@@ -41,7 +41,9 @@ pub type Hand {
 
 pub fn Hand.new() -> Hand { Hand {} }
 
-pub fn Hand.pick_up(edit self, tool: Tool) { (@tool, @grip, @is_down, @watched) = (tool, none, false, none) }
+pub fn Hand.pick_up(edit self, tool: Tool) {
+  (@tool, @grip, @is_down, @watched) = (tool, none, false, none)
+}
 
 // Ends any gesture without finishing it.
 pub fn Hand.withdraw(edit self) { (@at, @grip, @is_down) = (none, none, false) }

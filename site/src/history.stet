@@ -48,6 +48,11 @@ pub fn History.latest_changes(edit self) -> edit Changes {
   @changes.get_or_insert(@latest_step(), Changes {})
 }
 
+// Every second that's over has the reading that it had, and all the figures come from those.
+pub spec fn same_past(now: History, before: History) -> Bool {
+  now.seconds == before.seconds and now.readings == before.readings
+}
+
 // It's for all the colors if `focus` is none.
 fn History.reading(self, second: Size, focus: Color?) -> Reading {
   taken = @readings[@readings.size - 1 - (@seconds - second)]

@@ -50,7 +50,7 @@ pub type Network {
   }
   claim every method except [turn_away] { @turned_away == old @turned_away }
   claim every method except [begin_tick] { @now == old @now }
-  claim every method except [make, serve, advance, deliver, cut, remove_stop] {
+  claim every method except [make, serve, advance, deliver, cut, remove_stop, clear] {
     @links.starts_with(old @links)
       and every id, stop in old @stops { @stops.has(id) and @stops[id].queues == stop.queues }
   }
@@ -110,6 +110,26 @@ pub spec fn same_stops(now: Network, before: Network) -> Bool {
     and now.stops.keys() == before.stops.keys()
     and every id, stop in before.stops {
       now.stops.has(id) and identical(now.stops[id].at, stop.at) and now.stops[id].role == stop.role
+    }
+}
+
+// The ledger, the totals, the clock and the hint are as they were.
+pub spec fn same_figures(now: Network, before: Network) -> Bool {
+  now.made == before.made
+    and now.delivered == before.delivered
+    and now.turned_away == before.turned_away
+    and now.trip_ticks == before.trip_ticks
+    and now.trip_links == before.trip_links
+    and now.now == before.now
+    and now.hint == before.hint
+}
+
+// Stops and links may have gone, but none has been added or moved, and no figure has changed.
+pub spec fn is_part_of(now: Network, before: Network) -> Bool {
+  same_figures(now, before)
+    and (every link in now.links { before.links.has(link) })
+    and every id, stop in now.stops {
+      before.stops.has(id) and identical(stop.at, before.stops[id].at)
     }
 }
 
@@ -352,6 +372,10 @@ pub fn Network.add_stop(edit self, at: Vec2) -> StopId {
 // A stop that was removed comes back with its old id, and is plain and empty.
 pub fn Network.put_back_stop(edit self, id: StopId, at: Vec2) {
   require not @stops.has(id) and id < @next_id
+  claim @stops.keys() == (old @stops).keys() + [id] and @links == old @links
+  claim @stops.has(id)
+    and identical(@stops[id], Stop { at, role: :plain, queues: [[], [], [], []] })
+  claim every other, stop in old @stops { identical(@stops[other], stop) }
 
   @stops[id] = Stop { at }
 }
@@ -532,6 +556,7 @@ pub fn Network.remove_stop(edit self, id: StopId, heir: StopId) {
 // Removes every stop and link. The ledger and the clock go on, so no parcel may be out.
 pub fn Network.clear(edit self) {
   proved require every color: Color { @made[Int(color)] == @delivered[Int(color)] }
+  claim @stops.is_empty() and @links.is_empty()
 
   (@stops, @links, @distances) = (Map(), [], Map())
 }

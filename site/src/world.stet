@@ -4,10 +4,10 @@ import random { Rng }
 import shading { Camera2d, Vec2 }
 import ./colors { Color, Counts }
 import ./currents { Currents }
-import ./history { History }
+import ./history { History, same_past }
 import ./journey { Journey }
 import ./lens
-import ./network { Network }
+import ./network { Network, same_figures }
 import ./outline { Outline }
 import ./scenes { Scene }
 import ./slope { Hint }
@@ -90,6 +90,18 @@ fn World.note_edit(edit self, outline: Outline, made: Counts) {
 // Takes back the latest change that's left, if any. Returns how many parcels had to jump, as
 // `Outline.restore` does.
 pub fn World.take_back(edit self) -> ignorable Size {
+  // The latest change goes whole or not at all.
+  claim if succeeds and (old @earlier).last() is some(wanted) {
+    wanted.describes(@network)
+      and identical(@earlier[..], (old @earlier)[..(old @earlier).size - 1])
+  } else {
+    identical(self, old self)
+  }
+
+  // Nothing else is wound back.
+  claim same_past(@history, old @history) and same_figures(@network, old @network)
+  claim @supply == old @supply
+
   outline = @earlier.last() else return 0
   jumped = outline.restore(edit @network)
   _ = @earlier.pop()
