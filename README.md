@@ -17,7 +17,7 @@ Parcels find their sinks with no routes at all. Every stop keeps a pile for each
 Each bead is one parcel. A hill shows its piles' average over the last few seconds, with a step for each parcel of height. The wide bands show what a link has lately carried one way, less what it carried back.
 
 ## The rules
-These are proved, in slope.stet, distance.stet, network.stet, traffic.stet, turns.stet, editing.stet and tally.stet, and for the whole page in app.stet.
+These are proved, in slope.stet, distance.stet, network.stet, traffic.stet, turns.stet, editing.stet, outline.stet, world.stet and tally.stet, and for the whole page in app.stet.
 - **For every color, those made equal those delivered plus those still out,** on piles or on links. That holds through every edit too. "Start again" and choosing a web begin a new ledger.
 - **Parcels leave only at a sink of their own color.** At every tick, each sink takes that whole pile and no other.
 - **A link that's given its turn serves the color with the largest positive difference, counting the hint,** and takes one parcel from the higher end. A tick leaves a link empty only if there's no difference, or if no color with the largest one has a parcel at its higher end.
@@ -28,7 +28,7 @@ These are proved, in slope.stet, distance.stet, network.stet, traffic.stet, turn
 - **With no hint, a parcel only sets out toward a smaller pile** of its color.
 - **The hint goes by the fewest links to a sink of that color,** after any edits. It adds nothing where no such sink can be reached.
 - **A hint doesn't make a link waste its turn** while a parcel could step onto a smaller pile that's nearer its sink.
-- **Nothing else moves a parcel.** In a tick, a pile changes only by what lands, what sets out, what its sink takes, and one parcel at most from its source. Pouring only adds to a pile. Cutting a link puts its parcel back where it came from, and removing a stop cuts its links and hands all its piles to one other stop. Short of starting again, every other edit leaves each parcel where it is.
+- **Nothing else moves a parcel.** In a tick, a pile changes only by what lands, what sets out, what its sink takes, and one parcel at most from its source. Pouring only adds to a pile. Cutting a link puts its parcel back where it came from, and removing a stop cuts its links and hands all its piles to one other stop. Short of starting again, every other edit leaves each parcel where it is. Taking back only moves parcels by such cuts and removals.
 - **If a stop has a link, removing it never puts a parcel on a stop that it wasn't linked to.** Removing any stop leaves every figure in the ledger as it was.
 - **A tick only makes a parcel at a source of its color.**
 - **No parcel is made on a pile of 55 or more, and no tool adds a stop to a web that has 160.**
@@ -37,8 +37,10 @@ These are proved, in slope.stet, distance.stet, network.stet, traffic.stet, turn
 - **Each delivered parcel counts in exactly one trip,** which takes at least 21 ticks for each link that it crossed. A sink adds the time and links of each parcel that it takes to the totals, and nothing else adds to them.
 - **Those asked for equal those turned away, plus those delivered, plus the change in those out,** between any two readings of the totals, for one color or for all. Every figure comes from two such readings. That the right two are used is only tested.
 - **The verdict is the first that fits** its figures. It never says that piles are growing unless more parcels are out than before.
+- **Taking back gives the web just the stops, places, links, sources and sinks of the latest outline that was kept, or else changes nothing.** What comes back is empty. It's refused only if no stop would stay and a parcel is out. That an outline is kept before each change, and at no other time, is only tested.
+- **Taking back leaves alone the readings of the seconds that are over,** and the ledger, the clock and the sliders.
 
-A method that's added to the network later has to keep the ledger and the distances true, and can't move a parcel. Only the clock and the tools may call the ones that can. Once the page has opened, only starting again and choosing a web may call the functions that make a network. The proofs don't stop code from adding another such function, or from putting back an earlier network, as Undo does. They're about calls that finish, and say nothing of speed. That a tool's edit names a stop or a link that exists is checked at run time, on every call, and so is that no count in the figures is below zero.
+A method that's added to the network later has to keep the ledger and the distances true, and can't move a parcel. Only the clock, the tools and taking back may call the ones that can. Once the page has opened, only starting again and choosing a web may call the functions that make a network. The proofs don't stop code from adding another such function, or from putting back an earlier network, as Undo does. They're about calls that finish, and say nothing of speed. That a tool's edit names a stop or a link that exists is checked at run time, on every call, and so are that no count in the figures is below zero, and that a stop hasn't moved since an outline was kept.
 
 These are only tested:
 - that the die is fair, and that equally steep links are equally likely to go first
@@ -51,6 +53,8 @@ These are only tested:
 - that a tick's events tell what really happened, which the followed parcel, the currents and the ripples go by
 - that the last minute and each step cover the right seconds and the right color, against a slow model that follows every parcel through random edits, and how averages are rounded
 - that measuring never changes what any parcel does. The history can only read the network, and a link is proved to choose by its piles' sizes and the hint alone. That the dice fall as they did is tested against five runs that were recorded before anything was measured
+- that a tap or a whole drag is one change and that the last 50 are kept, against a slow model that copies the network through random gestures. That also checks that taking back makes no parcel jump while links lead from it to a stop that stays
+- that nothing is taken back during a drag
 - what a step says was changed, how long a source is struck out, and what fits in the window
 - the rules for the hills, below, most of them on generated webs and piles
 - what the page says and draws, which includes a hill's step for each parcel, and the clean edge of a step on a tall, level hill
@@ -84,10 +88,15 @@ Times are the world's, at 60 ticks a second, whatever the speed.
 - Starting again keeps the changes that can be taken back. Choosing a web begins with none, and the Undo that brings a web back brings them too.
 - The button is in view at 1100 by 700 and at 390 by 800.
 
-The ticket didn't say what becomes of the parcels on what goes, so the older rules decide.
+The parcels on what goes are dealt with by the rules for cutting.
 - **Taking back is refused if it would leave parcels with no stop,** since none may be lost. That's the first change on a blank web, while any parcel is out. The page says so, and the change can still be taken back after starting again.
 - A link that goes puts its parcel back where it came from. Stops go one at a time, as Cut removes them, beginning with those that are the most links from a stop that stays. So their parcels are handed along the links that were drawn, and don't jump a gap.
 - If what goes has no link to the rest, its parcels gather at its stop that's nearest the rest. That one hands them to the nearest stop, and the page says how many.
+
+A few smaller rules:
+- A drag that's broken off, as by another tool or the limit on stops, is one change as far as it got.
+- A link that goes by taking back leaves no scar.
+- A web counts as changed while it differs from how it was built, or has a change to take back. So once all its changes are taken back, it gets no Undo when another is chosen.
 
 ## The hills
 A hill shows only where there are parcels of its color, or lately were. Call a place and a stop *near* if they're within one and a half of the links that Draw lays in open ground. Going by the piles' recent averages:
@@ -125,7 +134,7 @@ It's all in site/src.
 | The rules | colors, parts, slope, network, distance, traffic, turns |
 | The world, and what watches it | world, scenes, terrain, currents, journey, traces, profile, comparison |
 | Measuring | tally, history, changes, wording |
-| Editing | hand, editing, geometry |
+| Editing | hand, editing, geometry, outline |
 | Drawing | picture, lens, draw_hills, draw_links, draw_currents, draw_stops, overlay, marks |
 | The page | app, session, toolbar, panel, minute, chart, ledger, side_view, follower, link_card, help, keys |
 
