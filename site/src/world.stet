@@ -103,6 +103,8 @@ pub fn World.take_back(edit self) -> ignorable Size {
   claim @supply == old @supply
 
   outline = @earlier.last() else return 0
+
+  // allow(slow-guard): it looks at each stop once for a press.
   jumped = outline.restore(edit @network)
   _ = @earlier.pop()
   @history.latest_changes().taken_back += 1
