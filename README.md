@@ -29,29 +29,34 @@ These are proved, in slope.stet, distance.stet, network.stet, traffic.stet, turn
 - **The hint goes by the fewest links to a sink of that color,** after any edits. It adds nothing where no such sink can be reached.
 - **A hint doesn't make a link waste its turn** while a parcel could step onto a smaller pile that's nearer its sink.
 - **Nothing else moves a parcel.** In a tick, a pile changes only by what lands, what sets out, what its sink takes, and one parcel at most from its source. Pouring only adds to a pile. Cutting a link puts its parcel back where it came from, and removing a stop cuts its links and hands all its piles to one other stop. Short of starting again, every other edit leaves each parcel where it is. Taking back only moves parcels by such cuts and removals.
-- **If a stop has a link, removing it never puts a parcel on a stop that it wasn't linked to.** Removing any stop leaves every figure in the ledger as it was.
+- **If a stop has a link, removing it never puts a parcel on a stop that it wasn't linked to.** Taking back may remove several stops in turn, so it can move a parcel further. Removing any stop leaves every figure in the ledger as it was.
 - **A tick only makes a parcel at a source of its color.**
 - **No parcel is made on a pile of 55 or more, and no tool adds a stop to a web that has 160.**
 - **A parcel that's due at a source is turned away if that pile has 55 or more,** and is made if it hasn't. Nothing else turns one away, and doing so changes no pile and nothing in the ledger.
 - **Every pile is a queue.** A link takes the first parcel, and one that's made, lands, is put back or is handed on joins the back. It keeps the time that it was made, and only a landing adds a link to its count.
 - **Each delivered parcel counts in exactly one trip,** which takes at least 21 ticks for each link that it crossed. A sink adds the time and links of each parcel that it takes to the totals, and nothing else adds to them.
-- **Those asked for equal those turned away, plus those delivered, plus the change in those out,** between any two readings of the totals, for one color or for all. Every figure comes from two such readings. That the right two are used is only tested.
+- **Those asked for equal those turned away, plus those delivered, plus the change in those out,** in the last minute and in each step of the chart, for one color or for all. This proves that the figures add up. That they're the right figures, and that the average trips are right, is only tested.
 - **The verdict is the first that fits** its figures. It never says that piles are growing unless more parcels are out than before.
-- **Taking back gives the web just the stops, places, links, sources and sinks of the latest outline that was kept, or else changes nothing.** What comes back is empty. It's refused only if no stop would stay and a parcel is out. That an outline is kept before each change, and at no other time, is only tested.
-- **Taking back leaves alone the readings of the seconds that are over,** and the ledger, the clock and the sliders.
+- **A change is taken back whole or not at all.** The page keeps copies of the web, and taking back restores just the stops, places, links, sources and sinks of the latest copy. What comes back is empty. Restoring is refused only if it would leave parcels with no stop. That a copy is kept just before each change, and that the button and keys restore it, is only tested.
+- **Taking back never alters the figures of a second that's over,** nor the ledger, the clock or the sliders.
 
-A method that's added to the network later has to keep the ledger and the distances true, and can't move a parcel. Only the clock, the tools and taking back may call the ones that can. Once the page has opened, only starting again and choosing a web may call the functions that make a network. The proofs don't stop code from adding another such function, or from putting back an earlier network, as Undo does. They're about calls that finish, and say nothing of speed. That a tool's edit names a stop or a link that exists is checked at run time, on every call, and so are that no count in the figures is below zero, and that a stop hasn't moved since an outline was kept.
+The proofs bind code that's added later too. A new method of the network has to keep the ledger and the distances true, and can't move a parcel. Only the clock, the tools and taking back may call the methods that can. Once the page has opened, only starting again and choosing a web may call the functions that make a network. But nothing stops code from adding another such function, or from putting back an earlier network, as Undo does. The proofs are about calls that finish, and say nothing of speed.
+
+These aren't proved, but are checked on every call:
+- that a tool's edit names a stop or a link that exists
+- that no count in the figures is below zero
+- that no stop has moved since a copy of the web was kept
 
 These are only tested:
 - that the die is fair, and that equally steep links are equally likely to go first
 - that the clock ticks at the chosen speed, and that sources make as many as their slider says
 - which stop or link a tool acts on, and that a removed stop's piles go to the nearest of the stops that may take them
 - that no link lies over another stop, that every stop is in sight, that the keys do what the pointer does, and that Undo brings a web back
-- that every parcel which can reach a sink is delivered in the end, even once the sources stop
+- that once the sources stop, every parcel which can reach a sink is delivered in the end. While they run, a color that overloads a link can keep another off it for good
 - that a parcel which is carried straight back does get each time from 21 to 27 ticks
 - that the five webs come to deliver about as much as they make, and that a hint cuts the wandering
 - that a tick's events tell what really happened, which the followed parcel, the currents and the ripples go by
-- that the last minute and each step cover the right seconds and the right color, against a slow model that follows every parcel through random edits, and how averages are rounded
+- that the last minute and each step have the right counts and trips, for the right seconds and color, against a slow model that follows every parcel through random edits, and how averages are rounded
 - that measuring never changes what any parcel does. The history can only read the network, and a link is proved to choose by its piles' sizes and the hint alone. That the dice fall as they did is tested against five runs that were recorded before anything was measured
 - that a tap or a whole drag is one change and that the last 50 are kept, against a slow model that copies the network through random gestures. That also checks that taking back makes no parcel jump while links lead from it to a stop that stays
 - that nothing is taken back during a drag
