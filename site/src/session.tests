@@ -1,4 +1,4 @@
-// Taking back, as a person does it on the page.
+// Taking back and leaving, as a person does them on the page.
 import test_tabs { BrowserTab, css, wait }
 import ./looking { drag, point_at }
 import ./reading { Figures, figures, last_minute, number, open_plain, verdict }
@@ -189,4 +189,50 @@ test "the person is told when parcels have to jump, and when they'd have nowhere
 
   for button in ["Start again", "Take back"] { tab.click(button) }
   expect tab.is_disabled("Take back") and is_as_built(tab)
+}
+
+// ## Leaving
+
+fn reload_asks(tab: BrowserTab) -> Bool {
+  before = tab.browser_messages()
+  tab.reload()
+  tab.browser_messages() == before + ["Leave site?"]
+}
+
+fn count_offers(tab: BrowserTab) -> Int { tab.count(css(".toast button", text: "Undo")) }
+
+test "a reload asks while Undo is on offer, and not once that has run out or been closed" {
+  set_time_limit(120s)
+
+  tab = open_paused(:blank)
+  drag(tab, [vec2(0, 0), vec2(44, 0)])
+  tab.click("Maze")
+  expect count_offers(tab) == 1
+  offer = each("showing", "run out", "closed")
+  if offer == "run out" { wait(31s) }
+  if offer == "closed" { tab.click("Dismiss") }
+  expect reload_asks(tab) == (offer == "showing")
+}
+
+test "a reload asks until the last of two offers has run out" {
+  set_time_limit(120s)
+
+  tab = open_paused(:meadow)
+  for (scene, next, time) in [(Scene.meadow, "Ring", 20s), (Scene.ring, "Maze", 15s)] {
+    drag(tab, [middle_of_link(scene, 0)])
+    tab.click(next)
+    wait(time)
+  }
+
+  expect count_offers(tab) == 1
+  is_late = each(false, true)
+  if is_late { wait(20s) }
+  expect reload_asks(tab) == not is_late
+}
+
+test "a reload doesn't ask after a web that was only watched is replaced" {
+  tab = open_plain()
+  wait(5s)
+  tab.click("Maze")
+  expect not reload_asks(tab)
 }
