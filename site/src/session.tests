@@ -1,4 +1,5 @@
 // Taking back and leaving, as a person does them on the page.
+import random
 import test_tabs { BrowserTab, css, wait }
 import ./looking { drag, point_at }
 import ./reading { Figures, figures, last_minute, number, open_plain, verdict }
@@ -235,4 +236,75 @@ test "a reload doesn't ask after a web that was only watched is replaced" {
   wait(5s)
   tab.click("Maze")
   expect not reload_asks(tab)
+}
+
+// A slow model of the webs that a person could lose, each as its number of changes.
+data Offer { changes: Int, seconds_left: Int = 30 }
+data Webs { showing: Int = 0, offers: List<Offer> = [] }
+
+fn Webs.show(edit self, changes: Int) {
+  if @showing > 0 { @offers.push(Offer { changes: @showing }) }
+  @showing = changes
+}
+
+type Move = change | take_back | start_again | choose | undo | close | wait
+
+fn make_move(tab: BrowserTab, edit webs: Webs, move: Move, edit rng: random.Rng) {
+  match move {
+    :change => {
+      tab.click("Sink")
+      drag(tab, [vec2(0, 0)])
+      webs.showing += 1
+    }
+    :take_back => {
+      tab.press("ctrl+z")
+      webs.showing = max(webs.showing - 1, 0)
+    }
+    :start_again => tab.click("Start again")
+    :choose => {
+      tab.click(Scene.all[rng.below(Scene.all.size)].label)
+      webs.show(0)
+    }
+    :undo | :close => {
+      if webs.offers.is_empty() { return }
+      index = rng.below(webs.offers.size)
+      offer = webs.offers.remove(index)
+      toast = ".toast:nth-child({index + 1} of .toast)"
+      if move == :undo {
+        tab.click(css("{toast} button", text: "Undo"))
+        webs.show(offer.changes)
+      } else {
+        tab.click(css("{toast} [aria-label=Dismiss]"))
+      }
+    }
+    :wait => {
+      // A message stays for as long as the pointer or the focus is on it.
+      tab.click("Look")
+      wait(16s)
+      for edit offer in webs.offers { offer.seconds_left -= 16 }
+      webs.offers.retain(offer => offer.seconds_left > 0)
+    }
+  }
+}
+
+test "whatever came before, a reload asks just if a changed web is showing or on offer" {
+  set_time_limit(240s)
+
+  tab = open_plain()
+  var rng = random.new(each(1..=4))
+  for _ in 0..6 {
+    var webs = Webs {}
+
+    // Each round begins with up to three offers.
+    for _ in 0..rng.below(4) {
+      for move in [Move.change, :choose] { make_move(tab, edit webs, move, edit rng) }
+    }
+
+    for _ in 0..rng.below(7) {
+      make_move(tab, edit webs, Move.all[rng.below(Move.all.size)], edit rng)
+      expect count_offers(tab) == webs.offers.size
+    }
+
+    expect reload_asks(tab) == (webs.showing > 0 or not webs.offers.is_empty())
+  }
 }
