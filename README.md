@@ -60,6 +60,7 @@ These are only tested:
 - that measuring never changes what any parcel does. The history can only read the network, and a link is proved to choose by its piles' sizes and the hint alone. That the dice fall as they did is tested against five runs that were recorded before anything was measured
 - that a tap or a whole drag is one change and that the last 50 are kept, against a slow model that copies the network through random gestures. That also checks that taking back makes no parcel jump while links lead from it to a stop that stays
 - that nothing is taken back during a drag
+- when the browser asks before a reload, against a slow model of the webs that are showing and on offer
 - what a step says was changed, how long a source is struck out, and what fits in the window
 - the rules for the hills, below, most of them on generated webs and piles
 - what the page says and draws, which includes a hill's step for each parcel, and the clean edge of a step on a tall, level hill
@@ -127,7 +128,8 @@ Hills go by where the stops are, and not by the links. So one can lean across a 
 - A step's mark and its changes show whichever color is pressed, since colors share the links. The links that go with a removed stop don't count as cut, and a pour that adds nothing marks nothing.
 - The first screen has had a head start of 20 seconds, which is in its history.
 - A web can have 160 stops.
-- A drawn web lasts until the page is closed. If a web has been changed, choosing another offers Undo for 30 seconds, and the browser asks before a reload.
+- A drawn web lasts until the page is closed. If a web has been changed, choosing another offers Undo for 30 seconds.
+- **A reload never loses a changed web without asking first.** The browser asks while one is showing or any Undo is on offer, and at no other time.
 - No link lies over a stop that it doesn't join. A line that would is laid by way of that stop, and a tap on a link means the nearest stop.
 - A stop isn't put so near the picture's edge that a full pile would be cut off, and the picture backs away if the window leaves one there.
 

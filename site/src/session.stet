@@ -68,8 +68,9 @@ fn switch_to(take next: World) -> World {
   replace(edit @world, next)
 }
 
+// `open` is running for as long as any Undo is on offer.
 task guard_edits {
-  run while @world.is_edited()
+  run while @world.is_edited() or open.running
 
   await router.ask_before_leaving("Leave, and lose the web that you drew?")
 }
