@@ -1,8 +1,8 @@
 import shading { vec2 }
-import test_tabs { BrowserTab, css, open_blank_tab, wait }
+import test_tabs { BrowserTab, css, wait }
 import ./colors { Color }
 import ./looking { drag }
-import ./reading { Figures, figures, last_minute, open_plain, verdict }
+import ./reading { Figures, figures, last_minute, open_plain, open_sized, verdict }
 
 with test_tabs
 
@@ -112,14 +112,6 @@ test "the side view has a hill for each color that has a sink, standing on the h
   expect tab.is_visible("Link a sink to some stops, and its slope will show here.")
 }
 
-fn open_sized(width: Int, height: Int) -> BrowserTab {
-  tab = open_blank_tab()
-  tab.resize(width, height)
-  tab.set_frame_rate(4)
-  tab.visit("/")
-  tab
-}
-
 fn is_in_view(tab: BrowserTab, selector: Str, width: F64, height: F64) -> Bool {
   box = tab.bounding_box(css(selector))
   0.0 <= box.x < box.x + box.width <= width and 0.0 <= box.y < box.y + box.height <= height
@@ -189,5 +181,33 @@ test "at 390 by 800, the verdict and the hint's slider are in view with the whol
     for part in ["canvas", take_back, ".verdict", "#hint", "#hint-value"] {
       expect is_in_view(tab, part, 390.0, 800.0)
     }
+  }
+}
+
+// ## Beside the panel
+
+fn expect_clear_of_panel(tab: BrowserTab) {
+  panel = tab.bounding_box(css("aside"))
+  for box in tab.bounding_boxes(css(".toolbox button, .advice")) { expect not box.overlaps(panel) }
+  expect not tab.overflows_horizontally(css("html"))
+
+  // The row of webs would scroll, and hide some of them.
+  expect tab.count(css(".scenes button")) == 6 and not tab.overflows_horizontally(css(".scenes"))
+}
+
+test "on a tablet, the tools stay clear of the panel, and every web's button shows" {
+  set_time_limit(240s)
+
+  tab = open_sized(768, 760, has_touch: each(true, false))
+  for (width, height) in [(768, 760), (761, 760), (800, 600), (834, 1112), (860, 700)] {
+    tab.resize(width, height)
+    expect_clear_of_panel(tab)
+
+    // Going to the button by the keyboard scrolls the panel to it, if the window is short.
+    tab.focus("Follow a parcel")
+    tab.point_at("Follow a parcel", 3.0, 16.0)
+    tab.pointer_down()
+    tab.pointer_up()
+    tab.click("Stop following")
   }
 }
