@@ -1,5 +1,5 @@
 import shading { vec2 }
-import test_tabs { BrowserTab, css, wait }
+import test_tabs { BoundingBox, BrowserTab, css, wait }
 import ./colors { Color }
 import ./looking { drag }
 import ./reading { Figures, figures, last_minute, open_plain, open_sized, verdict }
@@ -209,5 +209,36 @@ test "on a tablet, the tools stay clear of the panel, and every web's button sho
     tab.pointer_down()
     tab.pointer_up()
     tab.click("Stop following")
+  }
+}
+
+fn is_inside(inner: BoundingBox, outer: BoundingBox) -> Bool {
+  outer.x <= inner.x
+    and inner.x + inner.width <= outer.x + outer.width
+    and outer.y <= inner.y
+    and inner.y + inner.height <= outer.y + outer.height
+}
+
+// It names no control, so it covers one that's added later.
+test "at any width from 390, all that's around the picture has a place of its own" {
+  set_time_limit(480s)
+
+  tab = open_sized(390, 800, has_touch: each(true, false))
+  tab.click("Pause")
+
+  // The layout changes after 760 and after 880.
+  var widths: List<Int> = [760, 761, 880, 881, 1400, 2560]
+  for width in 390..1200 by 30 { widths.push(width) }
+  for k, width in widths {
+    tab.press("{k % 6 + 1}")
+    for height in [520, 521, 1000] {
+      tab.resize(width, height)
+      expect_clear_of_panel(tab)
+      stage = tab.bounding_box(css(".stage"))
+      boxes = tab.bounding_boxes(css(".bar :is(button, p), canvas"))
+      for at, box in boxes {
+        expect is_inside(box, stage) and not boxes[..at].any(other => other.overlaps(box))
+      }
+    }
   }
 }
