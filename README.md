@@ -82,6 +82,7 @@ Times are the world's, at 60 ticks a second, whatever the speed.
 - **The chart** shows the last five minutes in steps of 10 seconds. A step is marked if you changed the web, took a change back, poured or moved a slider in it. Choosing a step, by pointer, touch or keys, gives its own figures and what you changed, with only a slider's last value.
 - While a color is pressed in the ledger, the figures, verdict and chart are that color's alone, for the past as well. Starting again or choosing a web begins a new history, and Undo brings the old one back with its web.
 - At 1100 by 700, the sliders, verdict, figures, chart and followed parcel's report all show at once, and the ledger and the hills from the side are each one press away. At 390 by 800, the verdict and the hint's slider show along with the whole map.
+- At every width from 390 up, with a touch screen or without, the tools and their advice stay clear of the panel, and the buttons for all six webs show whole. In a short window, the panel scrolls.
 
 **One minute can't tell hills that are still building from an overload.** Both read "Piles are growing". Give it a few minutes, and see on the chart whether the deliveries climb to meet those asked for.
 

@@ -117,14 +117,18 @@ aside section { margin-top: 0.5rem; padding-top: 0.5rem; border-top: 1px solid v
 .help { width: 34rem; }
 .help p { color: var(--foreground); }
 
+/* Beside the panel, a touch screen's full-sized tools need a window of 860. */
+@media (max-width: 55rem), (max-height: 520px) {
+  .scenes button { padding-inline: 0.45rem; font-size: 0.85rem; }
+  .tools button { flex-direction: column; gap: 0; height: auto; padding: 0.3rem 0.6rem; font-size: 0.8rem; }
+}
+
 @media (max-width: 760px), (max-height: 520px) {
   main { display: block; height: auto; }
   /* The stage leaves room below it for the verdict and the hint's slider. */
   .stage { min-height: calc(100dvh - 5rem); grid-template-rows: auto minmax(16rem, 1fr) auto; }
   .stage > .bar { justify-content: center; gap: 0.35rem; padding: 0.4rem 0.5rem 0; }
-  .scenes button { padding-inline: 0.45rem; font-size: 0.85rem; }
   .suggestion, .advice { min-height: 2.6em; font-size: 0.85rem; line-height: 1.3; text-align: center; }
-  .tools button { flex-direction: column; gap: 0; height: auto; padding: 0.3rem 0.6rem; font-size: 0.8rem; }
   aside { display: flex; flex-direction: column; padding-top: 0.3rem; border-left: 0; }
   aside .verdict { order: -2; margin: 0; padding: 0; border: 0; }
   aside .sliders { order: -1; margin: 0 0 0.3rem; padding: 0; border: 0; }
