@@ -29,9 +29,10 @@ pub fn run_for(tab: BrowserTab, time: Duration) {
 }
 
 // Where a place in the world should be on the canvas, which shows at least 178 by 138 units.
-pub fn on_canvas(tab: BrowserTab, at: Vec2) -> (F64, F64) {
+pub fn on_canvas(tab: BrowserTab, at: Vec2, is_upright: Bool = false) -> (F64, F64) {
   box = tab.bounding_box(css("canvas"))
-  scale = min(box.width / 178.0, box.height / 138.0)
+  (across, down) = if is_upright { (138.0, 178.0) } else { (178.0, 138.0) }
+  scale = min(box.width / across, box.height / down)
   (box.width / 2.0 + F64(at.x) * scale, box.height / 2.0 + F64(at.y) * scale)
 }
 

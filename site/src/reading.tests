@@ -32,4 +32,10 @@ pub fn last_minute(tab: BrowserTab) -> List<Text> { tab.texts(css(".figures dd")
 
 pub fn verdict(tab: BrowserTab) -> Text { tab.texts(css(".verdict strong"))[0] }
 
+// What the chart's latest step says was changed.
+pub fn changed(tab: BrowserTab) -> Text {
+  tab.press_in(css(".chart svg"), "end")
+  tab.texts(css(".step .changed"))[0]
+}
+
 pub fn number(text: Str) -> Int { text.replace(",", "").to_int() else panic("not a number") }

@@ -2,7 +2,7 @@
 import random
 import test_tabs { BrowserTab, css, wait }
 import ./looking { drag, point_at }
-import ./reading { Figures, figures, last_minute, number, open_plain, verdict }
+import ./reading { Figures, changed, figures, last_minute, number, open_plain, verdict }
 
 with test_tabs
 
@@ -10,12 +10,6 @@ fn open_paused(scene: Scene) -> BrowserTab {
   tab = open_plain(showing: "Chart")
   for button in [scene.label, "Pause", "Start again"] { tab.click(button) }
   tab
-}
-
-// What the chart's latest step says was changed.
-fn changed(tab: BrowserTab) -> Text {
-  tab.press_in(css(".chart svg"), "end")
-  tab.texts(css(".step .changed"))[0]
 }
 
 // The page only offers Undo for a web that isn't as it was built.
