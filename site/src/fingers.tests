@@ -1,31 +1,39 @@
 // Taps and drags, as a finger makes them on the picture.
-import shading { Vec2, vec2 }
+import random
+import shading { Vec2, direction, vec2 }
 import test_tabs { BrowserTab, css, wait }
+import ./changes { Changes }
+import ./editing
+import ./hand { Tool }
 import ./looking { on_canvas }
+import ./network { Network }
+import ./outline { Outline }
 import ./reading { changed, open_sized }
 import ./scenes { Scene }
 
 with test_tabs
 
-// Two roads, paused and empty. `road` has the pixels of the short road's stops, from the sink on.
-data Screen { tab: BrowserTab, road: List<Vec2> }
+// A touch screen that shows a web, paused and empty.
+data Screen { tab: BrowserTab, is_upright: Bool }
 
-fn open_roads(width: Int, height: Int) -> Screen {
+fn open_touch(scene: Scene, width: Int, height: Int) -> Screen {
   tab = open_sized(width, height, has_touch: true)
-  for button in ["Two roads", "Pause"] { tab.click(button) }
-  is_upright = height > width
-
-  // The short road is built last, from its source to its sink.
-  road = Scene.roads.build(is_upright).stops.values().reversed()[..6].map(stop => {
-    (x, y) = on_canvas(tab, stop.at, is_upright: is_upright)
-    vec2(F32(x), F32(y))
-  })
-
-  tab.click("Start again")
-  Screen { tab, road }
+  for button in [scene.label, "Pause", "Start again"] { tab.click(button) }
+  Screen { tab, is_upright: height > width }
 }
 
-fn Screen.middle_of_road(self) -> Vec2 { @road[2].mix(@road[3], 0.5) }
+fn Screen.pixel(self, at: Vec2) -> Vec2 {
+  (x, y) = on_canvas(@tab, at, is_upright: @is_upright)
+  vec2(F32(x), F32(y))
+}
+
+// The pixel that's this many links along the short road of Two roads, counting from its sink.
+fn Screen.on_road(self, links: F32) -> Vec2 {
+  // That road is built last, from its source to its sink.
+  stops = Scene.roads.build(@is_upright).stops.values().reversed()
+  whole = links.to_int_clamped(0, 4)
+  @pixel(stops[whole].at.mix(stops[whole + 1].at, links - F32(whole)))
+}
 
 // Puts a finger down, slides it to each of these offsets from there, and lifts it.
 fn Screen.touch(self, at: Vec2, offsets: [Vec2]) {
@@ -41,10 +49,10 @@ test "a finger that slides 8 pixels on the sink removes it, and one press brings
   set_time_limit(240s)
 
   (width, height) = each((390, 800), (768, 760))
-  screen = open_roads(width, height)
+  screen = open_touch(:roads, width, height)
   for slide in [vec2(-8, 0), vec2(8, 0), vec2(0, -8), vec2(0, 8)] {
     screen.tab.click("Start again")
-    screen.touch(screen.road[0], [slide])
+    screen.touch(screen.on_road(0), [slide])
     expect changed(screen.tab) == "Removed 1 stop"
     screen.tab.click("Take back")
     expect screen.tab.is_disabled("Take back")
@@ -58,8 +66,8 @@ test "a finger that slides 8 pixels on the sink removes it, and one press brings
 test "a finger that crosses a link and comes back has cut it" {
   set_time_limit(120s)
 
-  screen = open_roads(390, 800)
-  screen.touch(screen.middle_of_road() - vec2(12, 0), [vec2(24, 0), vec2(0, 0)])
+  screen = open_touch(:roads, 390, 800)
+  screen.touch(screen.on_road(2.5) - vec2(12, 0), [vec2(24, 0), vec2(0, 0)])
   expect changed(screen.tab) == "Cut 1 link"
 }
 
@@ -67,9 +75,9 @@ test "a finger that slides 8 pixels with Draw links its stop, as a still one doe
   set_time_limit(120s)
 
   figures = [vec2(0, 0), vec2(-8, 0)].map(slide => {
-    screen = open_roads(390, 800)
+    screen = open_touch(:roads, 390, 800)
     screen.tab.click("Draw")
-    screen.touch(screen.middle_of_road() - vec2(34, 0), [slide])
+    screen.touch(screen.on_road(2.5) - vec2(34, 0), [slide])
     expect changed(screen.tab) == "Added 1 stop · Drew 2 links"
     screen.tab.click("Play")
     wait(30s)
@@ -79,4 +87,134 @@ test "a finger that slides 8 pixels with Draw links its stop, as a still one doe
 
   // The dice fall the same way on each run, so webs that differ soon have different figures.
   expect figures[0] == figures[1]
+}
+
+// ## Any touch
+
+// A slow model of what a tool does. A tap's path has one place, and a drag's has more.
+fn use_on_model(edit network: Network, tool: Tool, path: [Vec2]) {
+  match (tool, path.size == 1) {
+    (:cut, true) => editing.snip(edit network, path[0])
+    (:cut, false) => for k in 1..path.size { editing.slash(edit network, path[k - 1], path[k]) }
+    (:draw, true) => _ = editing.settle(edit network, path[0])
+    (:draw, false) => {
+      var anchor = editing.start_stroke(edit network, path[0])
+      for k in 1..path.size {
+        editing.extend_stroke(edit network, edit anchor, path[k - 1], path[k])
+      }
+
+      editing.finish_stroke(edit network, anchor, path[path.size - 1])
+    }
+    (:source, _) => editing.toggle_role(edit network, path[0], :source(:violet))
+    else => panic("the model has no such tool")
+  }
+}
+
+test "in any window, a finger has tapped just if it stayed within 10 pixels" {
+  set_time_limit(480s)
+
+  (width, height) = each((390, 800), (768, 760), (2560, 1440))
+  screen = open_touch(:bridges, width, height)
+  var network = Scene.bridges.build(screen.is_upright), rng = random.new(width)
+
+  // This gives the chart a step to read, before there's any edit.
+  screen.tab.type("Hint of distance", "10")
+  var expected = Changes { hint: 10 }
+  for turn in 0..20 {
+    tool = [Tool.cut, :draw, :cut, :draw, :source][turn % 5]
+    screen.tab.click(tool.label)
+
+    // With no GPU, a notice lies across the picture's upper half. Cut is aimed at a stop, where
+    // its taps and drags differ most.
+    var at = vec2(F32(rng.between(-40, 40)), F32(rng.between(0, 40)))
+    stops = network.stops.values().filter(stop => stop.at.y > 0)
+    if tool == :cut { at = stops[rng.below(stops.size)].at + at / 30 }
+
+    reaches = List.filled_by(3, _ => [0, 4, 7, 9.9, 9.9, 9.9, 10.1, 25][rng.below(8)])
+    offsets = reaches.map(reach => direction(F32(rng.float() * 6.3)) * F32(reach))
+    pixel = screen.pixel(at)
+    screen.touch(pixel, offsets)
+
+    var path: List<Vec2> = [at]
+    scale = (screen.pixel(at + vec2(10, 0)).x - pixel.x) / 10
+    if reaches.any(reach => reach > 10) { path += offsets.map(by => at + by / scale) }
+    before = Outline.of(network)
+    use_on_model(edit network, tool, path)
+    expected.add_edit(before, Outline.of(network))
+    expect changed(screen.tab) == expected.phrases().join(" · ")
+  }
+}
+
+test "a slide of exactly 10 pixels is a tap, however the browser rounds its ends" {
+  set_time_limit(240s)
+
+  // An F32 is rounded more coarsely from 256 up.
+  screen = open_touch(:roads, 390, 800)
+  screen.tab.click("Draw")
+  y = screen.on_road(2.5).y
+  for tenths in 0..5 {
+    screen.tab.click("Start again")
+    screen.touch(vec2(255.5 + F32(tenths) / 10, y), [vec2(10, 0)])
+    expect changed(screen.tab) == "Added 1 stop · Drew 2 links"
+    screen.tab.click("Take back")
+  }
+}
+
+test "a finger drags at the picture's edge too, where what it draws can't follow it" {
+  set_time_limit(120s)
+
+  (slide, edit_made) = each((9, "Added 1 stop · Drew 1 link"), (11, "Added 1 stop"))
+  screen = open_touch(:blank, 390, 800)
+  screen.touch(vec2(65, 250), [])
+  screen.tab.click("Start again")
+  screen.touch(vec2(20, 250), [vec2(F32(-slide), 0)])
+  expect changed(screen.tab) == edit_made
+}
+
+test "a finger that slides a little pours on, and looks at, the place where it came down" {
+  set_time_limit(120s)
+
+  screen = open_touch(:roads, 390, 800)
+  screen.tab.click("Pour")
+
+  // The slide ends nearer the next stop, which would get a full pile of its own.
+  at = screen.on_road(2.45)
+  screen.tab.finger_down(css("canvas"), F64(at.x), F64(at.y))
+  screen.tab.finger_move(css("canvas"), F64(at.x), F64(at.y) - 8.0)
+  wait(3s)
+  screen.tab.finger_up()
+  expect changed(screen.tab) == "Poured 55 violet"
+
+  screen.tab.click("Look")
+  screen.touch(screen.on_road(2.95), [vec2(0, -8)])
+  expect screen.tab.texts(css(".link-card li"))[0].contains("55")
+}
+
+test "a second finger neither turns a tap into a drag, nor a drag into a tap" {
+  set_time_limit(120s)
+
+  (slide, edit_made) = each((8.0, "Removed 1 stop"), (-30.0, "Cut 1 link"))
+  screen = open_touch(:roads, 390, 800)
+  at = if slide > 0.0 { screen.on_road(0) } else { screen.on_road(2.5) + vec2(12, 0) }
+  (x, y) = (F64(at.x), F64(at.y))
+  screen.tab.finger_down(css("canvas"), x, y, finger: 1)
+  screen.tab.finger_down(css("canvas"), x - 40.0, y + 20.0, finger: 2)
+  screen.tab.finger_move(css("canvas"), x - 100.0, y + 40.0, finger: 2)
+  screen.tab.finger_up(finger: 2)
+  screen.tab.finger_move(css("canvas"), x + slide, y, finger: 1)
+  screen.tab.finger_up(finger: 1)
+  expect changed(screen.tab) == edit_made
+}
+
+test "a mouse that slides 8 pixels in a small window has dragged" {
+  set_time_limit(120s)
+
+  screen = open_touch(:roads, 390, 800)
+  screen.tab.click("Draw")
+  at = screen.on_road(2.5) - vec2(34, 0)
+  screen.tab.point_at(css("canvas"), F64(at.x), F64(at.y))
+  screen.tab.pointer_down()
+  screen.tab.point_at(css("canvas"), F64(at.x) - 8.0, F64(at.y))
+  screen.tab.pointer_up()
+  expect changed(screen.tab) == "Added 1 stop"
 }
