@@ -59,6 +59,7 @@ These are only tested:
 - that the last minute and each step have the right counts and trips, for the right seconds and color, against a slow model that follows every parcel through random edits, and how averages are rounded
 - that measuring never changes what any parcel does. The history can only read the network, and a link is proved to choose by its piles' sizes and the hint alone. That the dice fall as they did is tested against five runs that were recorded before anything was measured
 - that a tap or a whole drag is one change and that the last 50 are kept, against a slow model that copies the network through random gestures. That also checks that taking back makes no parcel jump while links lead from it to a stop that stays
+- whether a finger has tapped or dragged, against a slow model, in small and large windows
 - that nothing is taken back during a drag
 - when the browser asks before a reload, against a slow model of the webs that are showing and on offer
 - what a step says was changed, how long a source is struck out, and what fits in the window
@@ -85,6 +86,12 @@ Times are the world's, at 60 ticks a second, whatever the speed.
 - At every width from 390 up, with a touch screen or without, the tools and their advice stay clear of the panel, and the buttons for all six webs show whole. In a short window, the panel scrolls.
 
 **One minute can't tell hills that are still building from an overload.** Both read "Piles are growing". Give it a few minutes, and see on the chart whether the deliveries climb to meet those asked for.
+
+## Taps and drags
+- On the picture, **a finger that never gets more than 10 pixels from where it came down has tapped that place,** at any size of window. Until it goes further, Pour and Look stay on that place too.
+- One that goes further has dragged, from that place and along all of its path, even if it comes back.
+- A mouse, a pen or the keys have dragged once they've moved a tenth of a link's usual length.
+- The chart is a slider, and follows a finger however little it moves.
 
 ## Taking back
 - A *change* is one tap or one whole drag with Cut, Draw, Source or Sink that altered the web. Pouring and the sliders aren't changes here.

@@ -15,7 +15,7 @@ pub table Tool | label: Str | is_colored: Bool | adds_stops: Bool | advice: Str 
   look         | "Look"     | false            | false            | "Point at a link to see how it chooses. Pause, or slow down, to keep up."
 }
 
-// A press that moves no further than this is a tap.
+// A mouse's or a key's press that moves no further than this is a tap.
 const tap_slack: F32 = 1.5
 
 const pour_interval = 1.0 / 32.0
@@ -64,15 +64,26 @@ pub fn Hand.press(edit self, edit network: Network, at: Vec2) {
 }
 
 pub fn Hand.move(edit self, edit network: Network, to: Vec2) {
-  from = replace(edit @at, to) else to
+  var from = replace(edit @at, to) else to
   if @tool == :look { @watch(network, to) }
+  if @grip is some(:about_to_cut(start) | :about_to_draw(start))
+      and (to - start).length() > tap_slack {
+    from = start
+    @begin_drag(edit network)
+  }
+
   match @grip else return {
-    :about_to_cut(start) if (to - start).length() > tap_slack => @slash(edit network, start, to)
-    :slashing => @slash(edit network, from, to)
-    :about_to_draw(start) if (to - start).length() > tap_slack => {
-      @draw(edit network, editing.start_stroke(edit network, start), start, to)
-    }
+    :slashing => editing.slash(edit network, from, to)
     :drawing(anchor) => @draw(edit network, anchor, from, to)
+    else => {}
+  }
+}
+
+// From here on, the press isn't a tap, however little the hand moves.
+pub fn Hand.begin_drag(edit self, edit network: Network) {
+  match @grip else return {
+    :about_to_cut(_) => @grip = :slashing
+    :about_to_draw(start) => @grip = :drawing(editing.start_stroke(edit network, start))
     else => {}
   }
 }
@@ -86,11 +97,6 @@ fn Hand.watch(edit self, network: Network, at: Vec2) {
 pub fn Hand.watched_link(self, network: Network) -> Link? {
   (a, b) = try @watched
   network.links.first_where(link => link.joins(a, b))
-}
-
-fn Hand.slash(edit self, edit network: Network, from: Vec2, to: Vec2) {
-  editing.slash(edit network, from, to)
-  @grip = :slashing
 }
 
 fn Hand.draw(edit self, edit network: Network, anchor: StopId, from: Vec2, to: Vec2) {

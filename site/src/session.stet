@@ -35,6 +35,16 @@ pub type Mover = keys | pointer(id: Int)
 // What moved the hand last. While that's down, the hand follows nothing else.
 var mover = Mover.pointer(0)
 
+// A finger slides as many pixels whatever the picture's scale, so its tap is measured in those.
+// A browser rounds its places, which can make a slide of 10 seem a hair longer.
+const finger_slack = 10.001
+
+// A finger that's down and may still be tapping. The hand stays where it came down, and `path` has
+// the places that it has slid through since.
+data Touch { came_down: (F64, F64), path: List<Vec2> = [] }
+
+var touches = Map<Mover, Touch>()
+
 // Where the keys left the hand.
 var cursor = vec2(0, 0)
 
@@ -132,10 +142,27 @@ pub fn choose_color(color: Color) {
 }
 
 pub fn press(event: PointerEvent) {
-  if event.button == 0 { press_at(:pointer(event.id), place_of(event)) }
+  if event.button != 0 { return }
+  who = Mover.pointer(event.id)
+  if event.touch { @touches[who] = Touch { came_down: (event.client_x, event.client_y) } }
+  press_at(who, place_of(event))
 }
 
-pub fn move(event: PointerEvent) { move_to(:pointer(event.id), place_of(event)) }
+pub fn move(event: PointerEvent) {
+  (who, at) = (Mover.pointer(event.id), place_of(event))
+  edit touch = @touches.get(who) else return move_to(who, at)
+  touch.path.push(at)
+  (x, y) = touch.came_down
+  if (event.client_x - x).hypot(event.client_y - y) > finger_slack { begin_drag(who) }
+}
+
+// The hand catches up along the way that the finger really went.
+fn begin_drag(who: Mover) {
+  touch = @touches.swap_remove(who) else panic("the finger is down")
+  if is_held_by_another(who) { return }
+  @world.use_tool((edit network) => @hand.begin_drag(edit network)) catch refusal { refuse(refusal) }
+  for at in touch.path { move_to(who, at) }
+}
 
 // A click gives the picture the focus too, so a stray key mustn't edit where there's no cursor yet.
 pub fn press_at_cursor(picture: Vec2) {
@@ -166,6 +193,7 @@ fn move_to(who: Mover, at: Vec2) {
 }
 
 pub fn release(who: Mover) {
+  _ = @touches.swap_remove(who)
   if is_held_by_another(who) { return }
   var jumped: Size = 0
   @world.use_tool((edit network) => jumped = @hand.release(edit network)) catch refusal {
@@ -176,6 +204,7 @@ pub fn release(who: Mover) {
 }
 
 pub fn withdraw(who: Mover) {
+  _ = @touches.swap_remove(who)
   if not is_held_by_another(who) { @hand.withdraw() }
 }
 
