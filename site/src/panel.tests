@@ -1,8 +1,9 @@
 import shading { vec2 }
-import test_tabs { BoundingBox, BrowserTab, css, wait }
+import test_tabs { BoundingBox, BrowserTab, becomes_true, css, wait }
 import ./colors { Color }
 import ./looking { drag }
 import ./reading { Figures, figures, last_minute, open_plain, open_sized, verdict }
+import ./scenes { Scene }
 
 with test_tabs
 
@@ -79,7 +80,7 @@ test "a parcel that's followed takes the short road when the hint is strong" {
   tab.click("Play")
   wait(6s)
   expect tab.texts(css(".follower p"))
-    == ["Delivered after crossing 5 links in 2.0 seconds. The shortest way was 5."]
+    == ["Delivered after crossing 5 links in 2.0 seconds. When it set out, the shortest way was 5."]
   tab.click("Stop following")
   expect tab.texts(css(".follower p")) == ["See how far one wanders on its way."]
 }
@@ -127,14 +128,41 @@ test "at 1100 by 700, a delivered parcel's report is in view with the sliders an
   tab.type("Hint of distance", "20")
   tab.click("Follow a parcel")
   wait(10s)
-  expect tab.texts(css(".follower p"))
-    == ["Delivered after crossing 16 links in 6.4 seconds. The shortest way was 16."]
+  expect tab.texts(css(".follower p")) == [
+    "Delivered after crossing 16 links in 6.4 seconds. When it set out, the shortest way was 16.",
+  ]
   for part in [".chart svg", take_back] { expect is_in_view(tab, part, 1100.0, 700.0) }
   for detail in ["Ledger", "Hills", "Chart"] {
     tab.click(detail)
     for part in ["h1", "#hint", "#supply", ".verdict", ".figures", ".details", ".follower p"] {
       expect is_in_view(tab, part, 1100.0, 700.0)
     }
+  }
+}
+
+test "the shortest way is from when the parcel set out, even if a nearer sink is placed" {
+  set_time_limit(240s)
+
+  tab = open_sized(1100, 700, has_touch: each(false, true))
+  for button in ["Maze", "Pause", "Start again"] { tab.click(button) }
+  tab.type("Hint of distance", "10")
+  for button in ["Follow a parcel", "Slow"] { tab.click(button) }
+  expect becomes_true(30s, () => tab.has_text(css(".follower p"), "has crossed 0 links"))
+  tab.click("Pause")
+
+  is_edited = each(false, true)
+  if is_edited {
+    for button in ["Add aqua", "Sink"] { tab.click(button) }
+    drag(tab, [Scene.maze.build(false).stops[3].at])
+  }
+
+  tab.click("Normal")
+  wait(10s)
+  trip = if is_edited { "3 links in 1.2" } else { "16 links in 6.4" }
+  expect tab.texts(css(".follower p"))
+    == ["Delivered after crossing {trip} seconds. When it set out, the shortest way was 16."]
+  for part in ["#hint", "#supply", ".chart svg", ".follower p"] {
+    expect is_in_view(tab, part, 1100.0, 700.0)
   }
 }
 
