@@ -130,7 +130,7 @@ Hills go by where the stops are, and not by the links. So one can lean across a 
 - Removing a stop cuts its links, and hands its piles to the nearest of the stops that it was linked to. That one takes them all, even if it brings a pile over 55.
 - A stop with no links hands its piles to the nearest stop, and if it held any parcels, the page says how many. The last stop can't be removed.
 - A source turns parcels away, and pouring stops, while that pile has 55 parcels or more, whatever the hint. So a very long detour may go unused.
-- A parcel that's being followed is still followed if its stop is removed.
+- A parcel that's being followed is still followed if its stop is removed. Its report gives the shortest way as it was when it set out, and says so, since an edit can change that.
 - A poured parcel's trip begins at the last tick before the pour. An average's half is rounded up.
 - The chart's steps count from the start of the history. After its 30 whole steps comes the one that's under way, drawn faintly, with its whole seconds so far. A change marks it at once, even while paused.
 - A step's mark and its changes show whichever color is pressed, since colors share the links. The links that go with a removed stop don't count as cut, and a pour that adds nothing marks nothing.

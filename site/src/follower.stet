@@ -35,7 +35,7 @@ fn report(journey: Journey) -> Text {
   }
 
   match journey.shortest {
-    some(shortest) => "{so_far} The shortest way was {shortest}."
+    some(shortest) => "{so_far} When it set out, the shortest way was {shortest}."
     none => "{so_far} It set out with no way to a sink."
   }
 }
