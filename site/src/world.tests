@@ -3,6 +3,7 @@ import shading { vec2 }
 import ./hand { Hand, Tool }
 import ./outline { NoStopLeft }
 import ./parts { Role, StopId, Trip }
+import ./wording { in_seconds }
 
 // Returns how many parcels were made and how many were delivered.
 fn run_minutes(edit world: World, minutes: Int) -> (Int, Int) {
@@ -24,6 +25,37 @@ test "the two roads both come into use" {
   var world = World(:roads)
   _ = run_minutes(edit world, 3)
   expect world.network.links.all(link => world.currents.along(link, :violet).abs() > 0.2)
+}
+
+// How many are out after ten minutes on Two roads, and the last minute's average trip in ticks.
+fn settled_roads(supply: Supply, hint: Hint) -> (Int, Size) {
+  var world = World(:roads)
+  world.set_supply(supply)
+  world.set_hint(hint)
+  _ = run_minutes(edit world, 10)
+  minute = world.history.last_minute(none)
+  (world.network.count_out(:violet), minute.trip_ticks / minute.delivered)
+}
+
+// This is what the help says of the hint. A road carries 150 a minute at most, and two carry 300.
+test "a strong hint helps where the short way can carry everything, and harms where it can't" {
+  set_time_limit(120s)
+
+  supply = each(30, 60, 90, 120, 180, 210, 240, 270)
+  (blind, hinted) = (settled_roads(supply, 0), settled_roads(supply, 20))
+  if supply < 150 {
+    expect hinted.0 < blind.0 and hinted.1 < blind.1
+  } else {
+    expect hinted.0 > blind.0 and hinted.1 > blind.1
+  }
+}
+
+test "Two roads has the figures that the README gives, with no hint and with 2.0" {
+  set_time_limit(120s)
+
+  (hint, out, seconds) = each((0, 28, "8.1"), (20, 65, "15.1"))
+  settled = settled_roads(Scene.roads.supply, hint)
+  expect settled.0 == out and in_seconds(settled.1) == seconds
 }
 
 test "a web counts as edited once a stop, a link or a role changes, and not as parcels move" {
