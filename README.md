@@ -9,7 +9,7 @@ Parcels find their sinks with no routes at all. Every stop keeps a pile for each
 ## What you can do
 - Start from one of five webs or a blank one. **Draw** links, **cut** them, place **sources** (suns) and **sinks** (wells), or **pour** a heap of parcels anywhere.
 - **Take back** your last change to the web, with the button, Ctrl+Z or Cmd+Z.
-- Slide the **hint of distance** up, and watch the hills shrink and the wandering drop. Change how fast the sources work, to overload a web.
+- Slide the **hint of distance** up, and watch the hills shrink and the wandering drop, so long as the short way can carry everything. Change how fast the sources work, to overload a web.
 - Read the **verdict** and the figures for the last minute, and see on the **chart** what each change did.
 - **Look** at a link to see how it chooses, **follow a parcel** as it wanders, or press a color in the ledger to see its hill and its figures alone.
 - Use any tool from the keyboard: Tab to the picture, move with the arrows, and press Space to tap, or hold it to drag.
@@ -54,7 +54,7 @@ These are only tested:
 - that no link lies over another stop, that every stop is in sight, that the keys do what the pointer does, and that Undo brings a web back
 - that once the sources stop, every parcel which can reach a sink is delivered in the end. While they run, a color that overloads a link can keep another off it for good
 - that a parcel which is carried straight back does get each time from 21 to 27 ticks
-- that the five webs come to deliver about as much as they make, and that a hint cuts the wandering
+- that the five webs come to deliver about as much as they make, that a hint cuts the wandering, and when a strong one helps or harms on Two roads
 - that a tick's events tell what really happened, which the followed parcel, the currents and the ripples go by
 - that the last minute and each step have the right counts and trips, for the right seconds and color, against a slow model that follows every parcel through random edits, and how averages are rounded
 - that measuring never changes what any parcel does. The history can only read the network, and a link is proved to choose by its piles' sizes and the hint alone. That the dice fall as they did is tested against five runs that were recorded before anything was measured
@@ -86,6 +86,8 @@ Times are the world's, at 60 ticks a second, whatever the speed.
 - At every width from 390 up, with a touch screen or without, the tools and their advice stay clear of the panel, and the buttons for all six webs show whole. In a short window, the panel scrolls.
 
 **One minute can't tell hills that are still building from an overload.** Both read "Piles are growing". Give it a few minutes, and see on the chart whether the deliveries climb to meet those asked for.
+
+**Where the short way can't carry everything, a strong hint makes piles taller and trips slower,** since it holds parcels back from the long way. Two roads is the place to see it. After ten minutes from empty, no hint gives 28 out and 8.1 seconds a trip, and a hint of 2.0 gives 65 and 15.1.
 
 ## Taps and drags
 - On the picture, **a finger that never gets more than 10 pixels from where it came down has tapped that place,** at any size of window. Until it goes further, Pour and Look stay on that place too.

@@ -12,7 +12,8 @@ pub view Help() {
   </button>
   if @is_open {
     <dialog.Dialog class="help" aria-label="Backpressure routing" on.close={@is_open = false}>
-      <h2>"Backpressure routing"</h2>
+      // The focus would otherwise go to "Keys", and on a phone that scrolls past the start.
+      <h2 tabindex="-1" autofocus>"Backpressure routing"</h2>
       <Explanation/>
       <details>
         <summary>"Keys"</summary>
@@ -35,6 +36,9 @@ view Explanation() {
   </p>
   <p>
     "The hint raises each pile a little for every link between it and its nearest sink. That's a slope for free, so fewer parcels have to lie around to make one, and they wander less."
+  </p>
+  <p>
+    "But where the short way can't carry everything, a strong hint makes piles taller and trips slower, since it holds parcels back from the long way. Try it on Two roads."
   </p>
   <p>
     "A source whose pile has 55 turns new parcels away, and is struck out on the map. The verdict goes by the last minute, and one minute can't tell hills that are still building from an overload. So give it a few minutes, and see on the chart whether the deliveries catch up."
