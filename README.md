@@ -84,8 +84,11 @@ Times are the world's, at 60 ticks a second, whatever the speed.
 - While a color is pressed in the ledger, the figures, verdict and chart are that color's alone, for the past as well. Starting again or choosing a web begins a new history, and Undo brings the old one back with its web.
 - At 1100 by 700, the sliders, verdict, figures, chart and followed parcel's report all show at once, and the ledger and the hills from the side are each one press away. At 390 by 800, the verdict and the hint's slider show along with the whole map.
 - At every width from 390 up, with a touch screen or without, the tools and their advice stay clear of the panel, and the buttons for all six webs show whole. In a short window, the panel scrolls.
+- On a phone, messages can cover controls until they go or are closed.
 
 **One minute can't tell hills that are still building from an overload.** Both read "Piles are growing". Give it a few minutes, and see on the chart whether the deliveries climb to meet those asked for.
+
+**A quiet, steady web sometimes reads "Piles are growing" by chance,** since a few parcels in a minute are enough to tip it. The Maze at 0.5 a second is one.
 
 **Where the short way can't carry everything, a strong hint makes piles taller and trips slower,** since it holds parcels back from the long way. Two roads is the place to see it. After ten minutes from empty, no hint gives 28 out and 8.1 seconds a trip, and a hint of 2.0 gives 65 and 15.1.
 
@@ -108,6 +111,7 @@ The parcels on what goes are dealt with by the rules for cutting.
 - **Taking back is refused if it would leave parcels with no stop,** since none may be lost. That's the first change on a blank web, while any parcel is out. The page says so, and the change can still be taken back after starting again.
 - A link that goes puts its parcel back where it came from. Stops go one at a time, as Cut removes them, beginning with those that are the most links from a stop that stays. So their parcels are handed along the links that were drawn, and don't jump a gap.
 - If what goes has no link to the rest, its parcels gather at its stop that's nearest the rest. That one hands them to the nearest stop, and the page says how many.
+- Parcels that taking back moves count no links for that, so their trips can look too short. They can also overfill a pile, and a source there turns parcels away until it's under 55 again.
 
 A few smaller rules:
 - A drag that's broken off, as by another tool or the limit on stops, is one change as far as it got.

@@ -1,4 +1,5 @@
 # Reviews
+The owner has settled every question in the two reviews of 2027-01-09, and the second's bug is fixed. README.md says what holds today.
 
 ## 2027-01-09, after "Take back my last change to the web"
 **No bug found.**
