@@ -144,7 +144,10 @@ pub fn choose_color(color: Color) {
 pub fn press(event: PointerEvent) {
   if event.button != 0 { return }
   who = Mover.pointer(event.id)
-  if event.touch { @touches[who] = Touch { came_down: (event.client_x, event.client_y) } }
+  if event.touch {
+    @touches[who] = Touch { came_down: (event.client_x, event.client_y) }
+  }
+
   press_at(who, place_of(event))
 }
 
@@ -160,7 +163,10 @@ pub fn move(event: PointerEvent) {
 fn begin_drag(who: Mover) {
   touch = @touches.swap_remove(who) else panic("the finger is down")
   if is_held_by_another(who) { return }
-  @world.use_tool((edit network) => @hand.begin_drag(edit network)) catch refusal { refuse(refusal) }
+  @world.use_tool((edit network) => @hand.begin_drag(edit network)) catch refusal {
+    refuse(refusal)
+  }
+
   for at in touch.path { move_to(who, at) }
 }
 

@@ -77,7 +77,8 @@ test "a removed sink comes back with its links, and parcels find the shortest wa
   for button in ["Take back", "Play", "Follow a parcel"] { tab.click(button) }
   wait(10s)
   report = tab.texts(css(".follower p"))[0]
-  expect report.starts_with("Delivered after") and report.ends_with("When it set out, the shortest way was 5.")
+  expect report.starts_with("Delivered after")
+    and report.ends_with("When it set out, the shortest way was 5.")
   expect is_as_built(tab)
 }
 
