@@ -218,3 +218,24 @@ test "a mouse that slides 8 pixels in a small window has dragged" {
   screen.tab.pointer_up()
   expect changed(screen.tab) == "Added 1 stop"
 }
+
+test "a second finger makes a change of its own with Sink, and none with Draw" {
+  set_time_limit(120s)
+
+  (tool, edits_made, changes) =
+    each(("Sink", "Added 2 stops · Placed 2 sinks", 2), ("Draw", "Added 1 stop", 1))
+  screen = open_touch(:blank, 1100, 700)
+  screen.tab.click(tool)
+  for k, at in [screen.pixel(vec2(-40, 20)), screen.pixel(vec2(40, 20))] {
+    screen.tab.finger_down(css("canvas"), F64(at.x), F64(at.y), finger: k + 1)
+  }
+
+  for finger in each([1, 2], [2, 1]) { screen.tab.finger_up(finger: finger) }
+  expect changed(screen.tab) == edits_made
+  for _ in 0..changes {
+    expect not screen.tab.is_disabled("Take back")
+    screen.tab.click("Take back")
+  }
+
+  expect screen.tab.is_disabled("Take back")
+}

@@ -2,7 +2,7 @@
 import random
 import test_tabs { BrowserTab, css, wait }
 import ./looking { drag, point_at }
-import ./reading { Figures, changed, figures, last_minute, number, open_plain, verdict }
+import ./reading { Figures, changed, figures, last_minute, number, open_plain, open_sized, verdict }
 
 with test_tabs
 
@@ -302,4 +302,53 @@ test "whatever came before, a reload asks just if a changed web is showing or on
 
     expect reload_asks(tab) == (webs.showing > 0 or not webs.offers.is_empty())
   }
+}
+
+test "a web is still offered back if it has a change that's too old to take back" {
+  set_time_limit(240s)
+
+  tab = open_sized(1100, 700)
+  for button in ["Ring", "Pause", "Sink"] { tab.click(button) }
+  taps = each(50, 51)
+  for _ in 0..taps { drag(tab, [vec2(0, 0)]) }
+  for _ in 0..50 { tab.click("Take back") }
+  expect tab.is_disabled("Take back")
+  tab.click("Maze")
+  expect tab.is_visible("Undo") == (taps == 51)
+}
+
+// The speed and the tool that are chosen, if the world is playing.
+fn playing_with(tab: BrowserTab) -> List<Text> {
+  expect tab.is_visible("Pause")
+  tab.texts(css(":is([aria-label=Speed], .tools) [aria-pressed=true]"))
+}
+
+test "choosing a web plays it, shows every color, and keeps the speed and the tool, except on Blank" {
+  tab = open_sized(1100, 700)
+  for button in ["Ledger", "Fast", "Pour", "Gold", "Pause"] { tab.click(button) }
+  expect tab.texts(css(".ledger [aria-pressed=true]")) == ["Gold"]
+  tab.click("Ring")
+  expect playing_with(tab) == ["Fast", "Pour"]
+    and tab.count(css(".ledger [aria-pressed=true]")) == 0
+
+  for button in ["Pause", "Blank"] { tab.click(button) }
+  expect playing_with(tab) == ["Fast", "Draw"]
+  for button in ["Pause", "Slow"] { tab.click(button) }
+  expect playing_with(tab) == ["Slow", "Draw"]
+}
+
+test "a color stays pressed in the ledger until another color is added to the web" {
+  set_time_limit(120s)
+
+  tab = open_sized(1100, 700)
+  for button in ["Pause", "Ledger", "Gold", "Pour", "Add gold"] { tab.click(button) }
+  drag(tab, [vec2(0, 0)])
+  tab.click("Cut")
+  drag(tab, [middle_of_link(:meadow, 0)])
+  expect tab.texts(css(".verdict > span")) == ["Gold, last minute"]
+
+  for button in ["Pour", "Add violet"] { tab.click(button) }
+  expect tab.texts(css(".verdict > span")) == ["Gold, last minute"]
+  drag(tab, [vec2(0, 0)])
+  expect tab.texts(css(".verdict > span")) == ["Last minute"]
 }

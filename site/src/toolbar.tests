@@ -1,8 +1,8 @@
 import shading { vec2 }
 import test_tabs { BrowserTab, css, open_blank_tab, wait }
 import ./colors { Color }
-import ./looking { drag, on_canvas, place_of, point_at }
-import ./reading { Figures, figures, open_plain }
+import ./looking { drag, on_canvas, open_with_gpu, place_of, point_at }
+import ./reading { Figures, changed, figures, open_plain, open_sized }
 import ./scenes { Scene }
 
 with test_tabs
@@ -320,4 +320,46 @@ test "Undo offers back the web that it replaces, and a web that wasn't changed g
   expect not tab.is_visible("Undo")
   tab.reload()
   expect tab.browser_messages().is_empty()
+}
+
+test "a tap that would add a 161st stop is refused, and the person is told why" {
+  set_time_limit(480s)
+
+  // With no GPU, a notice would lie over some of these places.
+  tab = open_with_gpu()
+  for button in ["Chart", "Blank", "Pause", "Start again"] { tab.click(button) }
+  for k in 0..=160 {
+    drag(tab, [vec2(F32(k % 15 - 7), F32(k / 15 - 5)) * 10.5])
+    if k >= 159 {
+      expect tab.is_visible("A web can have 160 stops at most.") == (k == 160)
+    }
+  }
+
+  expect changed(tab).starts_with("Added 160 stops")
+}
+
+test "the sliders, the step and the card each write the hint in their own words" {
+  set_time_limit(120s)
+
+  tab = open_sized(1100, 700)
+  for button in ["Blank", "Pause"] { tab.click(button) }
+  drag(tab, [vec2(0, 0), vec2(14, 0)])
+  tab.click("Sink")
+  drag(tab, [vec2(0, 0)])
+  tab.click("Start again")
+  tab.type("Each source makes", "30")
+  tab.click("Look")
+  point_at(tab, vec2(7, 2))
+  for (hint, slider, step, rows) in [
+    ("10", "1.0 a link", "Hint 1.0", "Violet 0 ← 1 1"),
+    ("5", "0.5 a link", "Hint 0.5", "Violet 0 ← 0.5 0.5"),
+    ("0", "none", "Hint 0.0", ""),
+  ] {
+    tab.type("Hint of distance", hint)
+    expect tab.texts(css(".slider span")) == [slider, "0.5 a second"]
+    expect changed(tab) == "{step} · Sources 0.5 a second"
+    expect tab.texts(css(".link-card li")).join(", ") == rows
+  }
+
+  expect tab.texts(css(".link-card p")) == ["Every color is level, so it rests."]
 }
