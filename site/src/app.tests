@@ -1,17 +1,21 @@
 import shading { Vec2, direction, vec2 }
-import test_tabs { BrowserTab, css, open_tab, wait }
+import test_tabs { BrowserTab, css, wait }
 import ./colors { Color }
-import ./looking {
-  brightness, color_at, drag, draw, hue, open_with_gpu, place_of, point_at, run_for,
-}
-import ./reading { Figures, figures }
+import ./helpers/looking { brightness, color_at, draw, hue, run_for }
+import ./helpers/reading { Figures, figures }
+import ./helpers/using { drag, open_page, point_at }
+import ./helpers/webs { place_of }
 
 with test_tabs
+
+fn open_picture() -> BrowserTab {
+  open_page(size: (1100, 700), has_gpu: true, showing: "Ledger")
+}
 
 test "a source is a bright sun, and a sink is a dark well with a rim, each in its own color" {
   set_time_limit(480s)
 
-  tab = open_with_gpu()
+  tab = open_picture()
   draw(tab)
   for color in [Color.coral, :gold, :aqua] {
     (source, sink) = (place_of(:meadow, :source(color)), place_of(:meadow, :sink(color)))
@@ -25,7 +29,7 @@ test "a source is a bright sun, and a sink is a dark well with a rim, each in it
 test "the ground starts bare, and a hill of each color grows around its source" {
   set_time_limit(1920s)
 
-  tab = open_with_gpu()
+  tab = open_picture()
   colors = [Color.coral, :gold, :aqua]
   flanks = colors.map(color => place_of(:meadow, :source(color)) + vec2(0, -8.5))
   tab.click("Meadow")
@@ -43,7 +47,7 @@ test "the ground starts bare, and a hill of each color grows around its source" 
 test "a source that's cut off has the only hill of its color in the picture" {
   set_time_limit(1920s)
 
-  tab = open_with_gpu()
+  tab = open_picture()
   source = place_of(:meadow, :source(:gold))
   tab.click("Pause")
   tab.click("Start again")
@@ -64,7 +68,7 @@ test "a source that's cut off has the only hill of its color in the picture" {
 
 // A paused world with one link, from (0, 0) to (14, 0).
 fn open_one_link() -> BrowserTab {
-  tab = open_with_gpu()
+  tab = open_picture()
   tab.click("Blank")
   tab.click("Pause")
   drag(tab, [vec2(0, 0), vec2(14, 0)])
@@ -142,7 +146,7 @@ fn in_square(across: F32, along: F32) -> Vec2 {
 test "a tall hill that's nearly level has a clean edge to its step" {
   set_time_limit(480s)
 
-  tab = open_with_gpu()
+  tab = open_picture()
   tab.click("Blank")
   tab.click("Pause")
   (high, low) =
@@ -274,7 +278,7 @@ fn is_struck_out(tab: BrowserTab) -> Bool { brightness(color_at(tab, vec2(0.42, 
 test "a source is struck out while it turns parcels away, and looks as usual 4 seconds later" {
   set_time_limit(480s)
 
-  tab = open_with_gpu()
+  tab = open_picture()
   tab.click("Blank")
   place(tab, :violet, "Source", vec2(0, 0))
   tab.click("Look")
@@ -292,7 +296,7 @@ test "a source is struck out while it turns parcels away, and looks as usual 4 s
 test "a blank world is bare ground" {
   set_time_limit(480s)
 
-  tab = open_with_gpu()
+  tab = open_picture()
   tab.click("Blank")
   draw(tab)
   expect 20 < brightness(color_at(tab, vec2(0, 0))) < 40
@@ -324,7 +328,7 @@ test "a delivery sends a ripple out from its sink" {
 test "looking at one color hides the others' hills, until it's pressed again" {
   set_time_limit(480s)
 
-  tab = open_with_gpu()
+  tab = open_picture()
   coral_flank = place_of(:meadow, :source(:coral)) + vec2(0, -8.5)
   aqua_flank = place_of(:meadow, :source(:aqua)) + vec2(0, -8.5)
   tab.click("Aqua")
@@ -339,7 +343,7 @@ test "looking at one color hides the others' hills, until it's pressed again" {
 test "the world carries on where it was after the GPU is lost" {
   set_time_limit(480s)
 
-  tab = open_with_gpu()
+  tab = open_picture()
   wait(20s)
   tab.click("Pause")
   tab.lose_gpu()
@@ -350,7 +354,7 @@ test "the world carries on where it was after the GPU is lost" {
 test "on a phone, a web stands upright" {
   set_time_limit(480s)
 
-  tab = open_with_gpu()
+  tab = open_picture()
   tab.resize(360, 740)
   tab.reload()
   if each(false, true) { tab.click("Meadow") }
@@ -363,7 +367,7 @@ test "on a phone, a web stands upright" {
 }
 
 test "a browser with no GPU is told so" {
-  tab = open_tab("/")
+  tab = open_page()
   wait(100ms)
   expect tab.is_visible("This page needs WebGPU.")
 }

@@ -1,7 +1,7 @@
 import shading { vec2 }
-import test_tabs { BrowserTab, css, open_blank_tab, wait }
-import ./looking { drag, point_at }
-import ./reading { last_minute, number, open_plain }
+import test_tabs { BrowserTab, css, wait }
+import ./helpers/reading { last_minute, number }
+import ./helpers/using { drag, open_page, point_at }
 
 with test_tabs
 
@@ -14,7 +14,7 @@ fn drawn(tab: BrowserTab, selector: Str, name: Str) -> F64 {
 test "a step gives its own figures, and what was changed in it" {
   set_time_limit(120s)
 
-  tab = open_plain(showing: "Chart")
+  tab = open_page()
   tab.click("Blank")
   tab.click("Pause")
   drag(tab, [vec2(0, 0), vec2(14, 0)])
@@ -49,7 +49,7 @@ test "a step gives its own figures, and what was changed in it" {
 }
 
 test "a step is drawn to the scale that the chart gives" {
-  tab = open_plain(showing: "Chart")
+  tab = open_page()
   tab.click("Maze")
   tab.type("Each source makes", "600")
   tab.type("Hint of distance", "10")
@@ -76,10 +76,7 @@ test "a step is drawn to the scale that the chart gives" {
 test "a pointer or a finger chooses the nearest step, which stays chosen as the chart moves" {
   set_time_limit(120s)
 
-  tab = open_blank_tab()
-  tab.add_touch_screen()
-  tab.set_frame_rate(4)
-  tab.visit("/")
+  tab = open_page(has_touch: true)
   tab.click("Pause")
   chart = css(".chart svg")
   across = tab.bounding_box(chart).width / 31.0
@@ -101,7 +98,7 @@ test "a pointer or a finger chooses the nearest step, which stays chosen as the 
 }
 
 test "while a color is pressed, the chart's past is that color's alone" {
-  tab = open_plain(showing: "Chart")
+  tab = open_page()
   tab.click("Pause")
   tab.press_in(css(".chart svg"), "home")
   var counts = List<Int>()
@@ -116,7 +113,7 @@ test "while a color is pressed, the chart's past is that color's alone" {
 test "choosing a web begins a new history, and Undo brings the old one back" {
   set_time_limit(120s)
 
-  tab = open_plain(showing: "Chart")
+  tab = open_page()
   tab.click("Meadow")
   wait(60250ms)
   tab.click("Pause")
@@ -136,7 +133,7 @@ test "choosing a web begins a new history, and Undo brings the old one back" {
 test "a pour that's held is all told" {
   set_time_limit(120s)
 
-  tab = open_plain(showing: "Chart")
+  tab = open_page()
   tab.click("Pause")
   tab.click("Pour")
   point_at(tab, vec2(0, 0))

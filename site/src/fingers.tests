@@ -5,10 +5,10 @@ import test_tabs { BrowserTab, css, wait }
 import ./changes { Changes }
 import ./editing
 import ./hand { Tool }
-import ./looking { on_canvas }
+import ./helpers/reading { changed }
+import ./helpers/using { choose_paused, on_canvas, open_page }
 import ./network { Network }
 import ./outline { Outline }
-import ./reading { changed, open_sized }
 import ./scenes { Scene }
 
 with test_tabs
@@ -17,8 +17,8 @@ with test_tabs
 data Screen { tab: BrowserTab, is_upright: Bool }
 
 fn open_touch(scene: Scene, width: Int, height: Int) -> Screen {
-  tab = open_sized(width, height, has_touch: true)
-  for button in [scene.label, "Pause", "Start again"] { tab.click(button) }
+  tab = open_page(size: (width, height), has_touch: true)
+  choose_paused(tab, scene)
   Screen { tab, is_upright: height > width }
 }
 

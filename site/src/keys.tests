@@ -1,12 +1,12 @@
 import shading { vec2 }
 import test_tabs { BrowserTab, css, role, wait }
-import ./looking { drag }
-import ./reading { Figures, figures, open_plain, open_sized }
+import ./helpers/reading { Figures, figures }
+import ./helpers/using { drag, open_page }
 
 with test_tabs
 
 test "keys pick up tools, pause, follow a parcel and start again" {
-  tab = open_plain()
+  tab = open_page(showing: "Ledger")
   tab.press("2")
   expect tab.texts(css(".tools [aria-pressed=true]")) == ["Draw"]
 
@@ -19,7 +19,7 @@ test "keys pick up tools, pause, follow a parcel and start again" {
 }
 
 test "the explanation opens and closes" {
-  tab = open_plain()
+  tab = open_page()
   tab.click("How it works")
   expect tab.has_text(role(:dialog), "If nothing differs, it rests.")
   expect tab.has_text(role(:dialog), "can't tell hills that are still building from an overload")
@@ -32,7 +32,7 @@ test "the explanation opens and closes" {
 test "the explanation says when a strong hint does harm, and all of it can be read on a phone" {
   set_time_limit(120s)
 
-  tab = open_sized(390, 800, has_touch: each(true, false))
+  tab = open_page(size: (390, 800), has_touch: each(true, false))
   tab.click("How it works")
   for words in [
     "where the short way can't carry everything",
@@ -65,7 +65,7 @@ fn press_all(tab: BrowserTab, keys: Str) {
 test "with only a keyboard, a person can draw a link, and send parcels over it" {
   set_time_limit(120s)
 
-  tab = open_plain()
+  tab = open_page(showing: "Ledger")
   tab.press_in("Blank", "enter")
   tab_to_picture(tab)
   tab.key_down("space")
@@ -80,7 +80,11 @@ test "with every tool, the keys do what the pointer does" {
   set_time_limit(240s)
 
   tool = each(Tool.all)
-  [pointed, keyed, left_alone] = [open_plain(), open_plain(), open_plain()]
+  [pointed, keyed, left_alone] = [
+    open_page(showing: "Ledger"),
+    open_page(showing: "Ledger"),
+    open_page(showing: "Ledger"),
+  ]
   for tab in [pointed, keyed, left_alone] {
     tab.click("Two roads")
     tab.click(tool.label)
@@ -105,7 +109,7 @@ test "with every tool, the keys do what the pointer does" {
 test "a key that's held down presses once, and pouring ends when the focus leaves" {
   set_time_limit(120s)
 
-  tab = open_plain()
+  tab = open_page(showing: "Ledger")
   tab_to_picture(tab)
   press_all(tab, "p 3")
   tab.key_down("space")
@@ -125,7 +129,7 @@ test "a key that's held down presses once, and pouring ends when the focus leave
 test "after the pointer has been used, Space shows the cursor before it taps" {
   set_time_limit(120s)
 
-  tab = open_plain()
+  tab = open_page(showing: "Ledger")
   press_all(tab, "p 5")
   drag(tab, [vec2(30, 0)])
   tab.press("space")

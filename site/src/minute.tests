@@ -1,7 +1,7 @@
 import shading { vec2 }
 import test_tabs { css, wait }
-import ./looking { drag }
-import ./reading { last_minute, open_plain, verdict }
+import ./helpers/reading { last_minute, verdict }
+import ./helpers/using { drag, open_page }
 
 with test_tabs
 
@@ -9,7 +9,7 @@ test "the page gives the figures and the verdict for three parcels, by the world
   set_time_limit(120s)
 
   (speed, second) = each(("Slow", 5s), ("Normal", 1s))
-  tab = open_plain()
+  tab = open_page()
   tab.click("Blank")
   tab.click("Pause")
   drag(tab, [vec2(0, 0), vec2(14, 0)])
@@ -30,7 +30,7 @@ test "the page gives the figures and the verdict for three parcels, by the world
 }
 
 test "while a color is pressed, the figures and the verdict are its own" {
-  tab = open_plain()
+  tab = open_page(showing: "Ledger")
   tab.click("Meadow")
   wait(60500ms)
   tab.click("Pause")
@@ -49,7 +49,7 @@ test "while a color is pressed, the figures and the verdict are its own" {
 }
 
 test "an overloaded Maze says that it's turning parcels away" {
-  tab = open_plain()
+  tab = open_page()
   tab.click("Maze")
   tab.type("Each source makes", "600")
   wait(20s)

@@ -1,14 +1,14 @@
 import shading { vec2 }
 import test_tabs { BoundingBox, BrowserTab, becomes_true, css, wait }
 import ./colors { Color }
-import ./looking { drag }
-import ./reading { Figures, figures, last_minute, open_plain, open_sized, verdict }
+import ./helpers/reading { Figures, figures, last_minute, verdict }
+import ./helpers/using { choose_paused, drag, open_page }
 import ./scenes { Scene }
 
 with test_tabs
 
 test "the ledger balances for every color, and violet has no source" {
-  tab = open_plain()
+  tab = open_page(showing: "Ledger")
   wait(20s)
   for color in [Color.coral, :gold, :aqua] {
     seen = figures(tab, color)
@@ -21,7 +21,7 @@ test "the ledger balances for every color, and violet has no source" {
 test "the hint's slider cuts the wandering" {
   set_time_limit(120s)
 
-  tab = open_plain()
+  tab = open_page()
   expect tab.texts(css("#hint-value")) == ["none"]
   wait(25s)
   blind = links_a_trip(tab)
@@ -43,7 +43,7 @@ test "sources make what their slider says, at each speed" {
 
   // Sources work by chance, so each run has to make enough for luck to even out.
   (speed, time, each_makes) = each(("Slow", 100s, 100), ("Normal", 20s, 100), ("Fast", 20s, 500))
-  tab = open_plain()
+  tab = open_page(showing: "Ledger")
   tab.type("Each source makes", "300")
   expect tab.texts(css("#supply-value")) == ["5.0 a second"]
   tab.click("Start again")
@@ -54,7 +54,7 @@ test "sources make what their slider says, at each speed" {
 }
 
 test "pausing stops the count, and starting again clears it" {
-  tab = open_plain()
+  tab = open_page(showing: "Ledger")
   wait(5s)
   tab.click("Pause")
   paused = figures(tab, :gold)
@@ -70,7 +70,7 @@ test "pausing stops the count, and starting again clears it" {
 }
 
 test "a parcel that's followed takes the short road when the hint is strong" {
-  tab = open_plain()
+  tab = open_page()
   tab.click("Two roads")
   tab.type("Hint of distance", "20")
   tab.click("Pause")
@@ -86,14 +86,14 @@ test "a parcel that's followed takes the short road when the hint is strong" {
 }
 
 test "the follower says which color it's waiting for, even once all the colors show again" {
-  tab = open_plain()
+  tab = open_page(showing: "Ledger")
   for button in ["Violet", "Follow a parcel", "Violet"] { tab.click(button) }
   wait(5s)
   expect tab.texts(css(".follower p")) == ["Waiting for a source of violet to make one…"]
 }
 
 test "the side view has a hill for each color that has a sink, standing on the hint" {
-  tab = open_plain()
+  tab = open_page(showing: "Ledger")
   tab.click("Hills")
   expect tab.count(css(".side-view g")) == 3
   for button in ["Ledger", "Gold", "Hills"] { tab.click(button) }
@@ -123,7 +123,7 @@ const take_back = ".toolbox .row > button"
 test "at 1100 by 700, a delivered parcel's report is in view with the sliders and the figures" {
   set_time_limit(240s)
 
-  tab = open_sized(1100, 700)
+  tab = open_page(size: (1100, 700))
   tab.click("Maze")
   tab.type("Hint of distance", "20")
   tab.click("Follow a parcel")
@@ -143,8 +143,8 @@ test "at 1100 by 700, a delivered parcel's report is in view with the sliders an
 test "the shortest way is from when the parcel set out, even if a nearer sink is placed" {
   set_time_limit(240s)
 
-  tab = open_sized(1100, 700, has_touch: each(false, true))
-  for button in ["Maze", "Pause", "Start again"] { tab.click(button) }
+  tab = open_page(size: (1100, 700), has_touch: each(false, true))
+  choose_paused(tab, :maze)
   tab.type("Hint of distance", "10")
   for button in ["Follow a parcel", "Slow"] { tab.click(button) }
   expect becomes_true(30s, () => tab.has_text(css(".follower p"), "has crossed 0 links"))
@@ -169,7 +169,7 @@ test "the shortest way is from when the parcel set out, even if a nearer sink is
 test "at 1100 by 700, a step with every kind of change leaves room for a long report" {
   set_time_limit(240s)
 
-  tab = open_sized(1100, 700)
+  tab = open_page(size: (1100, 700))
   tab.click("Blank")
   drag(tab, [vec2(0, 0), vec2(44, 0)])
   for (tool, x) in [("Cut", 7), ("Cut", 15), ("Sink", 44), ("Sink", 44), ("Source", 0)] {
@@ -202,7 +202,7 @@ test "at 1100 by 700, a step with every kind of change leaves room for a long re
 test "at 390 by 800, the verdict and the hint's slider are in view with the whole map" {
   set_time_limit(240s)
 
-  tab = open_sized(390, 800)
+  tab = open_page(size: (390, 800))
   for (scene, tool) in [("Two roads", "Look"), ("Maze", "Cut"), ("Bridges", "Pour")] {
     tab.click(scene)
     tab.click(tool)
@@ -226,7 +226,7 @@ fn expect_clear_of_panel(tab: BrowserTab) {
 test "on a tablet, the tools stay clear of the panel, and every web's button shows" {
   set_time_limit(240s)
 
-  tab = open_sized(768, 760, has_touch: each(true, false))
+  tab = open_page(size: (768, 760), has_touch: each(true, false))
   for (width, height) in [(768, 760), (761, 760), (800, 600), (834, 1112), (860, 700)] {
     tab.resize(width, height)
     expect_clear_of_panel(tab)
@@ -251,7 +251,7 @@ fn is_inside(inner: BoundingBox, outer: BoundingBox) -> Bool {
 test "at any width from 390, all that's around the picture has a place of its own" {
   set_time_limit(480s)
 
-  tab = open_sized(390, 800, has_touch: each(true, false))
+  tab = open_page(size: (390, 800), has_touch: each(true, false))
   tab.click("Pause")
 
   // The layout changes after 760 and after 880.

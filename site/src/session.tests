@@ -1,33 +1,24 @@
 // Taking back and leaving, as a person does them on the page.
 import random
 import test_tabs { BrowserTab, css, wait }
-import ./looking { drag, point_at }
-import ./reading { Figures, changed, figures, last_minute, number, open_plain, open_sized, verdict }
+import ./helpers/reading { Figures, changed, figures, last_minute, number, verdict }
+import ./helpers/using { choose_paused, drag, open_page, point_at }
+import ./helpers/webs { middle_of_link }
 
 with test_tabs
 
-fn open_paused(scene: Scene) -> BrowserTab {
-  tab = open_plain(showing: "Chart")
-  for button in [scene.label, "Pause", "Start again"] { tab.click(button) }
-  tab
-}
-
-// The page only offers Undo for a web that isn't as it was built.
-fn is_as_built(tab: BrowserTab) -> Bool {
+// The page only offers Undo for a web that isn't as it was built, so this ends a test that expects
+// one that is. Any earlier offer is left to run out first.
+fn replace_web_expecting_no_undo(tab: BrowserTab) {
   wait(31s)
   tab.click("Blank")
-  not tab.is_visible("Undo")
-}
-
-fn middle_of_link(scene: Scene, index: Int) -> Vec2 {
-  network = scene.build(false)
-  network.stops[network.links[index].a].at.mix(network.stops[network.links[index].b].at, 0.5)
+  expect not tab.is_visible("Undo")
 }
 
 test "a cut bridge comes back, the last minute stays as it was, and the web recovers" {
   set_time_limit(240s)
 
-  tab = open_plain(showing: "Chart")
+  tab = open_page()
   tab.click("Bridges")
   tab.click("Fast")
   wait(48s)
@@ -49,7 +40,8 @@ test "a cut bridge comes back, the last minute stays as it was, and the web reco
 test "a tap and a whole drag are one change each, for the button and for the keys" {
   set_time_limit(120s)
 
-  tab = open_paused(:meadow)
+  tab = open_page()
+  choose_paused(tab, :meadow)
   expect tab.is_disabled("Take back")
   drag(tab, [vec2(-25, 45), vec2(-25, 30), vec2(-25, 15)])
   expect changed(tab) == "Cut 3 links"
@@ -64,28 +56,30 @@ test "a tap and a whole drag are one change each, for the button and for the key
   shortcut = each("ctrl+z", "meta+z")
   for _ in 0..2 { tab.press(shortcut) }
   expect tab.is_disabled("Take back") and changed(tab) == "Cut 4 links · Took back 2 changes"
-  expect is_as_built(tab)
+  replace_web_expecting_no_undo(tab)
 }
 
 test "a removed sink comes back with its links, and parcels find the shortest way to it" {
   set_time_limit(120s)
 
-  tab = open_paused(:roads)
+  tab = open_page()
+  choose_paused(tab, :roads)
   tab.type("Hint of distance", "10")
-  drag(tab, [looking.place_of(:roads, :sink(:violet))])
+  drag(tab, [webs.place_of(:roads, :sink(:violet))])
   expect changed(tab) == "Removed 1 stop · Hint 1.0"
   for button in ["Take back", "Play", "Follow a parcel"] { tab.click(button) }
   wait(10s)
   report = tab.texts(css(".follower p"))[0]
   expect report.starts_with("Delivered after")
     and report.ends_with("When it set out, the shortest way was 5.")
-  expect is_as_built(tab)
+  replace_web_expecting_no_undo(tab)
 }
 
 test "a long line is taken back whole, and the blank page can be drawn on again" {
   set_time_limit(120s)
 
-  tab = open_paused(:blank)
+  tab = open_page()
+  choose_paused(tab, :blank)
   line = [vec2(-60, 0), vec2(-20, 0), vec2(20, 0), vec2(59, 0)]
   drag(tab, line)
   for (tool, at) in [("Source", line[0]), ("Sink", line[3])] {
@@ -105,11 +99,12 @@ test "a long line is taken back whole, and the blank page can be drawn on again"
 test "a miss, a pour, a slider and starting again aren't changes, and aren't wound back" {
   set_time_limit(120s)
 
-  tab = open_paused(:maze)
+  tab = open_page()
+  choose_paused(tab, :maze)
   drag(tab, [middle_of_link(:maze, 0)])
   drag(tab, [vec2(0, 60)])
   tab.click("Pour")
-  drag(tab, [looking.place_of(:maze, :source(:aqua))])
+  drag(tab, [webs.place_of(:maze, :source(:aqua))])
   tab.type("Hint of distance", "5")
   expect changed(tab) == "Cut 1 link · Poured 1 violet · Hint 0.5"
   tab.click("Start again")
@@ -121,24 +116,27 @@ test "a miss, a pour, a slider and starting again aren't changes, and aren't wou
   }
 
   expect tab.is_disabled("Take back") and tab.texts(css("#hint-value")) == ["0.5 a link"]
-  expect is_as_built(tab)
+  replace_web_expecting_no_undo(tab)
 }
 
 test "a web that's chosen has nothing to take back, and Undo brings back the old one's changes" {
   set_time_limit(120s)
 
-  tab = open_paused(:ring)
+  tab = open_page()
+  choose_paused(tab, :ring)
   drag(tab, [middle_of_link(:ring, 0)])
   tab.click("Maze")
   expect tab.is_disabled("Take back")
   for button in ["Undo", "Take back"] { tab.click(button) }
-  expect tab.texts(css(".scenes [aria-pressed=true]")) == ["Ring"] and is_as_built(tab)
+  expect tab.texts(css(".scenes [aria-pressed=true]")) == ["Ring"]
+  replace_web_expecting_no_undo(tab)
 }
 
 test "nothing is taken back during a drag, with any tool" {
   set_time_limit(240s)
 
-  tab = open_paused(:roads)
+  tab = open_page()
+  choose_paused(tab, :roads)
   drag(tab, [middle_of_link(:roads, 0)])
   tab.click(each(Tool.all).label)
   point_at(tab, vec2(0, 0))
@@ -153,20 +151,23 @@ test "nothing is taken back during a drag, with any tool" {
 test "a drag that's broken off by another tool is one change" {
   set_time_limit(120s)
 
-  tab = open_paused(:blank)
+  tab = open_page()
+  choose_paused(tab, :blank)
   point_at(tab, vec2(0, 0))
   tab.pointer_down()
   for x in [20, 40] { point_at(tab, vec2(F32(x), 0)) }
   tab.press("1")
   tab.pointer_up()
   tab.click("Take back")
-  expect tab.is_disabled("Take back") and is_as_built(tab)
+  expect tab.is_disabled("Take back")
+  replace_web_expecting_no_undo(tab)
 }
 
 test "the person is told when parcels have to jump, and when they'd have nowhere to go" {
   set_time_limit(120s)
 
-  tab = open_paused(:blank)
+  tab = open_page()
+  choose_paused(tab, :blank)
   for y in [0, 40] { drag(tab, [vec2(0, F32(y)), vec2(29, F32(y))]) }
   tab.click("Pour")
   for x in [0, 29] { drag(tab, [vec2(F32(x), 40)]) }
@@ -184,7 +185,8 @@ test "the person is told when parcels have to jump, and when they'd have nowhere
   expect figures(tab, :violet) == Figures { made: 2, delivered: 0, out: 2 }
 
   for button in ["Start again", "Take back"] { tab.click(button) }
-  expect tab.is_disabled("Take back") and is_as_built(tab)
+  expect tab.is_disabled("Take back")
+  replace_web_expecting_no_undo(tab)
 }
 
 // ## Leaving
@@ -200,7 +202,8 @@ fn count_offers(tab: BrowserTab) -> Int { tab.count(css(".toast button", text: "
 test "a reload asks while Undo is on offer, and not once that has run out or been closed" {
   set_time_limit(120s)
 
-  tab = open_paused(:blank)
+  tab = open_page()
+  choose_paused(tab, :blank)
   drag(tab, [vec2(0, 0), vec2(44, 0)])
   tab.click("Maze")
   expect count_offers(tab) == 1
@@ -213,7 +216,8 @@ test "a reload asks while Undo is on offer, and not once that has run out or bee
 test "a reload asks until the last of two offers has run out" {
   set_time_limit(120s)
 
-  tab = open_paused(:meadow)
+  tab = open_page()
+  choose_paused(tab, :meadow)
   for (scene, next, time) in [(Scene.meadow, "Ring", 20s), (Scene.ring, "Maze", 15s)] {
     drag(tab, [middle_of_link(scene, 0)])
     tab.click(next)
@@ -227,7 +231,7 @@ test "a reload asks until the last of two offers has run out" {
 }
 
 test "a reload doesn't ask after a web that was only watched is replaced" {
-  tab = open_plain()
+  tab = open_page()
   wait(5s)
   tab.click("Maze")
   expect not reload_asks(tab)
@@ -285,7 +289,7 @@ fn make_move(tab: BrowserTab, edit webs: Webs, move: Move, edit rng: random.Rng)
 test "whatever came before, a reload asks just if a changed web is showing or on offer" {
   set_time_limit(240s)
 
-  tab = open_plain()
+  tab = open_page()
   var rng = random.new(each(1..=4))
   for _ in 0..6 {
     var webs = Webs {}
@@ -307,7 +311,7 @@ test "whatever came before, a reload asks just if a changed web is showing or on
 test "a web is still offered back if it has a change that's too old to take back" {
   set_time_limit(240s)
 
-  tab = open_sized(1100, 700)
+  tab = open_page(size: (1100, 700))
   for button in ["Ring", "Pause", "Sink"] { tab.click(button) }
   taps = each(50, 51)
   for _ in 0..taps { drag(tab, [vec2(0, 0)]) }
@@ -324,7 +328,7 @@ fn playing_with(tab: BrowserTab) -> List<Text> {
 }
 
 test "choosing a web plays it, shows every color, and keeps the speed and the tool, except on Blank" {
-  tab = open_sized(1100, 700)
+  tab = open_page(size: (1100, 700))
   for button in ["Ledger", "Fast", "Pour", "Gold", "Pause"] { tab.click(button) }
   expect tab.texts(css(".ledger [aria-pressed=true]")) == ["Gold"]
   tab.click("Ring")
@@ -340,7 +344,7 @@ test "choosing a web plays it, shows every color, and keeps the speed and the to
 test "a color stays pressed in the ledger until another color is added to the web" {
   set_time_limit(120s)
 
-  tab = open_sized(1100, 700)
+  tab = open_page(size: (1100, 700))
   for button in ["Pause", "Ledger", "Gold", "Pour", "Add gold"] { tab.click(button) }
   drag(tab, [vec2(0, 0)])
   tab.click("Cut")

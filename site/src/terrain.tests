@@ -3,7 +3,7 @@ import random { Rng }
 import shading { direction, vec2 }
 import ./editing
 import ./geometry { span, stops_by_distance }
-import ./looking { place_of }
+import ./helpers/webs { place_of }
 import ./scenes { Scene }
 import ./world { World }
 

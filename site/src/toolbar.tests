@@ -1,8 +1,9 @@
 import shading { vec2 }
-import test_tabs { BrowserTab, css, open_blank_tab, wait }
+import test_tabs { BrowserTab, css, wait }
 import ./colors { Color }
-import ./looking { drag, on_canvas, open_with_gpu, place_of, point_at }
-import ./reading { Figures, changed, figures, open_plain, open_sized }
+import ./helpers/reading { Figures, changed, figures }
+import ./helpers/using { choose_paused, drag, on_canvas, open_page, point_at }
+import ./helpers/webs { place_of }
 import ./scenes { Scene }
 
 with test_tabs
@@ -10,7 +11,7 @@ with test_tabs
 test "cutting all round a sink stops its deliveries, and drawing a link to it starts them again" {
   set_time_limit(120s)
 
-  tab = open_plain()
+  tab = open_page(showing: "Ledger")
   sink = place_of(:meadow, :sink(:gold))
   drag(tab, [vec2(-5, -5), vec2(5, -5), vec2(5, 5), vec2(-5, 5), vec2(-5, -5)].map(to => sink + to))
   wait(1s)
@@ -27,7 +28,7 @@ test "cutting all round a sink stops its deliveries, and drawing a link to it st
 test "a link that's drawn along the edge of the picture can be cut by a drag" {
   set_time_limit(120s)
 
-  tab = open_plain()
+  tab = open_page()
   tab.click("Blank")
   way: F32 = each(1, -1)
   drag(tab, [vec2(0, -40), vec2(0, -80), vec2(60 * way, -80)])
@@ -48,7 +49,7 @@ test "a link that's drawn along the edge of the picture can be cut by a drag" {
 test "poured parcels stay out until there's a sink of their color" {
   set_time_limit(120s)
 
-  tab = open_plain()
+  tab = open_page(showing: "Ledger")
   tab.click("Pause")
   tab.click("Pour")
   point_at(tab, vec2(0, 0))
@@ -67,7 +68,7 @@ test "poured parcels stay out until there's a sink of their color" {
 test "choosing a color picks up the source tool, which places a source of it" {
   set_time_limit(120s)
 
-  tab = open_plain()
+  tab = open_page(showing: "Ledger")
   tab.click("Add violet")
   expect tab.texts(css(".advice"))
     == ["Tap a stop to make it a source. Tap it again to make it plain."]
@@ -79,7 +80,7 @@ test "choosing a color picks up the source tool, which places a source of it" {
 test "a second finger doesn't disturb the first" {
   set_time_limit(120s)
 
-  tab = open_plain()
+  tab = open_page(showing: "Ledger")
   tab.click("Pause")
   tab.click("Pour")
   (first, second) = (on_canvas(tab, vec2(0, 0)), on_canvas(tab, vec2(30, 20)))
@@ -94,7 +95,7 @@ test "a second finger doesn't disturb the first" {
 test "looking at a link shows its piles and its choice, and follows the hint" {
   set_time_limit(120s)
 
-  tab = open_plain()
+  tab = open_page()
   tab.click("Blank")
   tab.click("Pause")
   drag(tab, [vec2(0, 0), vec2(14, 0)])
@@ -121,10 +122,7 @@ test "looking at a link shows its piles and its choice, and follows the hint" {
 test "the page fits a phone" {
   set_time_limit(120s)
 
-  tab = open_blank_tab()
-  tab.resize(360, 740)
-  tab.set_frame_rate(4)
-  tab.visit("/")
+  tab = open_page(size: (360, 740))
   expect not tab.overflows_horizontally(css("html"))
   expect tab.bounding_box(css("canvas")).height > 400.0
 }
@@ -132,7 +130,7 @@ test "the page fits a phone" {
 test "a phone on its side has room for the picture" {
   set_time_limit(120s)
 
-  tab = open_plain()
+  tab = open_page(showing: "Ledger")
   tab.resize(844, 390)
   expect tab.bounding_box(css("canvas")).height > 220.0
 }
@@ -140,7 +138,7 @@ test "a phone on its side has room for the picture" {
 test "in a window of any shape, the picture has room and the page fits across" {
   set_time_limit(240s)
 
-  tab = open_plain()
+  tab = open_page(showing: "Ledger")
   tab.click("Pause")
   for width in [320, 568, 760, 761, 932, 1400] {
     for height in [220, 320, 430, 520, 521, 900] {
@@ -154,7 +152,7 @@ test "in a window of any shape, the picture has room and the page fits across" {
 test "a removed stop's parcels don't jump a cut into a sink" {
   set_time_limit(120s)
 
-  tab = open_plain()
+  tab = open_page(showing: "Ledger")
   tab.click("Two roads")
   tab.click("Pause")
   tab.type("Each source makes", "0")
@@ -180,7 +178,7 @@ test "a removed stop's parcels don't jump a cut into a sink" {
 
 // Draws two linked stops on a blank web, pours these parcels on one, and removes it.
 fn remove_stop_holding(parcels: [Color], is_cut_off: Bool) -> BrowserTab {
-  tab = open_plain()
+  tab = open_page(showing: "Ledger")
   tab.click("Blank")
   tab.click("Pause")
   drag(tab, [vec2(0, 0), vec2(12, 0)])
@@ -218,7 +216,7 @@ test "a stop that's empty, or that has a link, is removed with no message" {
 test "removing the last stop is refused, and the person is told why" {
   set_time_limit(120s)
 
-  tab = open_plain()
+  tab = open_page()
   tab.click("Blank")
   drag(tab, [vec2(0, 0)])
   tab.click("Cut")
@@ -228,7 +226,7 @@ test "removing the last stop is refused, and the person is told why" {
 
 // A blank web, on which three links have been drawn to a sink.
 fn open_own_web() -> BrowserTab {
-  tab = open_plain()
+  tab = open_page()
   tab.click("Blank")
   drag(tab, [vec2(0, 0), vec2(44, 0)])
   tab.click("Sink")
@@ -326,8 +324,8 @@ test "a tap that would add a 161st stop is refused, and the person is told why" 
   set_time_limit(480s)
 
   // With no GPU, a notice would lie over some of these places.
-  tab = open_with_gpu()
-  for button in ["Chart", "Blank", "Pause", "Start again"] { tab.click(button) }
+  tab = open_page(size: (1100, 700), has_gpu: true)
+  choose_paused(tab, :blank)
   for k in 0..=160 {
     drag(tab, [vec2(F32(k % 15 - 7), F32(k / 15 - 5)) * 10.5])
     if k >= 159 {
@@ -341,7 +339,7 @@ test "a tap that would add a 161st stop is refused, and the person is told why" 
 test "the sliders, the step and the card each write the hint in their own words" {
   set_time_limit(120s)
 
-  tab = open_sized(1100, 700)
+  tab = open_page(size: (1100, 700))
   for button in ["Blank", "Pause"] { tab.click(button) }
   drag(tab, [vec2(0, 0), vec2(14, 0)])
   tab.click("Sink")

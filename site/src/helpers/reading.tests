@@ -1,23 +1,6 @@
 // Helpers for tests that read what the page says.
-import test_tabs { BrowserTab, css, open_blank_tab, open_tab }
-import ./colors { Color }
-
-// A tab with no GPU, which is quick. The world runs in it all the same.
-pub fn open_plain(showing: Str = "Ledger") -> BrowserTab {
-  tab = open_tab("/")
-  tab.set_frame_rate(4)
-  tab.click(showing)
-  tab
-}
-
-pub fn open_sized(width: Int, height: Int, has_touch: Bool = false) -> BrowserTab {
-  tab = open_blank_tab()
-  if has_touch { tab.add_touch_screen() }
-  tab.resize(width, height)
-  tab.set_frame_rate(4)
-  tab.visit("/")
-  tab
-}
+import test_tabs { BrowserTab, css }
+import ../colors { Color }
 
 pub data Figures { made: Int, delivered: Int, out: Int }
 
