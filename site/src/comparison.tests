@@ -1,22 +1,18 @@
-import shading { vec2 }
+import ./helpers/webs { linked_pair }
 import ./parts { Role }
 import ./slope { Hint }
 
-// Stop 0 is on the right, and is the link's first end.
-fn pair() -> Network {
-  var network = Network()
-  network.connect(network.add_stop(vec2(10, 0)), network.add_stop(vec2(0, 0)))
-  network
-}
+// This puts stop 0, which is the link's first end, on the right.
+const leftward: F32 = -10
 
 test "a level link is said to rest" {
-  network = pair()
+  network = linked_pair(second_x: leftward)
   expect compare(network, network.links[0])
     == Comparison { rows: [], verdict: "Every color is level, so it rests." }
 }
 
 test "the rows go from left to right, and a tie names both colors" {
-  var network = pair()
+  var network = linked_pair(second_x: leftward)
   for color in [Color.coral, :coral, :gold] { network.make(0, color) }
   for _ in 0..2 { network.make(1, :violet) }
   seen = compare(network, network.links[0])
@@ -29,7 +25,7 @@ test "the rows go from left to right, and a tie names both colors" {
 }
 
 test "a hint counts toward a height, even with no parcel on it" {
-  var network = pair()
+  var network = linked_pair(second_x: leftward)
   network.set_role(0, :sink(:aqua))
   network.hint = 15
   seen = compare(network, network.links[0])
@@ -44,7 +40,7 @@ test "the card names just the colors that the link could carry" (
   roles: [Role; 2],
   hint: Hint,
 ) {
-  var network = pair()
+  var network = linked_pair(second_x: leftward)
   network.hint = hint
   for id in 0..2 {
     network.set_role(id, roles[id])

@@ -1,5 +1,6 @@
 import random
 import shading { vec2 }
+import ./helpers/webs { heap }
 import ./scenes { Scene }
 
 // Draws a line through the corners, with one move of the pen for each.
@@ -116,10 +117,6 @@ fn b_linked_to(others: [StopId]) -> Network {
   for x in [-20, 0, 12] { _ = network.add_stop(vec2(F32(x), 0)) }
   for other in others { network.connect(stop_b, other) }
   network
-}
-
-fn heap(edit network: Network, id: StopId, color: Color, count: Int) {
-  for _ in 0..count { network.make(id, color) }
 }
 
 test "a removed stop's piles go along its link, and not to a nearer sink" {

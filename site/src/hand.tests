@@ -1,22 +1,16 @@
 import shading { vec2 }
 import ./geometry { distance_to_segment, span }
+import ./helpers/gestures { Acts, gesture, perform }
 import ./scenes { Scene }
-
-fn drag(edit network: Network, tool: Tool, path: [Vec2]) {
-  var hand = Hand()
-  hand.pick_up(tool)
-  hand.press(edit network, path[0])
-  for at in path[1..] { hand.move(edit network, at) }
-  hand.release(edit network)
-}
+import ./world { World }
 
 test "a shaky tap with the scissors removes a stop, and a drag from it doesn't" {
-  var network = Scene.meadow.build(false)
-  at = network.stops[0].at
-  drag(edit network, :cut, [at, at + vec2(0, -6)])
-  expect network.stops.has(0)
-  drag(edit network, :cut, [at, at + vec2(0.5, 0.5)])
-  expect not network.stops.has(0)
+  var world = World(:meadow)
+  at = world.network.stops[0].at
+  gesture(edit world, :cut, [at, at + vec2(0, -6)])
+  expect world.network.stops.has(0)
+  gesture(edit world, :cut, [at, at + vec2(0.5, 0.5)])
+  expect not world.network.stops.has(0)
 }
 
 test "a pointer that isn't down changes nothing" (tool: Tool) {
@@ -37,21 +31,13 @@ test "pouring makes one parcel at once, and then 32 a second" {
   expect network.stops[3].piles() == [0, 0, 0, 33]
 }
 
-type Motion = pick_up(Tool) | press(i8, i8) | move(i8, i8) | release | withdraw
-type Motions = List<Motion> where it.size <= 40
-
-test "whatever the hand does, stops keep their distance" (motions: Motions) {
-  var network = Network(), hand = Hand()
-  for motion in motions {
-    match motion {
-      :pick_up(tool) => hand.pick_up(tool)
-      :press(x, y) => hand.press(edit network, vec2(F32(x), F32(y)) / 3)
-      :move(x, y) => hand.move(edit network, vec2(F32(x), F32(y)) / 3)
-      :release => hand.release(edit network) catch :last_stop {}
-      :withdraw => hand.withdraw()
-    }
+test "whatever the hand does, stops keep their distance" (acts: Acts) {
+  var world = World(:blank), hand = Hand()
+  for act in acts {
+    perform(edit world, edit hand, act, (_, x, y) => vec2(F32(x), F32(y)) / 3)
   }
 
+  network = world.network
   for id, stop in network.stops {
     expect network.stops.all((other, near) => other == id or (near.at - stop.at).length() >= 9)
   }
@@ -65,12 +51,13 @@ test "whatever is drawn on any web, a link only touches the two stops that it jo
   scene: Scene,
   strokes: Strokes,
 ) {
-  var network = scene.build(false)
+  var world = World(scene)
   for (tool, corners) in strokes {
     path = corners.map(((x, y)) => vec2(F32(x), F32(y)) / 3)
-    drag(edit network, tool, path) catch :last_stop {}
+    gesture(edit world, tool, path) catch :last_stop {}
   }
 
+  network = world.network
   for link in network.links {
     (a, b) = span(network, link)
     for id, stop in network.stops {

@@ -1,6 +1,7 @@
 import random { Rng }
 import shading { vec2 }
 import ./editing
+import ./helpers/webs { heap }
 import ./parts { Link, StopId }
 import ./traffic { Event }
 import ./wording { average_trip }
@@ -29,10 +30,6 @@ fn row() -> World {
   world
 }
 
-fn pour(edit world: World, id: StopId, count: Int) {
-  for _ in 0..count { world.network.make(id, :violet) }
-}
-
 fn run_to(edit world: World, second: Int, speed: F64 = 1.0) {
   while world.network.now < second * 60 { world.run(1.0 / 64.0, speed) }
 }
@@ -41,7 +38,7 @@ test "three parcels count until their seconds are a minute old, at any speed" {
   var world = row()
   speed = each(0.2, 1.0, 5.0)
   world.network.connect(stop_a, stop_b)
-  pour(edit world, stop_a, 3)
+  heap(edit world.network, stop_a, :violet, 3)
   expect figures(world) == "0 0 0 – –"
   for (second, expected, judged) in [
     (1, "3 2 0 0.6 1.0", "Piles are growing"),
@@ -59,9 +56,9 @@ test "three parcels count until their seconds are a minute old, at any speed" {
 
 test "a trip goes on through a removal and a cut, and each parcel keeps its place" {
   var world = row()
-  pour(edit world, stop_c, 1)
+  heap(edit world.network, stop_c, :violet, 1)
   world.run(20.0)
-  pour(edit world, stop_a, 1)
+  heap(edit world.network, stop_a, :violet, 1)
   world.run(9.75)
   expect verdict(world) == "Nothing is arriving"
 
@@ -82,7 +79,7 @@ test "a trip goes on through a removal and a cut, and each parcel keeps its plac
 test "a pour counts in the second of the tick that follows it" {
   var world = row()
   world.run(1.0)
-  pour(edit world, stop_b, 1)
+  heap(edit world.network, stop_b, :violet, 1)
   world.run(0.75)
   expect figures(world) == "0 0 0 – –"
   world.run(0.25)

@@ -1,14 +1,7 @@
-import shading { vec2 }
-
-// Two linked stops, whose ids are 0 and 1.
-fn pair() -> Network {
-  var network = Network()
-  network.connect(network.add_stop(vec2(0, 0)), network.add_stop(vec2(10, 0)))
-  network
-}
+import ./helpers/webs { linked_pair }
 
 test "a parcel is still out while it crosses, and lands after 24 ticks" {
-  var network = pair()
+  var network = linked_pair()
   network.make(1, :gold)
   network.serve(0, 0)
   for _ in 0..23 {
@@ -25,7 +18,7 @@ test "a parcel is still out while it crosses, and lands after 24 ticks" {
 }
 
 test "a sink takes its own color, and leaves the others" {
-  var network = pair()
+  var network = linked_pair()
   for color in [Color.aqua, :aqua, :coral] { network.make(0, color) }
   network.set_role(0, :sink(:aqua))
   expect network.deliver(0) == 2
@@ -33,13 +26,13 @@ test "a sink takes its own color, and leaves the others" {
 }
 
 test "two stops are linked once at most, and no stop is linked to itself" {
-  var network = pair()
+  var network = linked_pair()
   expect not network.connect(1, 0) and not network.connect(0, 1) and not network.connect(0, 0)
   expect network.links.size == 1
 }
 
 test "cutting a link sends its parcel back" {
-  var network = pair()
+  var network = linked_pair()
   network.make(1, :violet)
   network.serve(0, 0)
   network.cut(0)
@@ -47,7 +40,7 @@ test "cutting a link sends its parcel back" {
 }
 
 test "a stop that's removed hands on its piles, and the parcel that was leaving it" {
-  var network = pair()
+  var network = linked_pair()
   for color in [Color.coral, :coral, :gold] { network.make(0, color) }
   network.serve(0, 0)
   network.remove_stop(0, 1)
@@ -56,7 +49,7 @@ test "a stop that's removed hands on its piles, and the parcel that was leaving 
 }
 
 test "an emptied network keeps its shape, its roles and its hint" {
-  var network = pair()
+  var network = linked_pair()
   network.hint = 7
   network.set_role(1, :sink(:gold))
   fresh = copy network
@@ -72,7 +65,7 @@ fn numbers_at(network: Network, id: StopId) -> List<Size> {
 }
 
 test "the parcel that has waited longest leaves first, and a cut puts it at the back" {
-  var network = pair()
+  var network = linked_pair()
   for _ in 0..3 { network.make(0, :gold) }
   network.serve(0, 0)
   expect numbers_at(network, 0) == [1, 2]
@@ -85,7 +78,7 @@ test "the parcel that has waited longest leaves first, and a cut puts it at the 
 }
 
 test "a removed stop's parcels join the back of their new pile, in order" {
-  var network = pair()
+  var network = linked_pair()
   for id in [0, 1, 0, 0] { network.make(id, :gold) }
   network.serve(0, 0)
   network.remove_stop(0, 1)
@@ -93,7 +86,7 @@ test "a removed stop's parcels join the back of their new pile, in order" {
 }
 
 test "a delivery adds up each parcel's own time and links" {
-  var network = pair()
+  var network = linked_pair()
   network.make(0, :gold)
   network.serve(0, 0)
   for _ in 0..24 {

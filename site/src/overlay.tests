@@ -1,11 +1,9 @@
 import ./colors { Color }
 import ./comparison
+import ./helpers/gestures { Acts, perform }
 import ./profile
 import ./scenes { Scene }
 import ./world { World }
-
-type Act = pick_up(Tool) | press(i8, i8) | move(i8, i8) | release | withdraw | start_again | frame
-type Acts = List<Act> where it.size <= 60
 
 // A stop's id is checked at run time wherever it's used, and these all keep ids between frames.
 test "whatever is done between frames, nothing that's shown names a stop that has gone" (
@@ -15,18 +13,12 @@ test "whatever is done between frames, nothing that's shown names a stop that ha
   var world = World(scene), hand = Hand()
   for act in acts {
     if world.tracking is :off { world.tracking = :awaited(none) }
-    match act {
-      :pick_up(tool) => hand.pick_up(tool)
-      :press(x, y) => hand.press(edit world.network, near_a_stop(world, x, y))
-      :move(x, y) => hand.move(edit world.network, near_a_stop(world, x, y))
-      :release => hand.release(edit world.network) catch :last_stop {}
-      :withdraw => hand.withdraw()
-      :start_again => world.empty_piles()
-      :frame => show_frame(edit world, edit hand)
-    }
+    perform(edit world, edit hand, act, near_a_stop)
+    if act == :frame { expect_all_can_be_shown(world, hand) }
   }
 
-  show_frame(edit world, edit hand)
+  perform(edit world, edit hand, :frame, near_a_stop)
+  expect_all_can_be_shown(world, hand)
 }
 
 // Half of the places are right on a stop, so that the scissors often remove one.
@@ -37,9 +29,7 @@ fn near_a_stop(world: World, x: i8, y: i8) -> Vec2 {
   stops.value_at(Int(x).floor_mod(stops.size)).at
 }
 
-fn show_frame(edit world: World, edit hand: Hand) {
-  hand.hold(edit world.network, 0.25)
-  world.run(0.25)
+fn expect_all_can_be_shown(world: World, hand: Hand) {
   seen = Lens { camera: world.camera(vec2(800, 600)), pixel: 0.2, time: 0, focus: none }
   var all = of_traces(world.traces, world.network, seen) + of_hand(hand, world.network, seen)
   all += of_bars(world.traces, world.network, seen)

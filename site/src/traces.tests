@@ -1,8 +1,8 @@
 import shading { vec2 }
+import ./helpers/webs { linked_pair }
 
 test "a cut leaves a scar, until the link is drawn again either way round" {
-  var network = Network(), traces = Traces()
-  network.connect(network.add_stop(vec2(0, 0)), network.add_stop(vec2(10, 0)))
+  var network = linked_pair(), traces = Traces()
   traces.follow(network, 0.1)
   expect traces.scars.is_empty()
 
@@ -16,8 +16,7 @@ test "a cut leaves a scar, until the link is drawn again either way round" {
 }
 
 test "a stop that's removed leaves no scars" {
-  var network = Network(), traces = Traces()
-  network.connect(network.add_stop(vec2(0, 0)), network.add_stop(vec2(10, 0)))
+  var network = linked_pair(), traces = Traces()
   traces.follow(network, 0.1)
   network.remove_stop(0, 1)
   traces.follow(network, 0.1)

@@ -1,5 +1,6 @@
 import shading { vec2 }
 import ./colors { Counts, color_count, no_counts }
+import ./helpers/webs { linked_pair }
 import ./parts { Role, Trip }
 import ./scenes { Scene }
 import ./slope { Hint }
@@ -59,7 +60,7 @@ test "a source makes its supply each minute, on average" {
   supply: Supply = each(0, 60, 300, 600)
   var made = 0, rng = random.new(1)
   for _ in 0..4000 {
-    var network = lone_link([])
+    var network = linked_pair()
     network.set_role(0, :source(:aqua))
     for _ in 0..90 { _ = tick(edit network, supply, edit rng) }
     made += network.made[Int(Color.aqua)]
@@ -106,17 +107,8 @@ test "the steeper link gets a parcel, even if the other only turns to it during 
   expect network.links[0].parcel?.color == :gold
 }
 
-// Stops 0 and 1, with a parcel of each color that's listed for them.
-fn lone_link(first: [Color], second: [Color] = []) -> Network {
-  var network = Network()
-  network.connect(network.add_stop(vec2(0, 0)), network.add_stop(vec2(15, 0)))
-  for color in first { network.make(0, color) }
-  for color in second { network.make(1, color) }
-  network
-}
-
 test "a parcel crosses in 24 ticks, or in 21 to 27 if it's being carried straight back" {
-  var network = lone_link([:gold]), rng = random.new(1), times = List<Int>(), since = -1
+  var network = linked_pair(first: [:gold]), rng = random.new(1), times = List<Int>(), since = -1
   while times.size < 200 {
     since += 1
     if tick(edit network, 0, edit rng).any(event => event is :landed(_, _)) {
@@ -161,7 +153,7 @@ fn empties(edit network: Network, colors: [Color], minutes: Int, edit rng: Rng) 
 }
 
 test "two parcels that set out from each other's sinks get past one another" {
-  var network = lone_link([:coral]), rng = random.new(1)
+  var network = linked_pair(first: [:coral]), rng = random.new(1)
   network.connect(1, network.add_stop(vec2(30, 0)))
   network.set_role(0, :sink(:gold))
   network.set_role(2, :sink(:coral))
@@ -187,7 +179,7 @@ type WebSize = Int where 2 <= it <= 8
 
 // Each stop is linked to an earlier one, so the web is in one piece, and a few links close loops.
 fn random_web(size: WebSize, edit rng: Rng) -> Network {
-  var network = lone_link([])
+  var network = linked_pair()
   for k in 2..size { network.connect(rng.below(k), network.add_stop(vec2(0, 0))) }
   for _ in 0..rng.below(3) { network.connect(rng.below(size), rng.below(size)) }
   network
@@ -229,7 +221,7 @@ fn departures(start: Network) -> Counts {
 test "two colors that tie each leave first half the time, from the same end or opposite ones" {
   for k, one in Color.all {
     for other in Color.all[..k] {
-      for start in [lone_link([one, other]), lone_link([one], second: [other])] {
+      for start in [linked_pair(first: [one, other]), linked_pair(first: [one], second: [other])] {
         counts = departures(start)
         expect 1850 <= counts[Int(one)] <= 2150 and 1850 <= counts[Int(other)] <= 2150
       }
@@ -238,14 +230,15 @@ test "two colors that tie each leave first half the time, from the same end or o
 }
 
 test "three or four colors that tie share the link evenly" {
-  expect departures(lone_link([:gold, :aqua, :violet]))[1..].all(count => 1200 <= count <= 1470)
-  expect departures(lone_link(Color.all)).all(count => 875 <= count <= 1125)
+  expect departures(linked_pair(first: [:gold, :aqua, :violet]))[1..]
+    .all(count => 1200 <= count <= 1470)
+  expect departures(linked_pair(first: Color.all)).all(count => 875 <= count <= 1125)
 }
 
 test "luck never favors a smaller difference, or an empty pile" {
-  expect departures(lone_link([:violet, :violet, :coral])) == [0, 0, 0, 4000]
+  expect departures(linked_pair(first: [:violet, :violet, :coral])) == [0, 0, 0, 4000]
 
-  var hinted = lone_link([:gold])
+  var hinted = linked_pair(first: [:gold])
   hinted.set_role(1, :sink(:coral))
   hinted.hint = 10
   expect departures(hinted) == [0, 4000, 0, 0]
@@ -260,7 +253,7 @@ test "colors whose piles are alike leave equally often, whatever else waits" (
   one: Color,
   other: Color,
 ) {
-  var network = lone_link([])
+  var network = linked_pair()
   network.connect(network.add_stop(vec2(0, 15)), 0)
   for color in Color.all {
     for id, pile in if color == one or color == other { alike } else { rest[Int(color)] } {
@@ -399,7 +392,7 @@ test "a tick's events tell of every change to a pile or a link, in order" (
 }
 
 test "links that are equally steep get a parcel equally often, whichever was drawn first" {
-  var star = lone_link([:gold]), counts = [0, 0, 0], rng = random.new(1)
+  var star = linked_pair(first: [:gold]), counts = [0, 0, 0], rng = random.new(1)
   star.connect(star.add_stop(vec2(0, 15)), 0)
   star.connect(0, star.add_stop(vec2(-15, 0)))
   for _ in 0..3000 {

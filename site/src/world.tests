@@ -1,6 +1,7 @@
 import random
 import shading { vec2 }
 import ./hand { Hand, Tool }
+import ./helpers/gestures { gesture }
 import ./outline { NoStopLeft }
 import ./parts { Role, StopId, Trip }
 import ./wording { in_seconds }
@@ -170,23 +171,6 @@ test "starting again lifts the bar from a source that was turning parcels away" 
 
 // ## Taking back
 
-// A gesture that's refused partway ends there, as it does on the page.
-fn gesture(edit world: World, tool: Tool, path: [Vec2], color: Color = :violet) {
-  var hand = Hand()
-  hand.pick_up(tool)
-  hand.color = color
-  world.begin_gesture()
-  {
-    world.use_tool((edit network) => hand.press(edit network, path[0]))
-    for at in path[1..] {
-      world.run(0.1)
-      world.use_tool((edit network) => hand.move(edit network, at))
-    }
-
-    world.use_tool((edit network) => hand.release(edit network))
-  } catch _ {}
-}
-
 // The web in words, without the help of an Outline.
 fn described(network: Network) -> List<Text> {
   stops = network.stops.map((id, stop) => {
@@ -276,7 +260,7 @@ test "whatever the tools do as a web runs, taking back agrees with a model that 
       stops = world.network.stops.values()
       if not stops.is_empty() and rng.chance(0.5) { path[0] = stops[rng.below(stops.size)].at }
       before = copy world.network
-      gesture(edit world, Tool.all[rng.below(Tool.all.size)], path)
+      gesture(edit world, Tool.all[rng.below(Tool.all.size)], path, seconds_apart: 0.1) catch _ {}
       if described(world.network) != described(before) { webs.push(before) }
       if webs.size > 50 { _ = webs.remove(0) }
     }
@@ -294,7 +278,7 @@ test "a web counts as edited until its changes are all taken back" {
   var world = World(:roads)
   (a, b) = (world.network.stops[0].at, world.network.stops[1].at)
   gesture(edit world, :cut, [a.mix(b, 0.5)])
-  gesture(edit world, :draw, [a, b])
+  gesture(edit world, :draw, [a, b], seconds_apart: 0.1)
   expect described(world.network) == described(World(:roads).network)
   for _ in 0..2 {
     expect world.is_edited()
@@ -307,7 +291,7 @@ test "a web counts as edited until its changes are all taken back" {
 test "one press brings back a tapped link, and the next all those of a drag" {
   var world = World(:meadow)
   whole = described(world.network)
-  gesture(edit world, :cut, [vec2(-25, 45), vec2(-25, 30), vec2(-25, 15)])
+  gesture(edit world, :cut, [vec2(-25, 45), vec2(-25, 30), vec2(-25, 15)], seconds_apart: 0.1)
   slashed = described(world.network)
   gesture(edit world, :cut, [world.network.stops[0].at.mix(world.network.stops[1].at, 0.5)])
   expect slashed.size == whole.size - 3 and described(world.network).size == whole.size - 4
@@ -330,7 +314,7 @@ test "a source that was made a sink and then plain is a sink again, and then a s
 
 test "a line loses its sink, then its source, and then leaves the page blank" {
   var world = World(:blank)
-  gesture(edit world, :draw, [vec2(-15, 0), vec2(10, 0), vec2(29, 0)])
+  gesture(edit world, :draw, [vec2(-15, 0), vec2(10, 0), vec2(29, 0)], seconds_apart: 0.1)
   gesture(edit world, :source, [vec2(-15, 0)])
   gesture(edit world, :sink, [vec2(29, 0)])
   for (first, last) in [

@@ -1,7 +1,23 @@
 // Helpers for tests that build a web, or find a place in one.
-import shading { Vec2 }
-import ../parts { Role }
+import shading { Vec2, vec2 }
+import ../colors { Color }
+import ../network { Network }
+import ../parts { Role, StopId }
 import ../scenes { Scene }
+
+// Stop 0 is at the origin, and is linked to stop 1. Each has a parcel of each color that's listed
+// for it.
+pub fn linked_pair(first: [Color] = [], second: [Color] = [], second_x: F32 = 15) -> Network {
+  var network = Network()
+  network.connect(network.add_stop(vec2(0, 0)), network.add_stop(vec2(second_x, 0)))
+  for color in first { network.make(0, color) }
+  for color in second { network.make(1, color) }
+  network
+}
+
+pub fn heap(edit network: Network, id: StopId, color: Color, count: Int) {
+  for _ in 0..count { network.make(id, color) }
+}
 
 pub fn place_of(scene: Scene, role: Role) -> Vec2 {
   scene.build(false).stops.values().first_where(stop => stop.role == role)?.at
