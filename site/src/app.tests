@@ -1,3 +1,4 @@
+// What the GPU draws, which these read back a pixel at a time.
 import shading { Vec2, direction, vec2 }
 import test_tabs { BrowserTab, css, wait }
 import ./colors { Color }

@@ -5,7 +5,7 @@ import test_tabs { BrowserTab, css, wait }
 import ./changes { Changes }
 import ./editing
 import ./hand { Tool }
-import ./helpers/reading { changed }
+import ./helpers/reading { changed, figures }
 import ./helpers/using { choose_paused, on_canvas, open_page }
 import ./network { Network }
 import ./outline { Outline }
@@ -87,6 +87,19 @@ test "a finger that slides 8 pixels with Draw links its stop, as a still one doe
 
   // The dice fall the same way on each run, so webs that differ soon have different figures.
   expect figures[0] == figures[1]
+}
+
+test "a mouse that slides 8 pixels in a small window has dragged" {
+  set_time_limit(120s)
+
+  screen = open_touch(:roads, 390, 800)
+  screen.tab.click("Draw")
+  at = screen.on_road(2.5) - vec2(34, 0)
+  screen.tab.point_at(css("canvas"), F64(at.x), F64(at.y))
+  screen.tab.pointer_down()
+  screen.tab.point_at(css("canvas"), F64(at.x) - 8.0, F64(at.y))
+  screen.tab.pointer_up()
+  expect changed(screen.tab) == "Added 1 stop"
 }
 
 // ## Any touch
@@ -190,6 +203,8 @@ test "a finger that slides a little pours on, and looks at, the place where it c
   expect screen.tab.texts(css(".link-card li"))[0].contains("55")
 }
 
+// ## Two fingers
+
 test "a second finger neither turns a tap into a drag, nor a drag into a tap" {
   set_time_limit(120s)
 
@@ -206,17 +221,19 @@ test "a second finger neither turns a tap into a drag, nor a drag into a tap" {
   expect changed(screen.tab) == edit_made
 }
 
-test "a mouse that slides 8 pixels in a small window has dragged" {
+test "a second finger doesn't disturb the first" {
   set_time_limit(120s)
 
-  screen = open_touch(:roads, 390, 800)
-  screen.tab.click("Draw")
-  at = screen.on_road(2.5) - vec2(34, 0)
-  screen.tab.point_at(css("canvas"), F64(at.x), F64(at.y))
-  screen.tab.pointer_down()
-  screen.tab.point_at(css("canvas"), F64(at.x) - 8.0, F64(at.y))
-  screen.tab.pointer_up()
-  expect changed(screen.tab) == "Added 1 stop"
+  tab = open_page(showing: "Ledger")
+  tab.click("Pause")
+  tab.click("Pour")
+  (first, second) = (on_canvas(tab, vec2(0, 0)), on_canvas(tab, vec2(30, 20)))
+  tab.finger_down(css("canvas"), first.0, first.1, finger: 1)
+  tab.finger_down(css("canvas"), second.0, second.1, finger: 2)
+  tab.finger_move(css("canvas"), second.0 + 20.0, second.1, finger: 2)
+  tab.finger_up(finger: 2)
+  wait(3s)
+  expect figures(tab, :violet).made == 55
 }
 
 test "a second finger makes a change of its own with Sink, and none with Draw" {

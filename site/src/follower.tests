@@ -1,7 +1,61 @@
 import random
+import test_tabs { becomes_true, css, wait }
+import ./helpers/reading { is_in_view }
+import ./helpers/using { choose_paused, drag, open_page }
 import ./parts { Role }
 import ./scenes { Scene }
 import ./world { World }
+
+test "a parcel that's followed takes the short road when the hint is strong" with test_tabs {
+  tab = open_page()
+  tab.click("Two roads")
+  tab.type("Hint of distance", "20")
+  tab.click("Pause")
+  tab.click("Follow a parcel")
+  expect tab.texts(css(".follower p")) == ["Waiting for a source to make one…"]
+
+  tab.click("Play")
+  wait(6s)
+  expect tab.texts(css(".follower p"))
+    == ["Delivered after crossing 5 links in 2.0 seconds. When it set out, the shortest way was 5."]
+  tab.click("Stop following")
+  expect tab.texts(css(".follower p")) == ["See how far one wanders on its way."]
+}
+
+test "the follower says which color it's waiting for, even once all the colors show again"
+    with test_tabs {
+  tab = open_page(showing: "Ledger")
+  for button in ["Violet", "Follow a parcel", "Violet"] { tab.click(button) }
+  wait(5s)
+  expect tab.texts(css(".follower p")) == ["Waiting for a source of violet to make one…"]
+}
+
+test "the shortest way is from when the parcel set out, even if a nearer sink is placed"
+    with test_tabs {
+  set_time_limit(240s)
+
+  tab = open_page(size: (1100, 700), has_touch: each(false, true))
+  choose_paused(tab, :maze)
+  tab.type("Hint of distance", "10")
+  for button in ["Follow a parcel", "Slow"] { tab.click(button) }
+  expect becomes_true(30s, () => tab.has_text(css(".follower p"), "has crossed 0 links"))
+  tab.click("Pause")
+
+  is_edited = each(false, true)
+  if is_edited {
+    for button in ["Add aqua", "Sink"] { tab.click(button) }
+    drag(tab, [Scene.maze.build(false).stops[3].at])
+  }
+
+  tab.click("Normal")
+  wait(10s)
+  trip = if is_edited { "3 links in 1.2" } else { "16 links in 6.4" }
+  expect tab.texts(css(".follower p"))
+    == ["Delivered after crossing {trip} seconds. When it set out, the shortest way was 16."]
+  for part in ["#hint", "#supply", ".chart svg", ".follower p"] {
+    expect is_in_view(tab, part, 1100.0, 700.0)
+  }
+}
 
 test "whatever is changed on its way, a parcel's report gives the shortest way as of setting out" {
   set_time_limit(120s)

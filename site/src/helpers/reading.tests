@@ -22,3 +22,8 @@ pub fn changed(tab: BrowserTab) -> Text {
 }
 
 pub fn number(text: Str) -> Int { text.replace(",", "").to_int() else panic("not a number") }
+
+pub fn is_in_view(tab: BrowserTab, selector: Str, width: F64, height: F64) -> Bool {
+  box = tab.bounding_box(css(selector))
+  0.0 <= box.x < box.x + box.width <= width and 0.0 <= box.y < box.y + box.height <= height
+}

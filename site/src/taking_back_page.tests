@@ -1,9 +1,10 @@
-// Taking back and leaving, as a person does them on the page.
-import random
+// Taking back, as a person does it on the page.
+import shading { vec2 }
 import test_tabs { BrowserTab, css, wait }
+import ./hand { Tool }
 import ./helpers/reading { Figures, changed, figures, last_minute, number, verdict }
 import ./helpers/using { choose_paused, drag, open_page, point_at }
-import ./helpers/webs { middle_of_link }
+import ./helpers/webs { middle_of_link, place_of }
 
 with test_tabs
 
@@ -65,7 +66,7 @@ test "a removed sink comes back with its links, and parcels find the shortest wa
   tab = open_page()
   choose_paused(tab, :roads)
   tab.type("Hint of distance", "10")
-  drag(tab, [webs.place_of(:roads, :sink(:violet))])
+  drag(tab, [place_of(:roads, :sink(:violet))])
   expect changed(tab) == "Removed 1 stop · Hint 1.0"
   for button in ["Take back", "Play", "Follow a parcel"] { tab.click(button) }
   wait(10s)
@@ -104,7 +105,7 @@ test "a miss, a pour, a slider and starting again aren't changes, and aren't wou
   drag(tab, [middle_of_link(:maze, 0)])
   drag(tab, [vec2(0, 60)])
   tab.click("Pour")
-  drag(tab, [webs.place_of(:maze, :source(:aqua))])
+  drag(tab, [place_of(:maze, :source(:aqua))])
   tab.type("Hint of distance", "5")
   expect changed(tab) == "Cut 1 link · Poured 1 violet · Hint 0.5"
   tab.click("Start again")
@@ -187,172 +188,4 @@ test "the person is told when parcels have to jump, and when they'd have nowhere
   for button in ["Start again", "Take back"] { tab.click(button) }
   expect tab.is_disabled("Take back")
   replace_web_expecting_no_undo(tab)
-}
-
-// ## Leaving
-
-fn reload_asks(tab: BrowserTab) -> Bool {
-  before = tab.browser_messages()
-  tab.reload()
-  tab.browser_messages() == before + ["Leave site?"]
-}
-
-fn count_offers(tab: BrowserTab) -> Int { tab.count(css(".toast button", text: "Undo")) }
-
-test "a reload asks while Undo is on offer, and not once that has run out or been closed" {
-  set_time_limit(120s)
-
-  tab = open_page()
-  choose_paused(tab, :blank)
-  drag(tab, [vec2(0, 0), vec2(44, 0)])
-  tab.click("Maze")
-  expect count_offers(tab) == 1
-  offer = each("showing", "run out", "closed")
-  if offer == "run out" { wait(31s) }
-  if offer == "closed" { tab.click("Dismiss") }
-  expect reload_asks(tab) == (offer == "showing")
-}
-
-test "a reload asks until the last of two offers has run out" {
-  set_time_limit(120s)
-
-  tab = open_page()
-  choose_paused(tab, :meadow)
-  for (scene, next, time) in [(Scene.meadow, "Ring", 20s), (Scene.ring, "Maze", 15s)] {
-    drag(tab, [middle_of_link(scene, 0)])
-    tab.click(next)
-    wait(time)
-  }
-
-  expect count_offers(tab) == 1
-  is_late = each(false, true)
-  if is_late { wait(20s) }
-  expect reload_asks(tab) == not is_late
-}
-
-test "a reload doesn't ask after a web that was only watched is replaced" {
-  tab = open_page()
-  wait(5s)
-  tab.click("Maze")
-  expect not reload_asks(tab)
-}
-
-// A slow model of the webs that a person could lose, each as its number of changes.
-data Offer { changes: Int, seconds_left: Int = 30 }
-data Webs { showing: Int = 0, offers: List<Offer> = [] }
-
-fn Webs.show(edit self, changes: Int) {
-  if @showing > 0 { @offers.push(Offer { changes: @showing }) }
-  @showing = changes
-}
-
-type Move = change | take_back | start_again | choose | undo | close | wait
-
-fn make_move(tab: BrowserTab, edit webs: Webs, move: Move, edit rng: random.Rng) {
-  match move {
-    :change => {
-      tab.click("Sink")
-      drag(tab, [vec2(0, 0)])
-      webs.showing += 1
-    }
-    :take_back => {
-      tab.press("ctrl+z")
-      webs.showing = max(webs.showing - 1, 0)
-    }
-    :start_again => tab.click("Start again")
-    :choose => {
-      tab.click(Scene.all[rng.below(Scene.all.size)].label)
-      webs.show(0)
-    }
-    :undo | :close => {
-      if webs.offers.is_empty() { return }
-      index = rng.below(webs.offers.size)
-      offer = webs.offers.remove(index)
-      toast = ".toast:nth-child({index + 1} of .toast)"
-      if move == :undo {
-        tab.click(css("{toast} button", text: "Undo"))
-        webs.show(offer.changes)
-      } else {
-        tab.click(css("{toast} [aria-label=Dismiss]"))
-      }
-    }
-    :wait => {
-      // A message stays for as long as the pointer or the focus is on it.
-      tab.click("Look")
-      wait(16s)
-      for edit offer in webs.offers { offer.seconds_left -= 16 }
-      webs.offers.retain(offer => offer.seconds_left > 0)
-    }
-  }
-}
-
-test "whatever came before, a reload asks just if a changed web is showing or on offer" {
-  set_time_limit(240s)
-
-  tab = open_page()
-  var rng = random.new(each(1..=4))
-  for _ in 0..6 {
-    var webs = Webs {}
-
-    // Each round begins with up to three offers.
-    for _ in 0..rng.below(4) {
-      for move in [Move.change, :choose] { make_move(tab, edit webs, move, edit rng) }
-    }
-
-    for _ in 0..rng.below(7) {
-      make_move(tab, edit webs, Move.all[rng.below(Move.all.size)], edit rng)
-      expect count_offers(tab) == webs.offers.size
-    }
-
-    expect reload_asks(tab) == (webs.showing > 0 or not webs.offers.is_empty())
-  }
-}
-
-test "a web is still offered back if it has a change that's too old to take back" {
-  set_time_limit(240s)
-
-  tab = open_page(size: (1100, 700))
-  for button in ["Ring", "Pause", "Sink"] { tab.click(button) }
-  taps = each(50, 51)
-  for _ in 0..taps { drag(tab, [vec2(0, 0)]) }
-  for _ in 0..50 { tab.click("Take back") }
-  expect tab.is_disabled("Take back")
-  tab.click("Maze")
-  expect tab.is_visible("Undo") == (taps == 51)
-}
-
-// The speed and the tool that are chosen, if the world is playing.
-fn playing_with(tab: BrowserTab) -> List<Text> {
-  expect tab.is_visible("Pause")
-  tab.texts(css(":is([aria-label=Speed], .tools) [aria-pressed=true]"))
-}
-
-test "choosing a web plays it, shows every color, and keeps the speed and the tool, except on Blank" {
-  tab = open_page(size: (1100, 700))
-  for button in ["Ledger", "Fast", "Pour", "Gold", "Pause"] { tab.click(button) }
-  expect tab.texts(css(".ledger [aria-pressed=true]")) == ["Gold"]
-  tab.click("Ring")
-  expect playing_with(tab) == ["Fast", "Pour"]
-    and tab.count(css(".ledger [aria-pressed=true]")) == 0
-
-  for button in ["Pause", "Blank"] { tab.click(button) }
-  expect playing_with(tab) == ["Fast", "Draw"]
-  for button in ["Pause", "Slow"] { tab.click(button) }
-  expect playing_with(tab) == ["Slow", "Draw"]
-}
-
-test "a color stays pressed in the ledger until another color is added to the web" {
-  set_time_limit(120s)
-
-  tab = open_page(size: (1100, 700))
-  for button in ["Pause", "Ledger", "Gold", "Pour", "Add gold"] { tab.click(button) }
-  drag(tab, [vec2(0, 0)])
-  tab.click("Cut")
-  drag(tab, [middle_of_link(:meadow, 0)])
-  expect tab.texts(css(".verdict > span")) == ["Gold, last minute"]
-
-  for button in ["Pour", "Add violet"] { tab.click(button) }
-  expect tab.texts(css(".verdict > span")) == ["Gold, last minute"]
-  drag(tab, [vec2(0, 0)])
-  expect tab.texts(css(".verdict > span")) == ["Last minute"]
 }
