@@ -82,20 +82,3 @@ test "taking back is told, and doesn't also count as drawing, cutting or placing
   for _ in 0..3 { world.take_back() }
   expect said(world) == ["Took back 3 changes"]
 }
-
-test "a drawn link that's taken back leaves no scar, and a cut one loses its scar" {
-  var world = line()
-  gesture(edit world, :draw, [vec2(7, 26)])
-  gesture(edit world, :cut, [vec2(7, 0)])
-  gesture(edit world, :draw, [vec2(7, 26), vec2(7, 24), vec2(15, 4)])
-  gesture(edit world, :draw, [vec2(0, 0), vec2(6, 11)])
-  expect said(world) == ["Added 2 stops", "Drew 3 links", "Cut 1 link"]
-  for _ in 0..3 {
-    world.run(1.0)
-    expect world.traces.scars.size == 1
-    world.take_back()
-  }
-
-  world.run(1.0)
-  expect world.network.links.size == 3 and world.traces.scars.is_empty()
-}

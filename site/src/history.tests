@@ -104,7 +104,7 @@ test "a source with no links turns away all but 55, and pouring on it turns none
   expect figures(world) == "0 0 0 – –" and verdict(world) == "Nothing is arriving"
 }
 
-test "the Meadow's first minute is as it was before anything was measured" {
+test "in its first minute, the Meadow makes 1,084 parcels and delivers 401" {
   var world = World(:meadow)
   world.run(60.0)
   expect world.network.made == [363, 362, 359, 0] and world.network.delivered == [127, 128, 146, 0]
@@ -234,7 +234,7 @@ test "the web recovers once a cut bridge is taken back" {
   expect marks(world) == [(24, ["Cut 1 link"]), (36, ["Took back 1 change"])]
 }
 
-// ## A slow model, from the ticket's words
+// ## A slow model, which follows every parcel
 
 // A link is named by the stop that its parcel left, and then the one that it's heading for.
 type Spot = pile(StopId) | link(StopId, StopId) | delivered(tick: Int)

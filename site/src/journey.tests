@@ -1,6 +1,9 @@
 import random
 import shading { vec2 }
+import ./hand { Hand, Tool }
+import ./helpers/webs { expect_really_there }
 import ./traffic
+import ./world { World }
 
 // Three stops in a row, with a gold sink at the far end, and a hint that keeps parcels heading
 // there.
@@ -80,4 +83,41 @@ test "a parcel is still followed when its stop goes and comes back between two f
   network.put_back_stop(0, vec2(0, 0))
   journey.catch_up_with_edits(network)
   expect journey.place == :waiting(1)
+}
+
+// ## In a running world
+
+type Cuts = List<u8> where it.size <= 30
+
+test "a parcel that's followed is always really there, whatever is cut" (cuts: Cuts) {
+  var world = World(:roads)
+  world.tracking = :awaited(none)
+  for cut in cuts {
+    if cut < world.network.links.size { world.network.cut(cut) }
+    world.run(0.5)
+    expect_really_there(world)
+  }
+}
+
+data Gesture { tool: Tool, stop: u8, drag: (i8, i8)? }
+type Gestures = List<Gesture> where it.size <= 30
+
+test "a parcel that's followed is always really there, whatever the tools do" (gestures: Gestures) {
+  var world = World(:roads), hand = Hand()
+  for gesture in gestures {
+    if world.tracking is :off { world.tracking = :awaited(none) }
+
+    // Half of the gestures are aimed at the parcel itself.
+    var at = world.network.stops.value_at(gesture.stop % world.network.stops.size).at
+    if gesture.stop % 2 == 0 and world.tracking is :following(journey) {
+      at = journey.position(world.network, 0)
+    }
+
+    hand.pick_up(gesture.tool)
+    hand.press(edit world.network, at)
+    if gesture.drag is some((x, y)) { hand.move(edit world.network, at + vec2(F32(x), F32(y)) / 4) }
+    hand.release(edit world.network) catch :last_stop {}
+    world.run(0.3)
+    expect_really_there(world)
+  }
 }

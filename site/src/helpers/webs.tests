@@ -1,9 +1,10 @@
-// Helpers for tests that build a web, or find a place in one.
+// Helpers for tests that build a web, or find a place or a parcel in one.
 import shading { Vec2, vec2 }
 import ../colors { Color }
 import ../network { Network }
-import ../parts { Role, StopId }
+import ../parts { Role, StopId, Trip }
 import ../scenes { Scene }
+import ../world { World }
 
 // Stop 0 is at the origin, and is linked to stop 1. Each has a parcel of each color that's listed
 // for it.
@@ -27,4 +28,25 @@ pub fn place_of(scene: Scene, role: Role) -> Vec2 {
 pub fn middle_of_link(scene: Scene, index: Int) -> Vec2 {
   network = scene.build(false)
   network.stops[network.links[index].a].at.mix(network.stops[network.links[index].b].at, 0.5)
+}
+
+// The followed parcel, which has to be violet, is where its journey says.
+pub fn expect_really_there(world: World) {
+  :following(journey) = world.tracking else return
+  ours = Trip {
+    number: journey.number,
+    began: world.network.now - journey.ticks,
+    links: journey.crossings,
+  }
+
+  match journey.place {
+    :waiting(at) => expect world.network.stops[at].queue(:violet).has(ours)
+    :crossing(from, to) => expect world.network.links.any(
+      link => link.parcel is some(parcel)
+        and parcel.trip == ours
+        and link.origin(parcel) == from
+        and link.target(parcel) == to
+    )
+    :delivered => expect world.network.delivered[Int(Color.violet)] > 0
+  }
 }
