@@ -12,6 +12,7 @@ import ./network { Network }
 import ./outline { Outline }
 import ./panel { Panel }
 import ./picture
+import ./pointer
 import ./scenes { Scene, suggestion }
 import ./session
 import ./toolbar { Playback, ScenePicker, Toolbox }
@@ -87,7 +88,7 @@ task play {
     last_frame = now
     if @has_gpu == true and @screen is some(canvas) {
       graphics.resize_to_display(canvas)
-      picture.draw(session.world, session.hand, session.shown_cursor, session.focus, canvas)
+      picture.draw(session.world, session.hand, session.focus, canvas)
     }
   }
 }
@@ -107,11 +108,11 @@ view Page() {
           aria-describedby="key-advice"
           aria-label="A web of links, along which colored parcels move from taller piles to smaller ones."
           on.mount={@screen = element}
-          on.pointerdown={session.press(event)}
-          on.pointermove={session.move(event)}
-          on.pointerup={session.release(:pointer(event.id))}
-          on.pointercancel={session.withdraw(:pointer(event.id))}
-          on.pointerleave={session.withdraw(:pointer(event.id))}
+          on.pointerdown={pointer.press(event)}
+          on.pointermove={pointer.move(event)}
+          on.pointerup={pointer.release(event)}
+          on.pointercancel={pointer.withdraw(event)}
+          on.pointerleave={pointer.withdraw(event)}
           on.keydown={keys.press_on_picture(event)}
           on.keyup={keys.release_on_picture(event)}
           on.blur={session.withdraw(:keys)}

@@ -1,6 +1,7 @@
 import random
 import shading { vec2 }
-import ./hand { Hand, Tool }
+import ./hand { Tool }
+import ./helpers/gestures { gesture }
 import ./helpers/webs { expect_really_there }
 import ./traffic
 import ./world { World }
@@ -103,20 +104,19 @@ data Gesture { tool: Tool, stop: u8, drag: (i8, i8)? }
 type Gestures = List<Gesture> where it.size <= 30
 
 test "a parcel that's followed is always really there, whatever the tools do" (gestures: Gestures) {
-  var world = World(:roads), hand = Hand()
-  for gesture in gestures {
+  var world = World(:roads)
+  for aimed in gestures {
     if world.tracking is :off { world.tracking = :awaited(none) }
 
     // Half of the gestures are aimed at the parcel itself.
-    var at = world.network.stops.value_at(gesture.stop % world.network.stops.size).at
-    if gesture.stop % 2 == 0 and world.tracking is :following(journey) {
+    var at = world.network.stops.value_at(aimed.stop % world.network.stops.size).at
+    if aimed.stop % 2 == 0 and world.tracking is :following(journey) {
       at = journey.position(world.network, 0)
     }
 
-    hand.pick_up(gesture.tool)
-    hand.press(edit world.network, at)
-    if gesture.drag is some((x, y)) { hand.move(edit world.network, at + vec2(F32(x), F32(y)) / 4) }
-    hand.release(edit world.network) catch :last_stop {}
+    var path: List<Vec2> = [at]
+    if aimed.drag is some((x, y)) { path.push(at + vec2(F32(x), F32(y)) / 4) }
+    gesture(edit world, aimed.tool, path) catch :last_stop {}
     world.run(0.3)
     expect_really_there(world)
   }

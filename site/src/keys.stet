@@ -2,7 +2,7 @@
 import page
 import shading { Vec2, vec2 }
 import widgets/shortcuts { Command, Listener }
-import ./hand { Tool }
+import ./hand { Point, Tool }
 import ./scenes { spacing }
 import ./session
 
@@ -37,15 +37,18 @@ pub fn press(event: KeyEvent) {
 // With steps this short, the cursor can get within the scissors' reach of any stop.
 const short_step: F32 = 3
 
+// Where the keys left the hand.
+var cursor = vec2(0, 0)
+
 // The arrows move the hand, and Space or Enter is the pointer's button.
 pub fn press_on_picture(event: KeyEvent) {
   if event.ctrl or event.alt or event.meta { return }
   if arrow(event.key) is some(way) {
-    session.steer(way * (if event.shift { spacing } else { short_step }), picture_size())
+    steer(way * (if event.shift { spacing } else { short_step }))
   } else if not is_button(event.key) {
     return
   } else if not event.repeat {
-    session.press_at_cursor(picture_size())
+    press_at_cursor()
   }
 
   event.prevent_default()
@@ -55,7 +58,19 @@ pub fn release_on_picture(event: KeyEvent) {
   if is_button(event.key) { session.release(:keys) }
 
   // Tab has just brought the focus here, so the cursor is shown.
-  if event.key == "Tab" { session.steer(vec2(0, 0), picture_size()) }
+  if event.key == "Tab" { steer(vec2(0, 0)) }
+}
+
+fn steer(step: Vec2) {
+  @cursor = session.hand.in_sight(session.world.camera(picture_size()), @cursor + step)
+  session.move(Point { mover: :keys, at: @cursor })
+}
+
+// A click gives the picture the focus too, so a stray key mustn't edit where there's no cursor yet.
+fn press_at_cursor() {
+  was_shown = session.hand.cursor() is not none
+  steer(vec2(0, 0))
+  if was_shown { session.press(Point { mover: :keys, at: @cursor }) }
 }
 
 table arrow(key: Str) -> Vec2? {

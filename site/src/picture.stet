@@ -1,7 +1,7 @@
 // Draws one frame of the world, from the ground up.
 import browser
 import graphics { Frame }
-import shading { Vec2, black, vec2 }
+import shading { black, vec2 }
 import ./colors { Color }
 import ./draw_currents
 import ./draw_hills
@@ -13,7 +13,7 @@ import ./marks
 import ./overlay
 import ./world { World }
 
-pub fn draw(world: World, hand: Hand, cursor: Vec2?, focus: Color?, canvas: HTMLCanvasElement) {
+pub fn draw(world: World, hand: Hand, focus: Color?, canvas: HTMLCanvasElement) {
   var frame = Frame.new(canvas)
   camera = world.camera(vec2(F32(frame.width), F32(frame.height)))
   seen = Lens { camera, pixel: camera.size.y / F32(frame.height), time: world.seconds(), focus }
@@ -33,6 +33,6 @@ pub fn draw(world: World, hand: Hand, cursor: Vec2?, focus: Color?, canvas: HTML
     draw_stops.stops(edit pass, world.network, seen)
     marks.draw(edit pass, overlay.of_bars(world.traces, world.network, seen), seen)
     marks.draw(edit pass, overlay.of_hand(hand, world.network, seen), seen)
-    if cursor is some(at) { marks.draw(edit pass, overlay.of_cursor(at), seen) }
+    if hand.cursor() is some(at) { marks.draw(edit pass, overlay.of_cursor(at), seen) }
   })
 }

@@ -1,8 +1,17 @@
 // Helpers for tests that use the tools on a world, without the page.
 import shading { Vec2 }
 import ../colors { Color }
-import ../hand { Hand, Tool }
+import ../hand { Hand, Mover, Notice, Point, Tool }
 import ../world { World }
+
+pub const mouse = Mover.pointer(1)
+
+pub fn mouse_at(at: Vec2) -> Point { Point { mover: mouse, at } }
+
+// A test fails on a refusal, unless it catches that.
+pub fn fail_if_refused(notice: Notice?) {
+  if notice is some(:refused(refusal)) { fail refusal }
+}
 
 // Presses at the first place, moves through the others, and lets go. The world runs for
 // `seconds_apart` before each move. A gesture that's refused ends there, as it does on the page.
@@ -16,14 +25,13 @@ pub fn gesture(
   var hand = Hand()
   hand.pick_up(tool)
   hand.color = color
-  world.begin_gesture()
-  world.use_tool((edit network) => hand.press(edit network, path[0]))
+  fail_if_refused(hand.press(edit world, mouse_at(path[0])))
   for at in path[1..] {
     if seconds_apart > 0.0 { world.run(seconds_apart) }
-    world.use_tool((edit network) => hand.move(edit network, at))
+    fail_if_refused(hand.move(edit world, mouse_at(at)))
   }
 
-  world.use_tool((edit network) => hand.release(edit network))
+  fail_if_refused(hand.release(edit world, mouse))
 }
 
 // These are generated in any order, and not only in one that makes a gesture.
@@ -42,13 +50,13 @@ pub type Acts = List<Act> where it.size <= 60
 pub fn perform(edit world: World, edit hand: Hand, act: Act, place: fn(World, i8, i8) -> Vec2) {
   match act {
     :pick_up(tool) => hand.pick_up(tool)
-    :press(x, y) => hand.press(edit world.network, place(world, x, y))
-    :move(x, y) => hand.move(edit world.network, place(world, x, y))
-    :release => hand.release(edit world.network) catch :last_stop {}
-    :withdraw => hand.withdraw()
+    :press(x, y) => fail_if_refused(hand.press(edit world, mouse_at(place(world, x, y))))
+    :move(x, y) => fail_if_refused(hand.move(edit world, mouse_at(place(world, x, y))))
+    :release => fail_if_refused(hand.release(edit world, mouse)) catch :last_stop {}
+    :withdraw => hand.withdraw(mouse)
     :start_again => world.empty_piles()
     :frame => {
-      hand.hold(edit world.network, 0.25)
+      hand.hold(edit world, 0.25)
       world.run(0.25)
     }
   }
