@@ -117,7 +117,8 @@ aside section { margin-top: 0.5rem; padding-top: 0.5rem; border-top: 1px solid v
 .help { width: 34rem; }
 .help p { color: var(--foreground); }
 
-/* Beside the panel, a touch screen's full-sized tools need a window of 860. */
+/* Beside the panel, a touch screen's full-sized tools only just fit in a window of 860px. So the
+   smaller ones are used up to 55rem, which is 880px. */
 @media (max-width: 55rem), (max-height: 520px) {
   .scenes button { padding-inline: 0.45rem; font-size: 0.85rem; }
   .tools button { flex-direction: column; gap: 0; height: auto; padding: 0.3rem 0.6rem; font-size: 0.8rem; }

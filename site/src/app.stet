@@ -43,8 +43,8 @@ claim never uses Outline.restore except [World.take_back]
 claim never uses World.take_back except [session.take_back]
 
 // A new ledger only comes from starting again, or from choosing a web.
-claim never uses Network.emptied except [World.empty_piles]
-claim never uses World.empty_piles except [session.empty_piles]
+claim never uses Network.emptied except [World.start_again]
+claim never uses World.start_again except [session.start_again]
 claim never uses Network.new except [Scene.build]
 claim never uses Scene.build except [World.new]
 claim never uses World.new except [session.open, session.first_world]

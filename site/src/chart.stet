@@ -121,7 +121,7 @@ view Column(step: Step, counts: Band, trips: Band) {
     if trip_seconds(step) is some(seconds) {
       <circle class="trip" cx={slot / 2.0} cy={trips.y(seconds)} r="2.2"/>
     }
-    if not step.changes.is_empty() {
+    if not step.activity.is_empty() {
       <path class="mark" d="M{slot / 2.0} {height - 9.0}l4 8h-8z"/>
     }
   </g>
@@ -174,4 +174,4 @@ fn figures(step: Step) -> Text {
     + "{tally.turned_away.with_commas()} turned away. Average trip {seconds} seconds, {links} links."
 }
 
-fn changed(step: Step) -> Text { step.changes.phrases().join(" · ") }
+fn changed(step: Step) -> Text { step.activity.phrases().join(" · ") }

@@ -9,8 +9,8 @@ pub data Row { key color: Color, left: Int, right: Int, is_steepest: Bool }
 
 pub fn Row.difference(self) -> Int { (@left - @right).abs() }
 
-// A color that has no height at either end has no row.
-pub data Comparison { rows: List<Row>, verdict: Text }
+// A color that has no height at either end has no row. `summary` says what the link would do.
+pub data Comparison { rows: List<Row>, summary: Text }
 
 pub fn compare(network: Network, link: Link) -> Comparison {
   is_a_left = network.stops[link.a].at.x <= network.stops[link.b].at.x
@@ -26,13 +26,13 @@ pub fn compare(network: Network, link: Link) -> Comparison {
   })
 
   names = winners.map(color => color.name).join(" or ")
-  verdict = match tied.first() {
+  summary = match tied.first() {
     none => "Every color is level, so it rests."
     some(best) if best.has_parcel => "As things stand, it would carry {names}."
     some(_) => "It would serve {names}, but there's no parcel to send."
   }
 
-  Comparison { rows: rows.filter(row => row.left > 0 or row.right > 0), verdict }
+  Comparison { rows: rows.filter(row => row.left > 0 or row.right > 0), summary }
 }
 
 pub fn in_parcels(height: Int) -> Text {

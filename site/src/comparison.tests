@@ -8,7 +8,7 @@ const leftward: F32 = -10
 test "a level link is said to rest" {
   network = linked_pair(second_x: leftward)
   expect compare(network, network.links[0])
-    == Comparison { rows: [], verdict: "Every color is level, so it rests." }
+    == Comparison { rows: [], summary: "Every color is level, so it rests." }
 }
 
 test "the rows go from left to right, and a tie names both colors" {
@@ -16,7 +16,7 @@ test "the rows go from left to right, and a tie names both colors" {
   for color in [Color.coral, :coral, :gold] { network.make(0, color) }
   for _ in 0..2 { network.make(1, :violet) }
   seen = compare(network, network.links[0])
-  expect seen.verdict == "As things stand, it would carry coral or violet."
+  expect seen.summary == "As things stand, it would carry coral or violet."
   expect seen.rows == [
     Row { color: :coral, left: 0, right: 20, is_steepest: true },
     Row { color: :gold, left: 0, right: 10, is_steepest: false },
@@ -30,7 +30,7 @@ test "a hint counts toward a height, even with no parcel on it" {
   network.hint = 15
   seen = compare(network, network.links[0])
   expect seen.rows == [Row { color: :aqua, left: 15, right: 0, is_steepest: true }]
-  expect seen.verdict == "It would serve aqua, but there's no parcel to send."
+  expect seen.summary == "It would serve aqua, but there's no parcel to send."
 }
 
 type Pile = Int where 0 <= it <= 3
@@ -56,9 +56,9 @@ test "the card names just the colors that the link could carry" (
     if served.links[0].parcel is some(parcel) { carried.add(parcel.color) }
   }
 
-  verdict = compare(network, network.links[0]).verdict
+  summary = compare(network, network.links[0]).summary
   for color in Color.all {
-    expect carried.has(color) == (verdict.contains("would carry") and verdict.contains(color.name))
+    expect carried.has(color) == (summary.contains("would carry") and summary.contains(color.name))
   }
 }
 

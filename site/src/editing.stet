@@ -1,4 +1,4 @@
-// The changes that a person can make to the web, by places in the world.
+// The edits that a person can make to the web, by places in the world.
 import shading { Vec2 }
 import ./colors { Color }
 import ./geometry { crosses, distance_to_segment, link_near, stop_near, stops_by_distance }

@@ -2,7 +2,7 @@
 import random
 import shading { Vec2, direction, vec2 }
 import test_tabs { BrowserTab, css, wait }
-import ./changes { Changes }
+import ./activity { Activity }
 import ./editing
 import ./hand { Tool }
 import ./helpers/reading { changed, figures }
@@ -132,7 +132,7 @@ test "in any window, a finger has tapped just if it stayed within 10 pixels" {
 
   // This gives the chart a step to read, before there's any edit.
   screen.tab.type("Hint of distance", "10")
-  var expected = Changes { hint: 10 }
+  var expected = Activity { hint: 10 }
   for turn in 0..20 {
     tool = [Tool.cut, :draw, :cut, :draw, :source][turn % 5]
     screen.tab.click(tool.label)

@@ -1,6 +1,6 @@
 // The last few minutes of a network, as a reading at the end of each whole second, and what a
-// person changed in them. It only ever reads the network.
-import ./changes { Changes }
+// person did in them. It only ever reads the network.
+import ./activity { Activity }
 import ./colors { Color, color_count }
 import ./network { Network }
 import ./tally { Reading, Tally }
@@ -12,14 +12,14 @@ pub const step_seconds = 10
 pub const whole_steps = 30
 
 // Steps are numbered from the history's start. The one that's under way has only its whole seconds.
-pub data Step { key number: Size, seconds: Size, tally: Tally, changes: Changes }
+pub data Step { key number: Size, seconds: Size, tally: Tally, activity: Activity }
 
 // `seconds` is how many whole ones have passed, and the last of `readings` was taken then.
-// `changes` goes by a step's number.
+// `activity` goes by a step's number.
 pub type History {
   pub readonly seconds: Size = 0,
   readings: List<[Reading; color_count]> = [[Reading(); color_count]],
-  changes: Map<Size, Changes> = Map(),
+  activity: Map<Size, Activity> = Map(),
 }
 
 pub fn History.new() -> History { History {} }
@@ -36,7 +36,7 @@ pub fn History.watch(edit self, network: Network) {
   ])
   if @readings.size > (whole_steps + 1) * step_seconds { _ = @readings.remove(0) }
   oldest = @oldest_step()
-  @changes.retain((number, _) => number >= oldest)
+  @activity.retain((number, _) => number >= oldest)
 }
 
 // The number of the step that the next tick is in.
@@ -44,8 +44,8 @@ pub fn History.latest_step(self) -> Size { @seconds / step_seconds }
 
 fn History.oldest_step(self) -> Size { max(@latest_step() - whole_steps, 0) }
 
-pub fn History.latest_changes(edit self) -> edit Changes {
-  @changes.get_or_insert(@latest_step(), Changes {})
+pub fn History.latest_activity(edit self) -> edit Activity {
+  @activity.get_or_insert(@latest_step(), Activity {})
 }
 
 // Every second that's over has the reading that it had, and all the figures come from those.
@@ -74,9 +74,9 @@ pub fn History.steps(self, focus: Color?) -> List<Step> {
   var found = List<Step>()
   for number in @oldest_step()..=@latest_step() {
     (from, to) = (number * step_seconds, min((number + 1) * step_seconds, @seconds))
-    changes = @changes.get(number) else Changes {}
-    if from == to and changes.is_empty() { continue }
-    found.push(Step { number, seconds: to - from, tally: @tally(from, to, focus), changes })
+    activity = @activity.get(number) else Activity {}
+    if from == to and activity.is_empty() { continue }
+    found.push(Step { number, seconds: to - from, tally: @tally(from, to, focus), activity })
   }
 
   found

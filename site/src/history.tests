@@ -123,7 +123,7 @@ test "a hint of 0.5 nearly halves a trip on the Meadow" {
   expect 45.0 <= trip_seconds(world.history.last_minute(none)) <= 55.0
 
   world.network.hint = 5
-  world.empty_piles()
+  world.start_again()
   expect figures(world) == "0 0 0 – –"
   world.run(300.0)
   all = world.history.last_minute(none)
@@ -159,8 +159,8 @@ test "at any hint and any moment, the Maze's average trip is never under 16 link
 }
 
 fn marks(world: World) -> List<(Size, List<Text>)> {
-  marked = world.history.steps(none).filter(step => not step.changes.is_empty())
-  marked.map(step => (step.number, step.changes.phrases()))
+  marked = world.history.steps(none).filter(step => not step.activity.is_empty())
+  marked.map(step => (step.number, step.activity.phrases()))
 }
 
 test "the steps cover the last five minutes, and a change marks the step of the next tick" {
@@ -182,7 +182,7 @@ test "the steps cover the last five minutes, and a change marks the step of the 
   expect marks(world) == [(1, ["Hint 0.5"])]
 
   world.set_supply(0)
-  world.empty_piles()
+  world.start_again()
   expect world.history.steps(none).is_empty()
 }
 

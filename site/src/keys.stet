@@ -27,7 +27,7 @@ pub fn press(event: KeyEvent) {
     :pick_up(tool) => session.pick_up(tool)
     :take_back => session.take_back()
     :pause => session.toggle_pause()
-    :start_again => session.empty_piles()
+    :start_again => session.start_again()
     :follow => session.follow_a_parcel()
   }
 }

@@ -18,7 +18,7 @@ pub view LinkCard() {
       <ul>
         for row in seen.rows { <Heights row={row}/> }
       </ul>
-      <p>{seen.verdict}</p>
+      <p>{seen.summary}</p>
     </div>
   }
 }

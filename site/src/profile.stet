@@ -6,10 +6,10 @@ import ./terrain { Terrain }
 
 // The stops at one distance. `ground` is what the hint adds there, and `top` is that plus their
 // average pile. Both are in parcels.
-pub data Step { ground: F64, top: F64 }
+pub data Tier { ground: F64, top: F64 }
 
-// The steps begin at the sink. Stops that can't reach one are left out.
-pub data Profile { key color: Color, steps: List<Step> }
+// The tiers begin at the sink. Stops that can't reach one are left out.
+pub data Profile { key color: Color, tiers: List<Tier> }
 
 pub fn of(network: Network, terrain: Terrain, color: Color) -> Profile {
   var piles = List<List<F64>>()
@@ -19,15 +19,15 @@ pub fn of(network: Network, terrain: Terrain, color: Color) -> Profile {
     piles[hops].push(F64(mound.level.component(Int(color))))
   }
 
-  steps = List.filled_by(piles.size, hops => {
+  tiers = List.filled_by(piles.size, hops => {
     ground = F64(hops * network.hint) / F64(parcel_height)
-    Step { ground, top: ground + average(piles[hops]) }
+    Tier { ground, top: ground + average(piles[hops]) }
   })
 
-  Profile { color, steps }
+  Profile { color, tiers }
 }
 
-// A stop that has just been drawn has no mound until the next frame, so a step may be empty.
+// A stop that has just been drawn has no mound until the next frame, so a tier may be empty.
 fn average(piles: [F64]) -> F64 {
   var total = 0.0
   for pile in piles { total += pile }
@@ -38,7 +38,7 @@ fn average(piles: [F64]) -> F64 {
 pub fn ceiling(profiles: [Profile]) -> Int {
   var tallest = 1.0
   for profile in profiles {
-    for step in profile.steps { tallest = max(tallest, step.top) }
+    for tier in profile.tiers { tallest = max(tallest, tier.top) }
   }
 
   (tallest / 5.0).ceil().to_int_clamped(1, 1_000_000) * 5

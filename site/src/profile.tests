@@ -14,7 +14,7 @@ test "a profile averages the piles at each distance, and stands them on the hint
   terrain.follow(network, 1000)
 
   seen = of(network, terrain, :aqua)
-  expect seen.steps.map(step => (step.ground, step.top)) == [(0.0, 0.0), (1.5, 5.0), (3.0, 12.0)]
+  expect seen.tiers.map(tier => (tier.ground, tier.top)) == [(0.0, 0.0), (1.5, 5.0), (3.0, 12.0)]
   expect ceiling([seen]) == 15
-  expect of(network, terrain, :gold).steps.is_empty() and ceiling([]) == 5
+  expect of(network, terrain, :gold).tiers.is_empty() and ceiling([]) == 5
 }

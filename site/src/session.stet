@@ -85,8 +85,8 @@ pub fn stop_following() { @world.tracking = :off }
 
 pub fn choose_step(number: Size) { @chosen_step = number }
 
-pub fn empty_piles() {
-  @world.empty_piles()
+pub fn start_again() {
+  @world.start_again()
   @chosen_step = none
 }
 

@@ -10,8 +10,8 @@ pub view SideView() {
   live profiles = Color.all
     .filter(color => session.focus is none or session.focus == color)
     .map(color => profile.of(session.world.network, session.world.terrain, color))
-    .filter(found => found.steps.size > 1)
-  live farthest = @profiles.map(found => found.steps.size - 1).max() else 1
+    .filter(found => found.tiers.size > 1)
+  live farthest = @profiles.map(found => found.tiers.size - 1).max() else 1
   live ceiling = profile.ceiling(@profiles)
 
   <div class="side-view">
@@ -40,8 +40,8 @@ pub view SideView() {
 
 // `across` is the room for one link, and `up` is the room for one parcel.
 view Hill(hill: Profile, across: F64, up: F64) {
-  live tops = points(hill.steps.map(step => step.top), across, up)
-  live grounds = points(hill.steps.map(step => step.ground), across, up)
+  live tops = points(hill.tiers.map(tier => tier.top), across, up)
+  live grounds = points(hill.tiers.map(tier => tier.ground), across, up)
 
   <g class="ink-{hill.color.name}">
     <polygon points={(@tops + @grounds.reversed()).join(" ")}/>

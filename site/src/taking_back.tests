@@ -102,7 +102,7 @@ test "a drawn link that's taken back leaves no scar, and a cut one loses its sca
   gesture(edit world, :cut, [vec2(7, 0)])
   gesture(edit world, :draw, [vec2(7, 26), vec2(7, 24), vec2(15, 4)])
   gesture(edit world, :draw, [vec2(0, 0), vec2(6, 11)])
-  expect world.history.steps(none)[1].changes.phrases()
+  expect world.history.steps(none)[1].activity.phrases()
     == ["Added 2 stops", "Drew 3 links", "Cut 1 link"]
   for _ in 0..3 {
     world.run(1.0)
@@ -179,7 +179,7 @@ test "whatever the tools do as a web runs, taking back agrees with a model that 
     if rng.chance(if turn < 150 { 0.15 } else { 0.7 }) {
       expect_taken_back(edit world, edit webs)
     } else if rng.chance(0.03) {
-      world.empty_piles()
+      world.start_again()
       world.set_hint(rng.below(21))
     } else {
       var path = List<Vec2>()

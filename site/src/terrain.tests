@@ -66,7 +66,7 @@ test "a heap in the middle of the meadow makes one hill" {
 test "a source that's cut off makes one hill" {
   var world = World(:meadow)
   for _ in 0..80 { world.run(0.25) }
-  world.empty_piles()
+  world.start_again()
   at = place_of(:meadow, :source(:gold))
   source = stops_by_distance(world.network, at)[0]
   while world.network.links.find_where(link => link.touches(source)) is some(index) {

@@ -36,7 +36,7 @@ pub view Playback() {
       class="icon"
       aria-label="Start again"
       data-tip="Start this web again, with no parcels"
-      on.click={session.empty_piles()}
+      on.click={session.start_again()}
     >
       <Icon name={icons.rotate_ccw}/>
     </button>

@@ -19,7 +19,7 @@ import ./traffic { Supply, ticks_per_second }
 // it names none.
 pub type Tracking = off | awaited(Color?) | following(Journey)
 
-// How many changes can be taken back.
+// A change is one tap or one whole drag that altered the web. This many can be taken back.
 const most_kept = 50
 
 // `early` is the part of a tick that has passed since the last whole one. `earlier` has the web as
@@ -55,6 +55,8 @@ pub fn World.new(scene: Scene, is_upright: Bool = false) -> World {
 }
 
 // Whether a person has changed the scene's stops, links, sources or sinks, and not taken that back.
+// Neither test is enough alone. A link that's cut and drawn again leaves the web as it was built,
+// with changes to take back, and a change that's too old to be kept leaves it altered, with none.
 pub fn World.is_edited(self) -> Bool { @has_changes() or Outline.of(@network) != @as_built }
 
 // Whether there's a change to take back.
@@ -77,9 +79,9 @@ pub fn World.use_tool<E>(edit self, work: fn(edit Network) fails E) fails E {
 
 fn World.note_edit(edit self, outline: Outline, made: Counts) {
   after = Outline.of(@network)
-  edit changes = @history.latest_changes()
-  changes.add_edit(outline, after)
-  for k, count in made { changes.poured[k] += @network.made[k] - count }
+  edit activity = @history.latest_activity()
+  activity.add_edit(outline, after)
+  for k, count in made { activity.poured[k] += @network.made[k] - count }
 
   if @is_gesture_kept or after == outline { return }
   @is_gesture_kept = true
@@ -107,18 +109,18 @@ pub fn World.take_back(edit self) -> ignorable Size {
   // allow(slow-guard): it looks at each stop once for a press.
   jumped = outline.restore(edit @network)
   _ = @earlier.pop()
-  @history.latest_changes().taken_back += 1
+  @history.latest_activity().taken_back += 1
   @traces.leave_no_scars(@network)
   jumped
 }
 
 pub fn World.set_hint(edit self, hint: Hint) {
-  if hint != @network.hint { @history.latest_changes().hint = hint }
+  if hint != @network.hint { @history.latest_activity().hint = hint }
   @network.hint = hint
 }
 
 pub fn World.set_supply(edit self, supply: Supply) {
-  if supply != @supply { @history.latest_changes().supply = supply }
+  if supply != @supply { @history.latest_activity().supply = supply }
   @supply = supply
 }
 
@@ -156,8 +158,9 @@ fn World.tick(edit self) {
   }
 }
 
-// The hills are left to sink by themselves.
-pub fn World.empty_piles(edit self) {
+// Drops every parcel, and begins a new ledger, clock and history. The web, the sliders and the
+// changes that can be taken back all stay, and the hills are left to sink by themselves.
+pub fn World.start_again(edit self) {
   (@network, @currents, @history) = (@network.emptied(), Currents(), History())
   @tracking = :off
   @traces.lift_bars()

@@ -106,6 +106,6 @@ test "starting again lifts the bar from a source that was turning parcels away" 
   world.supply = 600
   world.run(30.0)
   expect world.traces.bars.size == 1
-  world.empty_piles()
+  world.start_again()
   expect world.traces.bars.is_empty() and world.network.turned_away.sum() == 0
 }

@@ -54,7 +54,7 @@ pub fn perform(edit world: World, edit hand: Hand, act: Act, place: fn(World, i8
     :move(x, y) => fail_if_refused(hand.move(edit world, mouse_at(place(world, x, y))))
     :release => fail_if_refused(hand.release(edit world, mouse)) catch :last_stop {}
     :withdraw => hand.withdraw(mouse)
-    :start_again => world.empty_piles()
+    :start_again => world.start_again()
     :frame => {
       hand.hold(edit world, 0.25)
       world.run(0.25)

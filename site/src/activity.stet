@@ -1,4 +1,5 @@
-// What a person has changed, which is found by comparing the web before and after.
+// What a person did in one step of the chart: the edits, the pours and the sliders. An edit is
+// found by comparing the web before and after.
 import ./colors { Color, Counts, no_counts }
 import ./outline { Outline }
 import ./slope { Hint, parcel_height }
@@ -6,7 +7,7 @@ import ./traffic { Supply }
 import ./wording { one_decimal }
 
 // A slider has only its last value.
-pub data Changes {
+pub data Activity {
   stops_added: Size = 0,
   stops_removed: Size = 0,
   links_drawn: Size = 0,
@@ -20,10 +21,10 @@ pub data Changes {
   supply: Supply? = none,
 }
 
-pub fn Changes.is_empty(self) -> Bool { self == Changes {} }
+pub fn Activity.is_empty(self) -> Bool { self == Activity {} }
 
 // The links that go with a removed stop don't count as cut.
-pub fn Changes.add_edit(edit self, before: Outline, after: Outline) {
+pub fn Activity.add_edit(edit self, before: Outline, after: Outline) {
   if before == after { return }
   @stops_added += after.stops.count((id, _) => not before.stops.has(id))
   @stops_removed += before.stops.count((id, _) => not after.stops.has(id))
@@ -43,8 +44,8 @@ pub fn Changes.add_edit(edit self, before: Outline, after: Outline) {
   }
 }
 
-// A few words for each kind of change, such as "Cut 2 links".
-pub fn Changes.phrases(self) -> List<Text> {
+// A few words for each kind of thing that was done, such as "Cut 2 links".
+pub fn Activity.phrases(self) -> List<Text> {
   counted = [
     (@stops_added, "Added {@stops_added.with_noun("stop", "stops")}"),
     (@stops_removed, "Removed {@stops_removed.with_noun("stop", "stops")}"),

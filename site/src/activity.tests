@@ -7,7 +7,7 @@ import ./world { World }
 // What the step that's under way says.
 fn said(world: World) -> List<Text> {
   step = world.history.steps(none).first_where(step => step.seconds < 10) else return []
-  step.changes.phrases()
+  step.activity.phrases()
 }
 
 // Four stops about 15 apart, at the start of a step.
