@@ -2,9 +2,9 @@
 // found by comparing the web before and after.
 import ./colors { Color, Counts, no_counts }
 import ./outline { Outline }
-import ./slope { Hint, parcel_height }
+import ./slope { Hint }
 import ./traffic { Supply }
-import ./wording { one_decimal }
+import ./wording { per_link, per_second }
 
 // A slider has only its last value.
 pub data Activity {
@@ -62,7 +62,7 @@ pub fn Activity.phrases(self) -> List<Text> {
     .filter(color => @poured[Int(color)] > 0)
     .map(color => "{@poured[Int(color)]} {color.name}")
   if not heaps.is_empty() { found.push("Poured {heaps.join(", ")}") }
-  if @hint is some(hint) { found.push("Hint {one_decimal(hint, parcel_height)}") }
-  if @supply is some(supply) { found.push("Sources {one_decimal(supply, 60)} a second") }
+  if @hint is some(hint) { found.push("Hint {per_link(hint)}") }
+  if @supply is some(supply) { found.push("Sources {per_second(supply)} a second") }
   found
 }

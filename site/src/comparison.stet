@@ -1,8 +1,9 @@
 // What a link sees at its two ends, put into words and figures for a person.
 import ./colors { Color }
+import ./geometry { span }
 import ./network { Network }
 import ./parts { Link }
-import ./slope { parcel_height, unbeaten }
+import ./slope { unbeaten }
 
 // One color's heights, in tenths of a parcel, at the ends that are on the left and on the right.
 pub data Row { key color: Color, left: Int, right: Int, is_steepest: Bool }
@@ -13,7 +14,8 @@ pub fn Row.difference(self) -> Int { (@left - @right).abs() }
 pub data Comparison { rows: List<Row>, summary: Text }
 
 pub fn compare(network: Network, link: Link) -> Comparison {
-  is_a_left = network.stops[link.a].at.x <= network.stops[link.b].at.x
+  (a, b) = span(network, link)
+  is_a_left = a.x <= b.x
   left = network.end(if is_a_left { link.a } else { link.b })
   right = network.end(if is_a_left { link.b } else { link.a })
   tied = unbeaten(left, right, network.hint)
@@ -33,9 +35,4 @@ pub fn compare(network: Network, link: Link) -> Comparison {
   }
 
   Comparison { rows: rows.filter(row => row.left > 0 or row.right > 0), summary }
-}
-
-pub fn in_parcels(height: Int) -> Text {
-  (whole, tenths) = (height / parcel_height, height % parcel_height)
-  if tenths == 0 { "{whole}" } else { "{whole}.{tenths}" }
 }

@@ -61,5 +61,3 @@ test "the card names just the colors that the link could carry" (
     expect carried.has(color) == (summary.contains("would carry") and summary.contains(color.name))
   }
 }
-
-expect [0, 5, 30, 125].map(in_parcels) == ["0", "0.5", "3", "12.5"]

@@ -1,8 +1,8 @@
 // What each link has lately carried one way, less what it carried back. Wandering cancels out, so
 // what's left shows the ways that parcels really get through, though nobody planned them.
 import ./colors { Color }
+import ./events { Event }
 import ./parts { Link, StopId, crossing_ticks }
-import ./traffic { Event }
 
 // A crossing is remembered for about this many ticks.
 const memory: F32 = 360

@@ -4,7 +4,7 @@ import graphics { RenderPass }
 import shading { Quad, Rgb, Rgba, Vec2, abs, fract, smoothstep }
 import ./colors { Color }
 import ./currents { Currents }
-import ./geometry { distance_to_segment }
+import ./geometry { distance_to_segment, span }
 import ./lens { Lens }
 import ./network { Network }
 
@@ -17,7 +17,8 @@ pub fn currents(edit pass: RenderPass, network: Network, currents: Currents, len
   var streams = List<Stream>()
   for link in network.links {
     flows = Color.all.map(color => if lens.shows(color) { currents.along(link, color) } else { 0 })
-    add_streams(edit streams, network.stops[link.a].at, network.stops[link.b].at, flows, lens)
+    (a, b) = span(network, link)
+    add_streams(edit streams, a, b, flows, lens)
   }
 
   pass.draw_quads(

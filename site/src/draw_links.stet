@@ -2,16 +2,16 @@
 import gpu
 import graphics { RenderPass }
 import shading { Quad, Rgb, Rgba, Vec2, black, exp, rgb, saturate, smoothstep, gray }
-import ./geometry { distance_to_segment }
+import ./geometry { distance_to_segment, span }
 import ./lens { Lens }
 import ./network { Network }
 
 data Wire { from: Vec2, to: Vec2 }
 
 pub fn wires(edit pass: RenderPass, network: Network, lens: Lens) {
-  all = network.links.map(link => Wire {
-    from: network.stops[link.a].at,
-    to: network.stops[link.b].at,
+  all = network.links.map(link => {
+    (from, to) = span(network, link)
+    Wire { from, to }
   })
 
   pass.draw_quads(
@@ -34,7 +34,8 @@ data Comet { head: Vec2, tail: Vec2, ink: Rgb }
 pub fn parcels(edit pass: RenderPass, network: Network, early: F32, lens: Lens) {
   comets = network.links.filter_map(link => {
     parcel = try link.parcel
-    (from, to) = (network.stops[link.origin(parcel)].at, network.stops[link.target(parcel)].at)
+    (a, b) = span(network, link)
+    (from, to) = if parcel.is_forward { (a, b) } else { (b, a) }
     along = parcel.share_crossed(early)
     Comet {
       head: from.mix(to, along),

@@ -1,9 +1,10 @@
 import random { Rng }
 import shading { vec2 }
 import ./editing
+import ./events { Event }
 import ./helpers/webs { heap }
 import ./parts { Link, StopId }
-import ./traffic { Event }
+import ./traffic
 import ./wording { average_trip }
 import ./world { World }
 

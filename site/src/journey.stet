@@ -1,9 +1,9 @@
 // Follows one parcel from its source, by its color and its number.
 import shading { Vec2 }
 import ./colors { Color }
+import ./events { Event }
 import ./network { Network }
 import ./parts { Parcel, StopId }
-import ./traffic { Event }
 
 // A parcel that can't reach a sink may wander forever, so only the end of its path is kept.
 const longest_path = 200

@@ -1,6 +1,7 @@
 // The card that shows how the link that's being looked at makes its choice.
-import ./comparison { Row, compare, in_parcels }
+import ./comparison { Row, compare }
 import ./session
+import ./wording { in_parcels }
 
 pub view LinkCard() {
   live link = session.hand.watched_link(session.world.network)

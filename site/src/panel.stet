@@ -6,7 +6,7 @@ import ./ledger { Ledger }
 import ./minute { LastMinute, Verdict }
 import ./session
 import ./side_view { SideView }
-import ./slope { parcel_height }
+import ./wording { per_link, per_second }
 
 // There's only room for one of these at a time.
 table Detail | label: Str {
@@ -62,7 +62,7 @@ view Sliders() {
     <div class="slider">
       <label for="hint">"Hint of distance"</label>
       <span id="hint-value">
-        if @hint == 0 { "none" } else { "{(F64(@hint) / F64(parcel_height)).to_fixed(1)} a link" }
+        if @hint == 0 { "none" } else { "{per_link(@hint)} a link" }
       </span>
       <input
         id="hint"
@@ -75,7 +75,7 @@ view Sliders() {
     </div>
     <div class="slider">
       <label for="supply">"Each source makes"</label>
-      <span id="supply-value">"{(F64(@supply) / 60.0).to_fixed(1)} a second"</span>
+      <span id="supply-value">"{per_second(@supply)} a second"</span>
       <input
         id="supply"
         type="range"

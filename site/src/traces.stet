@@ -2,9 +2,10 @@
 // delivered, a scar where a link was cut, and a bar on a source that has turned a parcel away.
 import shading { Vec2 }
 import ./colors { Color }
+import ./events { Event }
 import ./network { Network }
 import ./parts { Link, StopId }
-import ./traffic { Event, ticks_per_second }
+import ./traffic { ticks_per_second }
 
 pub const ripple_seconds: F32 = 0.9
 

@@ -1,6 +1,7 @@
 // One tick of the clock: parcels land, sinks take theirs, sources make more, and free links choose.
 import random { Rng }
 import ./colors { Color }
+import ./events { Event }
 import ./network { Network, is_on_time, same_stops }
 import ./parts { Link, Parcel, Role, StopId }
 import ./turns { goes_back, is_resting, leaving, may_have_loaded, no_new_landings, serve_links }
@@ -12,14 +13,6 @@ pub const full_pile = 55
 
 // How many parcels each source makes in a minute, on average. A link can carry 150.
 pub type Supply = Int where 0 <= it <= 600
-
-// What happened in a tick, in order, for whatever watches the network.
-pub type Event =
-  | made(at: StopId, color: Color, number: Size)
-  | turned_away(at: StopId, color: Color)
-  | left(link: Link, parcel: Parcel)
-  | landed(link: Link, parcel: Parcel)
-  | delivered(at: StopId, color: Color, count: Size)
 
 pub fn tick(edit network: Network, supply: Supply, edit rng: Rng) -> List<Event> {
   claim same_stops(network, old network) and network.links.size == (old network.links).size

@@ -1,10 +1,10 @@
 // The last part of a tick, in which the free links take their turns.
 import random { Rng }
 import ./colors { Color }
+import ./events { Event }
 import ./network { Network, same_stops }
 import ./parts { Link, Parcel, StopId, crossing_spread, crossing_ticks }
 import ./slope { Luck, contends }
-import ./traffic { Event }
 
 // A free link, by its place in the network's list.
 data Turn { index: Size, pull: Int }

@@ -1,6 +1,7 @@
 // Helpers for tests that build a web, or find a place or a parcel in one.
 import shading { Vec2, vec2 }
 import ../colors { Color }
+import ../geometry { span }
 import ../network { Network }
 import ../parts { Role, StopId, Trip }
 import ../scenes { Scene }
@@ -27,7 +28,8 @@ pub fn place_of(scene: Scene, role: Role) -> Vec2 {
 
 pub fn middle_of_link(scene: Scene, index: Int) -> Vec2 {
   network = scene.build(false)
-  network.stops[network.links[index].a].at.mix(network.stops[network.links[index].b].at, 0.5)
+  (a, b) = span(network, network.links[index])
+  a.mix(b, 0.5)
 }
 
 // The followed parcel, which has to be violet, is where its journey says.
