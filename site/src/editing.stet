@@ -127,18 +127,21 @@ pub fn slash(edit network: Network, from: Vec2, to: Vec2) {
   }
 }
 
+// If the stop `gone` had a link, removing it put no parcel on a stop that it wasn't linked to.
+spec fn no_parcel_jumped(now: Network, before: Network, gone: StopId) -> Bool {
+  if before.links.any(link => link.touches(gone)) {
+    every id, stop in now.stops {
+      before.are_linked(gone, id) or before.stops.get(id)?.queues == stop.queues
+    }
+  }
+}
+
 // Removes the stop at this place, or else cuts the link there. Returns how many parcels had to jump
 // to the nearest stop, because theirs had no links.
 pub fn snip(edit network: Network, at: Vec2) -> ignorable Size {
   spec before = old network
-
-  // If a stop has a link, removing it never puts a parcel on a stop that it wasn't linked to.
   claim every gone, _ in before.stops {
-    if not network.stops.has(gone) and before.links.any(link => link.touches(gone)) {
-      every id, stop in network.stops {
-        before.are_linked(gone, id) or before.stops.get(id)?.queues == stop.queues
-      }
-    }
+    if not network.stops.has(gone) { no_parcel_jumped(network, before, gone) }
   }
 
   // No figure in the ledger changes.
@@ -160,13 +163,8 @@ pub fn remove_stop(edit network: Network, id: StopId) -> Size {
   require network.stops.has(id) and network.stops.size > 1
   spec before = old network
   claim is_part_of(network, before) and not network.stops.has(id)
-
-  // If it has a link, its parcels don't jump.
-  claim if before.links.any(link => link.touches(id)) {
-    result == 0 and every other, stop in network.stops {
-      before.are_linked(id, other) or before.stops.get(other)?.queues == stop.queues
-    }
-  }
+  claim no_parcel_jumped(network, before, id)
+  claim if before.links.any(link => link.touches(id)) { result == 0 }
 
   nearest_first = stops_by_distance(network, network.stops[id].at)
   nearest = nearest_first.first_where(other => other != id) else panic("there's another stop")

@@ -88,22 +88,6 @@ spec fn has_joined(now: Network, before: Network, at: StopId, color: Color, trip
     and one_queue_is(now, before, at, color, before.stops[at].queue(color) + [trip])
 }
 
-// The pile of this color at this stop has grown by `change`, and no other pile has changed.
-spec fn one_pile_changed(
-  now: Network,
-  before: Network,
-  at: StopId,
-  color: Color,
-  change: Int,
-) -> Bool {
-  every id, stop in before.stops {
-    now.stops.has(id) and every other: Color {
-      now.stops[id].pile(other)
-        == stop.pile(other) + (if id == at and other == color { change } else { 0 })
-    }
-  }
-}
-
 // The same stops are in the same places, with the same roles, and the hint is as it was.
 pub spec fn same_stops(now: Network, before: Network) -> Bool {
   now.hint == before.hint
@@ -213,7 +197,6 @@ pub fn Network.make(edit self, id: StopId, color: Color) {
     @made[Int(other)] == (old @made)[Int(other)] + Int(other == color)
   }
 
-  claim one_pile_changed(self, old self, id, color, 1)
   claim has_joined(self, old self, id, color, Trip {
     number: (old @made)[Int(color)],
     began: @now,
@@ -263,7 +246,6 @@ pub fn Network.serve(edit self, index: Size, luck: Luck, ticks: CrossingTicks = 
   claim if @links[index].parcel is some(parcel) {
     (high, low) = (link.origin(parcel), link.target(parcel))
     is_steepest(parcel.color, (old self).end(high), (old self).end(low), @hint)
-      and one_pile_changed(self, old self, high, parcel.color, -1)
   } else {
     identical(self, old self) and every color: Color {
       (a, b) = (@end(link.a), @end(link.b))
@@ -299,14 +281,10 @@ pub fn Network.advance(edit self, index: Size) -> Parcel? {
   }
 
   claim if result is some(parcel) {
-    link.parcel == parcel and one_pile_changed(self, old self, link.target(parcel), parcel.color, 1)
+    counted = Trip { ..parcel.trip, links: parcel.trip.links + 1 }
+    link.parcel == parcel and has_joined(self, old self, link.target(parcel), parcel.color, counted)
   } else {
     identical(@stops, old @stops)
-  }
-
-  claim if result is some(parcel) {
-    counted = Trip { ..parcel.trip, links: parcel.trip.links + 1 }
-    has_joined(self, old self, link.target(parcel), parcel.color, counted)
   }
 
   parcel = try @links[index].parcel
@@ -333,7 +311,7 @@ pub fn Network.deliver(edit self, id: StopId) -> Size {
   }
 
   claim if stop.role is :sink(color) {
-    result == stop.pile(color) and one_pile_changed(self, old self, id, color, -result)
+    result == stop.pile(color) and one_queue_is(self, old self, id, color, [])
   } else {
     result == 0 and identical(self, old self)
   }
@@ -345,8 +323,6 @@ pub fn Network.deliver(edit self, id: StopId) -> Size {
       and @trip_links[Int(color)] == (old @trip_links)[Int(color)] + taken.sum(trip => trip.links)
       and every trip in taken { @now - trip.began >= 21 * trip.links }
   }
-
-  claim if stop.role is :sink(color) { one_queue_is(self, old self, id, color, []) }
 
   :sink(color) = @stops[id].role else return 0
   trips = replace(edit @stops[id].queues[Int(color)], [])
@@ -410,8 +386,7 @@ pub fn Network.cut(edit self, index: Size) {
   spec link = old @links[index]
   claim same_stops(self, old self) and @links == (old @links).without(index)
   claim if link.parcel is some(parcel) {
-    one_pile_changed(self, old self, link.origin(parcel), parcel.color, 1)
-      and has_joined(self, old self, link.origin(parcel), parcel.color, parcel.trip)
+    has_joined(self, old self, link.origin(parcel), parcel.color, parcel.trip)
   } else {
     identical(@stops, old @stops)
   }
@@ -424,19 +399,8 @@ pub fn Network.cut(edit self, index: Size) {
   @distances = distance.measure(@stops, @links)
 }
 
-// What the pile at `at` would be if every link of the stop `gone` were cut.
-spec fn pile_after_cuts(network: Network, gone: StopId, at: StopId, color: Color) -> Int {
-  require network.stops.has(at)
-
-  network.stops[at].pile(color) + network.links.count(
-    link => link.touches(gone)
-      and link.parcel is some(parcel)
-      and parcel.color == color
-      and link.origin(parcel) == at
-  )
-}
-
-// Its queue then, with those that fall back in the order of their links.
+// What the queue at `at` would be if every link of the stop `gone` were cut. Parcels fall back in
+// the order of their links.
 spec fn queue_after_cuts(network: Network, gone: StopId, at: StopId, color: Color) -> [Trip] {
   require network.stops.has(at)
 
@@ -444,7 +408,9 @@ spec fn queue_after_cuts(network: Network, gone: StopId, at: StopId, color: Colo
 }
 
 spec fn fall_back(links: [Link], gone: StopId, at: StopId, color: Color) -> [Trip] {
-  claim if every link in links { not link.touches(gone) } { result.is_empty() }
+  claim if every link in links { not (link.touches(gone) and link.touches(at)) } {
+    result.is_empty()
+  }
 
   first = links.first() else return []
   falls_back(first, gone, at, color) + fall_back(links[1..], gone, at, color)
@@ -485,13 +451,6 @@ pub fn Network.remove_stop(edit self, id: StopId, heir: StopId) {
     identical(stop.at, (old @stops)[other].at) and stop.role == (old @stops)[other].role
   }
 
-  claim every other, stop in @stops {
-    (old @stops).has(other) and every color: Color {
-      handed_on = if other == heir { pile_after_cuts(old self, id, id, color) } else { 0 }
-      stop.pile(color) == pile_after_cuts(old self, id, other, color) + handed_on
-    }
-  }
-
   // Every parcel keeps its trip and its order.
   claim every other, stop in @stops {
     (old @stops).has(other) and every color: Color {
@@ -500,24 +459,35 @@ pub fn Network.remove_stop(edit self, id: StopId, heir: StopId) {
     }
   }
 
-  while @links.find_where(link => link.touches(id)) is some(index) {
-    invariant @made == old @made and @delivered == old @delivered and same_stops(self, old self)
-    invariant @links.filter(link => not link.touches(id))
-      == (old @links).filter(link => not link.touches(id))
-    invariant every other, _ in old @stops {
+  cut_links_of(edit self, id)
+  gone = @stops.swap_remove(id) else panic("the stop was there")
+  @stops[heir].queues = parts.one_behind_other(@stops[heir].queues, gone.queues)
+  @distances = distance.measure(@stops, @links)
+}
+
+// The first half of `remove_stop`, which stands apart because its loop needs most of the proof.
+fn cut_links_of(edit network: Network, id: StopId) {
+  spec before = old network
+  claim same_stops(network, before) and same_figures(network, before)
+  claim network.links == before.links.filter(link => not link.touches(id))
+  claim every other, stop in network.stops {
+    before.stops.has(other) and every color: Color {
+      stop.queue(color) == queue_after_cuts(before, id, other, color)
+    }
+  }
+
+  while network.links.find_where(link => link.touches(id)) is some(index) {
+    invariant same_stops(network, before) and same_figures(network, before)
+    invariant network.links.filter(link => not link.touches(id))
+      == before.links.filter(link => not link.touches(id))
+    invariant every other, _ in before.stops {
       every color: Color {
-        pile_after_cuts(self, id, other, color) == pile_after_cuts(old self, id, other, color)
+        queue_after_cuts(network, id, other, color) == queue_after_cuts(before, id, other, color)
       }
     }
 
-    invariant every other, _ in old @stops {
-      every color: Color {
-        queue_after_cuts(self, id, other, color) == queue_after_cuts(old self, id, other, color)
-      }
-    }
-
-    spec links = @links
-    prove every other, _ in old @stops {
+    spec links = network.links
+    prove every other, _ in before.stops {
       every color: Color {
         fall_back(links, id, other, color)
           == falls_back(links[index], id, other, color)
@@ -527,30 +497,8 @@ pub fn Network.remove_stop(edit self, id: StopId, heir: StopId) {
       first_cut_falls_first(links, index, id, other, color)
     }
 
-    @cut(index)
+    network.cut(index)
   }
-
-  prove every other, stop in @stops {
-    (old @stops).has(other) and every color: Color {
-      stop.queue(color) == queue_after_cuts(old self, id, other, color)
-    }
-  }
-
-  prove every other, stop in @stops {
-    (old @stops).has(other)
-      and identical(stop.at, (old @stops)[other].at)
-      and stop.role == (old @stops)[other].role
-  }
-
-  prove every other, stop in @stops {
-    (old @stops).has(other) and every color: Color {
-      stop.pile(color) == pile_after_cuts(old self, id, other, color)
-    }
-  }
-
-  gone = @stops.swap_remove(id) else panic("the stop was there")
-  @stops[heir].queues = parts.one_behind_other(@stops[heir].queues, gone.queues)
-  @distances = distance.measure(@stops, @links)
 }
 
 // Removes every stop and link. The ledger and the clock go on, so no parcel may be out.
